@@ -1,0 +1,67 @@
+// The grid of cells that the rock and the snake share. Its z axis points up.
+
+pub data Cell { x: Int, y: Int, z: Int }
+
+pub table Direction | dx: Int | dy: Int | dz: Int {
+  east              | 1       | 0       | 0
+  west              | -1      | 0       | 0
+  north             | 0       | 1       | 0
+  south             | 0       | -1      | 0
+  up                | 0       | 0       | 1
+  down              | 0       | 0       | -1
+}
+
+pub spec fn is_step(from: Cell, direction: Direction, to: Cell) -> Bool {
+  to.x == from.x + direction.dx and to.y == from.y + direction.dy and to.z == from.z + direction.dz
+}
+
+pub spec fn share_a_face(a: Cell, b: Cell) -> Bool {
+  gap(a.x, b.x) + gap(a.y, b.y) + gap(a.z, b.z) == 1
+}
+
+spec fn gap(a: Int, b: Int) -> Int { max(a - b, b - a) }
+
+pub fn Cell.step(self, direction: Direction) -> Cell {
+  claim is_step(self, direction, result)
+  claim share_a_face(self, result)
+
+  Cell { x: @x + direction.dx, y: @y + direction.dy, z: @z + direction.dz }
+}
+
+pub table opposite(direction: Direction) -> Direction {
+  :east  => :west
+  :west  => :east
+  :north => :south
+  :south => :north
+  :up    => :down
+  :down  => :up
+}
+
+// A quarter turn about `axis`, which is clockwise to someone who looks along it.
+pub table turned(direction: Direction, axis: Direction) -> Direction {
+  :north | :east  => :up
+  :up    | :east  => :south
+  :south | :east  => :down
+  :down  | :east  => :north
+  :north | :west  => :down
+  :down  | :west  => :south
+  :south | :west  => :up
+  :up    | :west  => :north
+  :up    | :north => :east
+  :east  | :north => :down
+  :down  | :north => :west
+  :west  | :north => :up
+  :up    | :south => :west
+  :west  | :south => :down
+  :down  | :south => :east
+  :east  | :south => :up
+  :east  | :up    => :north
+  :north | :up    => :west
+  :west  | :up    => :south
+  :south | :up    => :east
+  :east  | :down  => :south
+  :south | :down  => :west
+  :west  | :down  => :north
+  :north | :down  => :east
+  _      | _      => direction
+}

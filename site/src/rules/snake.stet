@@ -1,0 +1,70 @@
+// The chain of cubes, and the one thing that can be done to it: a twist.
+import ./grid { Cell, Direction, opposite, turned }
+
+// How the string passes through a cube. No puzzle has a fold, which puts two cubes in one cell.
+pub type Joint = straight | elbow | fold
+
+// The cubes are numbered from 0 at the tail, and `links[i]` leads from cube i to the next.
+pub data Snake { links: List<Direction> }
+
+pub fn joint_between(before: Direction, after: Direction) -> Joint {
+  if after == before { :straight } else if after == opposite(before) { :fold } else { :elbow }
+}
+
+// Whether two snakes have the same straight sections and elbows, in the same order.
+pub spec fn is_same_chain(a: Snake, b: Snake) -> Bool {
+  a.links.size == b.links.size and every cube in 1..a.links.size {
+    joint_between(a.links[cube - 1], a.links[cube])
+      == joint_between(b.links[cube - 1], b.links[cube])
+  }
+}
+
+pub fn Snake.cube_count(self) -> Int { @links.size + 1 }
+
+pub fn Snake.is_elbow(self, cube: Int) -> Bool {
+  0 < cube < @links.size and joint_between(@links[cube - 1], @links[cube]) == :elbow
+}
+
+// The cube that ends the straight run after `cube`. That's the next elbow, or else the head.
+pub fn Snake.run_end(self, cube: Int) -> Int {
+  require 0 <= cube < @links.size
+  claim cube < result <= @links.size
+  claim result == @links.size or @is_elbow(result)
+  claim every between in cube + 1..result { not @is_elbow(between) }
+
+  for later in cube + 1..@links.size {
+    if @is_elbow(later) { return later }
+  }
+
+  @links.size
+}
+
+// Where every cube is, if the tail is at `tail`.
+pub fn Snake.cells(self, tail: Cell) -> List<Cell> {
+  var cells: List<Cell> = [tail]
+  for cube, link in @links { cells.push(cells[cube].step(link)) }
+  cells
+}
+
+// Swings everything beyond the cube `pivot` by a quarter turn, about the run that leads to it.
+pub fn Snake.twist(edit self, pivot: Int) {
+  require 0 < pivot < @links.size
+  claim is_same_chain(self, old self)
+  claim every i in 0..pivot { @links[i] == old @links[i] }
+  claim every i in pivot..@links.size { @links[i] == turned(old @links[i], @links[pivot - 1]) }
+
+  axis = @links[pivot - 1]
+  for i in pivot..@links.size { @links[i] = turned(@links[i], axis) }
+}
+
+// Reads a snake from the first letters of its links, such as "eenwu".
+pub fn Snake.parse(letters: Str) -> Snake? {
+  var links = List<Direction>()
+  for letter in letters.bytes {
+    links.push(try Direction.all.first_where(direction => direction.name[0] == letter))
+  }
+
+  Snake { links }
+}
+
+pub fn Snake.letters(self) -> Text { @links.map(link => link.name.first_bytes(1)).join("") }
