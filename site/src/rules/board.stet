@@ -1,0 +1,154 @@
+// A snake that's partway into a cavity, and the moves that a player has.
+import ./cavity { Cavity }
+import ./grid { Cell, Direction, is_step }
+import ./snake { Snake, is_same_chain }
+
+// `settled` has the cells of the cubes that are in place, from the tail up. The rest of the snake
+// is loose, and swings through anything. Only this file can change a Board.
+pub type Board {
+  pub readonly cavity: Cavity,
+  pub readonly snake: Snake,
+  pub readonly settled: List<Cell>,
+}
+  claim 2 <= @settled.size <= @snake.links.size + 1
+  // The settled cubes are where the snake's own shape puts them.
+  claim every i in 1..@settled.size { is_step(@settled[i - 1], @snake.links[i - 1], @settled[i]) }
+  // None is in the rock, and no two share a cell.
+  claim every cell in @settled { @cavity.cells.has(cell) }
+  claim @settled.all_distinct(cell => cell)
+
+// What stops a run from settling.
+pub type Obstacle = rock | body
+
+// Wedges the snake's first run in the cavity, for good. Returns none if it doesn't fit.
+pub fn Board.start(take cavity: Cavity, take snake: Snake, tail: Cell) -> Board? {
+  first = tail.step(try snake.links.first())
+  if not cavity.cells.has(tail) or not cavity.cells.has(first) { return none }
+  var board = Board { cavity, snake, settled: [tail, first] }
+  if board.has_loose_cubes() and not board.snake.is_elbow(1) and not board.settle() { return none }
+  board
+}
+
+// The number of the last settled cube, which is the elbow that the player is twisting.
+pub fn Board.pivot(self) -> Int { @settled.size - 1 }
+
+pub fn Board.tip(self) -> Cell { @settled[@pivot()] }
+
+pub fn Board.has_loose_cubes(self) -> Bool { @pivot() < @snake.links.size }
+
+pub fn Board.is_won(self) -> Bool {
+  not @has_loose_cubes() and @settled.size == @cavity.cells.size and @tip() == @cavity.mouth
+}
+
+// Where the next run points. It's none once the whole snake has settled.
+pub fn Board.heading(self) -> Direction? { @snake.links.get(@pivot()) }
+
+// How many cubes the next run has.
+pub fn Board.run_size(self) -> Int {
+  if @has_loose_cubes() { @snake.run_end(@pivot()) - @pivot() } else { 0 }
+}
+
+// The cells that the next run would take if it pointed this way.
+pub fn Board.run_toward(self, direction: Direction) -> List<Cell> {
+  Snake { links: List.filled(@run_size(), direction) }.cells(@tip())[1..]
+}
+
+pub fn Board.obstacle_at(self, cell: Cell) -> Obstacle? {
+  if not @cavity.cells.has(cell) { return :rock }
+  if @settled.has(cell) { :body } else { none }
+}
+
+// The first thing that the next run would hit if it pointed this way.
+pub fn Board.obstacle_toward(self, direction: Direction) -> Obstacle? {
+  @run_toward(direction).filter_map(cell => @obstacle_at(cell)).first()
+}
+
+pub fn Board.can_point(self, direction: Direction) -> Bool {
+  @has_loose_cubes() and snake.joint_between(@snake.links[@pivot() - 1], direction) == :elbow
+}
+
+// The ways that the elbow can point in which the next run fits.
+pub fn Board.openings(self) -> List<Direction> {
+  Direction.all.filter(way => @can_point(way) and @obstacle_toward(way) is none)
+}
+
+// Swings the loose cubes by a quarter turn.
+pub fn Board.twist(edit self) {
+  claim is_same_puzzle(self, old self)
+  claim @settled == old @settled
+
+  if @has_loose_cubes() { @snake.twist(@settled.size - 1) }
+}
+
+// Twists until the next run points this way. If it can't, four twists leave it where it was.
+pub fn Board.point(edit self, direction: Direction) {
+  claim is_same_puzzle(self, old self)
+  claim @settled == old @settled
+
+  for _ in 0..4 {
+    if @heading() == direction { return }
+    @twist()
+  }
+}
+
+// Settles the next run where it points. Returns false if it doesn't fit.
+pub fn Board.settle(edit self) -> Bool {
+  claim @snake == old @snake and identical(@cavity, old @cavity)
+  claim if result {
+    @settled.size == old @settled.size + old @run_size()
+  } else {
+    @settled == old @settled
+  }
+
+  claim every i, cell in old @settled { @settled[i] == cell }
+
+  if not @has_loose_cubes() { return false }
+  var grown = copy @settled
+  for cube in @pivot()..@snake.run_end(@pivot()) {
+    cell = grown[cube].step(@snake.links[cube])
+    if not @cavity.cells.has(cell) or grown.has(cell) { return false }
+    grown.push(cell)
+  }
+
+  @settled = grown
+  true
+}
+
+// The elbow that was settled last. It's none while only the tail's run is in place.
+pub fn Board.previous_elbow(self) -> Int? {
+  for cube in reverse 1..@pivot() {
+    if @snake.is_elbow(cube) { return cube }
+  }
+
+  none
+}
+
+// Loosens every cube beyond this elbow. Does nothing unless it's a settled elbow.
+pub fn Board.loosen_to(edit self, elbow: Int) {
+  claim @snake == old @snake and identical(@cavity, old @cavity)
+  claim @settled == (old @settled)[..@settled.size]
+  claim @pivot() == if @snake.is_elbow(elbow) { min(elbow, old @pivot()) } else { old @pivot() }
+
+  if @snake.is_elbow(elbow) and elbow < @pivot() { @settled.truncate(elbow + 1) }
+}
+
+pub spec fn is_same_puzzle(a: Board, b: Board) -> Bool {
+  is_same_chain(a.snake, b.snake) and identical(a.cavity, b.cavity)
+}
+
+// A board is won just when the whole snake is in, with exactly one cube in every cell of the cavity
+// and its head above all the others.
+pub proof fn a_win_fills_the_cavity(board: Board) {
+  spec is_all_in = board.settled.size == board.snake.links.size + 1
+  spec is_filled = every cell in board.cavity.cells { board.settled.count_of(cell) == 1 }
+  spec is_head_out = every cell in board.cavity.cells {
+    cell == board.tip() or cell.z < board.tip().z
+  }
+
+  claim board.is_won() == (is_all_in and is_filled and is_head_out)
+
+  pigeonhole(board.settled, cell => cell, board.cavity.cells.keys())
+  if is_filled {
+    pigeonhole(board.cavity.cells.keys(), cell => cell, board.settled)
+  }
+}

@@ -1,0 +1,47 @@
+import ./samples { board_for, played, two_floors, wandered }
+
+test "the tail's run starts settled, and can't be loosened" {
+  var board = board_for(two_floors)
+  expect board.tip() == Cell { x: 2, y: 0, z: 0 }
+  expect board.previous_elbow() is none
+  board.loosen_to(each(-1..=3))
+  expect board.settled.size == 3
+}
+
+test "a run doesn't settle in the rock" {
+  var board = board_for(two_floors)
+  board.point(:south)
+  expect board.obstacle_toward(:south) == :rock
+  expect not board.settle()
+  expect board.openings() == [:north, :up]
+}
+
+test "a run doesn't settle in the body" {
+  var board = played(board_for(two_floors), "nw")
+  board.point(:south)
+  expect board.obstacle_toward(:south) == :body
+  expect not board.settle()
+}
+
+test "an elbow can't be straightened or folded" {
+  var board = board_for(two_floors)
+  board.point(each(Direction.east, Direction.west))
+  expect board.snake.letters() == two_floors
+}
+
+test "the last run wins, and loosening it takes the win back" {
+  var board = played(board_for(two_floors), "nwueswu")
+  expect board.is_won() and board.openings().is_empty() and not board.settle()
+  expect board.previous_elbow() == 11
+  board.loosen_to(11)
+  expect not board.is_won() and board.run_size() == 2
+}
+
+test "a run settles just where there's an opening" (choices: List<u8>, direction: Direction) {
+  var board = wandered(board_for(two_floors), choices)
+  is_open = board.openings().has(direction)
+  expected = board.settled + board.run_toward(direction)
+  board.point(direction)
+  expect (board.heading() == direction and board.settle()) == is_open
+  if is_open { expect board.settled == expected }
+}
