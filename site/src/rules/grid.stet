@@ -28,6 +28,12 @@ pub fn Cell.step(self, direction: Direction) -> Cell {
   Cell { x: @x + direction.dx, y: @y + direction.dy, z: @z + direction.dz }
 }
 
+pub fn Cell.neighbors(self) -> List<Cell> {
+  claim every cell: Cell { result.has(cell) == share_a_face(self, cell) }
+
+  [@step(:east), @step(:west), @step(:north), @step(:south), @step(:up), @step(:down)]
+}
+
 pub table opposite(direction: Direction) -> Direction {
   :east  => :west
   :west  => :east

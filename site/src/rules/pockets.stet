@@ -1,0 +1,103 @@
+// Finds the empty cells that the snake's body has cut off.
+import ./board { Board }
+import ./grid { Cell, share_a_face }
+
+pub fn is_empty(board: Board, cell: Cell) -> Bool {
+  board.cavity.cells.has(cell) and not board.settled.has(cell)
+}
+
+// A list in code has a largest size, but a path in a proof can always be made a cell longer.
+spec data Trail { cells: [Cell] }
+
+// A path that starts at the last settled cube, and goes from face to face through empty cells.
+spec fn is_open_path(board: Board, path: Trail) -> Bool {
+  path.cells.size > 0 and path.cells[0] == board.tip() and every i in 1..path.cells.size {
+    is_empty(board, path.cells[i]) and share_a_face(path.cells[i - 1], path.cells[i])
+  }
+}
+
+spec fn leads_to(board: Board, path: Trail, cell: Cell) -> Bool {
+  is_open_path(board, path) and path.cells[path.cells.size - 1] == cell
+}
+
+spec fn is_joined(board: Board, cell: Cell) -> Bool {
+  any path: Trail { leads_to(board, path, cell) }
+}
+
+// No empty cell outside the region touches it.
+spec fn is_closed(board: Board, region: [Cell]) -> Bool {
+  every inside in region {
+    every cell: Cell {
+      if is_empty(board, cell) and share_a_face(inside, cell) { region.has(cell) }
+    }
+  }
+}
+
+pub fn sealed_cells(board: Board) -> List<Cell> {
+  // A cell is called sealed just when it's empty and no path leads to it.
+  claim every cell: Cell {
+    result.has(cell) == (is_empty(board, cell) and not is_joined(board, cell))
+  }
+
+  reached = flood(board)
+  prove every path: Trail {
+    if is_open_path(board, path) { reached.has(path.cells[path.cells.size - 1]) }
+  } by {
+    paths_stay_inside(board, reached, path, path.cells.size - 1)
+  }
+
+  board.cavity.cells.keys().filter(cell => is_empty(board, cell) and not reached.has(cell))
+}
+
+// The last settled cube, and every empty cell that can be reached from it.
+fn flood(board: Board) -> List<Cell> {
+  claim result.has(board.tip()) and is_closed(board, result)
+  claim every cell in result { is_joined(board, cell) }
+
+  var reached: List<Cell> = [board.tip()], done = 0
+  prove leads_to(board, Trail { cells: reached }, board.tip())
+  while done < reached.size {
+    invariant every cell in reached { is_joined(board, cell) }
+    invariant 0 <= done <= reached.size and reached.has(board.tip())
+    invariant every i in 0..done {
+      every cell: Cell {
+        if is_empty(board, cell) and share_a_face(reached[i], cell) { reached.has(cell) }
+      }
+    }
+
+    fresh =
+      reached[done].neighbors().filter(cell => is_empty(board, cell) and not reached.has(cell))
+    prove every cell in fresh { is_joined(board, cell) } by {
+      joins_neighbor(board, reached[done], cell)
+    }
+
+    reached.extend(fresh)
+    done += 1
+  }
+
+  reached
+}
+
+proof fn paths_stay_inside(board: Board, region: [Cell], path: Trail, at: Int) {
+  require region.has(board.tip()) and is_closed(board, region)
+  require is_open_path(board, path) and 0 <= at < path.cells.size
+  claim region.has(path.cells[at])
+
+  if at > 0 { paths_stay_inside(board, region, path, at - 1) }
+}
+
+proof fn joins_neighbor(board: Board, from: Cell, to: Cell) {
+  require is_joined(board, from) and is_empty(board, to) and share_a_face(from, to)
+  claim is_joined(board, to)
+
+  prove every path: Trail {
+    if leads_to(board, path, from) { is_joined(board, to) }
+  } by {
+    path_joins(board, Trail { cells: path.cells + [to] }, to)
+  }
+}
+
+proof fn path_joins(board: Board, path: Trail, cell: Cell) {
+  require leads_to(board, path, cell)
+  claim is_joined(board, cell)
+}
