@@ -132,8 +132,13 @@ pub fn Board.loosen_to(edit self, elbow: Int) {
   if @snake.is_elbow(elbow) and elbow < @pivot() { @settled.truncate(elbow + 1) }
 }
 
+// Whether two boards have the same chain in the same cavity, with its tail wedged in the same
+// place.
 pub spec fn is_same_puzzle(a: Board, b: Board) -> Bool {
-  is_same_chain(a.snake, b.snake) and identical(a.cavity, b.cavity)
+  is_same_chain(a.snake, b.snake)
+    and identical(a.cavity, b.cavity)
+    and a.settled[0] == b.settled[0]
+    and a.settled[1] == b.settled[1]
 }
 
 // A board is won just when the whole snake is in, with exactly one cube in every cell of the cavity

@@ -1,4 +1,4 @@
-import ./samples { board_for, played, two_floors, wandered }
+import ./samples { board_for, played, three_floors, two_floors, wandered }
 
 fn places(cells: [Cell]) -> List<(Int, Int, Int)> {
   cells.map(cell => (cell.x, cell.y, cell.z)).sorted()
@@ -31,6 +31,6 @@ fn sealed_slowly(board: Board) -> List<Cell> {
 }
 
 test "the flood agrees with a slow search" (choices: List<u8>) {
-  board = wandered(board_for("enwuseenwwuenesswwuu"), choices)
+  board = wandered(board_for(three_floors), choices)
   expect places(sealed_cells(board)) == places(sealed_slowly(board))
 }

@@ -7,6 +7,9 @@ import ./snake { Snake }
 // Two floors of 3 by 2 cells, under a throat and a mouth at x = 0, y = 0.
 pub const two_floors = "eenwwueeswwuu"
 
+// Three such floors, with the throat at x = 2, y = 1.
+pub const three_floors = "eenwwueeswwunesenuu"
+
 // The start of the puzzle that `route` solves.
 pub fn board_for(route: Str) -> Board {
   tail = Cell { x: 0, y: 0, z: 0 }
