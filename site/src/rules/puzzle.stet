@@ -1,0 +1,43 @@
+// Turns a solved snake into a game to play.
+import ./board { Board }
+import ./cavity { Cavity }
+import ./game { Game }
+import ./grid { Cell, Direction }
+import ./snake { Snake }
+
+const tail = Cell { x: 0, y: 0, z: 0 }
+
+// The cavity is the cells that `solved` fills. Returns none if it crosses itself, or if its head
+// isn't on top.
+pub fn set_up(solved: Snake) -> Game? {
+  hollow = try Cavity.around(solved.cells(tail))
+  Game.of(try Board.start(hollow, coiled(solved), tail))
+}
+
+// Twists a snake into a loose coil, so that it stays in sight as it swings. The coil depends only
+// on the chain and its first link, so it gives nothing away.
+fn coiled(solved: Snake) -> Snake {
+  var coil = copy solved
+  for elbow in 1..coil.links.size {
+    if not coil.is_elbow(elbow) { continue }
+    var twists = List<Snake>()
+    for _ in 0..4 {
+      coil.twist(elbow)
+      twists.push(copy coil)
+    }
+
+    coil = copy twists.min_by(it => untidiness(it, elbow)) else never
+  }
+
+  coil
+}
+
+// Ranks a twist by how often the snake crosses itself up to the end of that run, and then by how
+// far the run strays from a point above the tail.
+fn untidiness(shape: Snake, elbow: Int) -> (Int, Int, Int) {
+  end = shape.run_end(elbow)
+  cells = shape.cells(tail)
+  crossings = end + 1 - Set.of(cells[..end + 1]).size
+  reach = cells[end].x.pow(2) + cells[end].y.pow(2) + (cells[end].z - 5).pow(2)
+  (crossings, reach, Int(shape.links[elbow]))
+}
