@@ -12,9 +12,9 @@ pub table Level | title: Str          | hue: F64 | route: Str {
   dip           | "Dipper's Drop"     | 170.0    | "uedswwnuneeuu"
   dogleg        | "The Dogleg"        | 235.0    | "eswwnuuednesuswuu"
   kettle        | "Cold Kettle"       | 205.0    | "nenuseeswwdennueuu"
-  stair         | "Stoat's Stair"     | 265.0    | "seenwuwneesuwswnuneseuu"
+  stair         | "Stoat's Stair"     | 240.0    | "seenwuwneesuwswnuneseuu"
   letterbox     | "The Letterbox"     | 180.0    | "esuenunwwswddwseeuneuuu"
-  parlor        | "Badger's Parlor"   | 290.0    | "nnuwdwssenuseenwunwswseuu"
+  parlor        | "Badger's Parlor"   | 225.0    | "nnuwdwssenuseenwunwswseuu"
   flue          | "Crooked Flue"      | 220.0    | "seenwuwneesuenwwsusuwneuwneesuu"
   hourglass     | "The Hourglass"     | 160.0    | "nwwsesueennwswuuennwsdesswwnnusuu"
   cellar        | "Troll's Cellar"    | 250.0    | "swwwnunneuesswnddeswuennessunnessuu"
@@ -39,7 +39,7 @@ pub fn Cleft.title(self) -> Text {
 pub fn Cleft.hue(self) -> F64 {
   match self {
     :level(level) => level.hue
-    :wild(_, seed) => 160.0 + F64(seed % 130)
+    :wild(_, seed) => 160.0 + F64(seed % 90)
   }
 }
 

@@ -1,0 +1,77 @@
+// Projects the cavity onto the canvas. There's no perspective, so all cells look the same size.
+import math { pi }
+import ../rules/cavity { Cavity }
+import ./space { Vector, center_of }
+
+// The surface of the snow is this many pixels from the top of the page.
+pub const ground = 170.0
+
+const margin = 30.0
+const largest_cell = 124.0
+
+// A place on the canvas, in CSS pixels.
+pub data Point { x: F64, y: F64 }
+pub Point is vector
+
+pub fn Point.distance_to(self, other: Point) -> F64 { (@x - other.x).hypot(@y - other.y) }
+
+// Where the viewer is, in radians: `yaw` round the chimney and `pitch` above it.
+pub data Angle { yaw: F64, pitch: F64 = 0.42 }
+
+pub fn Angle.right(self) -> Vector { Vector { x: @yaw.cos(), y: @yaw.sin() } }
+
+pub fn Angle.ahead(self) -> Vector { Vector { x: -@yaw.sin(), y: @yaw.cos() } }
+
+// The first view of a cavity has its mouth at the back, so that its floors hang clear of the snow.
+pub fn first_angle(hollow: Cavity) -> Angle {
+  offset = center_of(hollow.mouth) - middle_of(hollow)
+  corners = List.filled_by(4, quarter => Angle { yaw: 0.5 + F64(quarter) * pi / 2.0 })
+  corners.max_by(angle => angle.ahead().dot(offset)) else never
+}
+
+// `scale` is a cell's size in pixels, and `origin` is where the point (0, 0, 0) is drawn.
+pub data Camera { right: Vector, up: Vector, toward_viewer: Vector, scale: F64, origin: Point }
+
+// Puts the mouth on the snow, at a scale that fits the canvas however the view is turned.
+pub fn Camera.fit(hollow: Cavity, angle: Angle, width: F64, height: F64) -> Camera {
+  (rise, level) = (angle.pitch.sin(), angle.pitch.cos())
+  right = angle.right()
+  up = angle.ahead() * rise + Vector { z: level }
+  middle = middle_of(hollow)
+  opening = center_of(hollow.mouth) - Vector { z: 0.5 }
+  lowest = hollow.cells.map(cell => cell.z).min() else never
+  drop = F64(hollow.mouth.z - lowest) * level + reach(hollow, opening) * rise
+  widest = (width / 2.0 - margin) / reach(hollow, middle)
+  scale = min(widest, (height - ground - margin) / drop).clamp(1.0, largest_cell)
+  origin = Point { x: width / 2.0 - middle.dot(right) * scale, y: ground + opening.dot(up) * scale }
+  Camera { right, up, toward_viewer: right.cross(up), scale, origin }
+}
+
+pub fn Camera.project(self, point: Vector) -> Point { @origin + @offset(point) }
+
+// How far a move in space goes on the canvas.
+pub fn Camera.offset(self, move: Vector) -> Point {
+  Point { x: move.dot(@right), y: -move.dot(@up) } * @scale
+}
+
+pub fn Camera.nearness(self, point: Vector) -> F64 { point.dot(@toward_viewer) }
+
+// The middle of the cavity, as it's seen from above.
+pub fn middle_of(hollow: Cavity) -> Vector {
+  Vector {
+    x: halfway(hollow.cells.map(cell => cell.x)),
+    y: halfway(hollow.cells.map(cell => cell.y)),
+  }
+}
+
+fn halfway(numbers: [Int]) -> F64 { F64((numbers.min() else 0) + (numbers.max() else 0)) / 2.0 }
+
+// How far the cavity's corners stick out sideways from a point.
+pub fn reach(hollow: Cavity, from: Vector) -> F64 {
+  distances = hollow.cells.map(cell => {
+    away = center_of(cell) - from
+    (away.x.abs() + 0.5).hypot(away.y.abs() + 0.5)
+  })
+
+  distances.max() else never
+}
