@@ -8,4 +8,5 @@
 }
 
 .game { position: relative; height: 100dvh; min-height: 600px }
-.game > canvas { position: absolute; inset: 0; width: 100%; height: 100% }
+canvas { position: absolute; inset: 0; width: 100%; height: 100% }
+.stage { position: absolute; inset: 0 }

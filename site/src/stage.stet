@@ -1,10 +1,16 @@
-// The two canvases: a backdrop that's painted once, and the cavity, which is painted each frame.
+// The picture, in three layers. The backdrop and the walls are painted only when they change, and
+// the snake is painted at every frame.
 import browser
 import ./picture/backdrop
 import ./picture/camera { Camera, first_angle }
 import ./picture/ink
+import ./picture/pose { Pose }
+import ./picture/scene
 import ./picture/walls
 import ./play
+
+// A swing has about a third of its way left to go after this many milliseconds.
+const swing_time = 95.0
 
 pub var angle = first_angle(play.game.board.cavity)
 
@@ -12,34 +18,60 @@ fn size_of(canvas: HTMLCanvasElement) -> (F64, F64) {
   (F64(canvas.client_width), F64(canvas.client_height))
 }
 
+fn camera_for(size: (F64, F64)) -> Camera {
+  Camera.fit(play.game.board.cavity, @angle, size.0, size.1)
+}
+
 // The page's height also changes with what's on it, so this can't just wait for a resize.
 fn paint_backdrop(canvas: HTMLCanvasElement) {
   loop {
     (width, height) = size_of(canvas)
-    hue = play.cleft.hue()
-    backdrop.draw(ink.fresh_pen(canvas) else return, width, height, hue)
-    while size_of(canvas) == (width, height) and play.cleft.hue() == hue {
-      _ = await Window.next_frame()
-    }
+    backdrop.draw(ink.fresh_pen(canvas) else return, width, height, play.cleft.hue())
+    while size_of(canvas) == (width, height) { _ = await Window.next_frame() }
   }
 }
 
-fn animate(canvas: HTMLCanvasElement) {
+fn paint_walls(canvas: HTMLCanvasElement) {
   loop {
-    _ = await Window.next_frame()
-    (width, height) = size_of(canvas)
-    pen = ink.fresh_pen(canvas) else return
-    hollow = play.game.board.cavity
-    walls.draw(pen, Camera.fit(hollow, @angle, width, height), hollow, play.cleft.hue())
+    (size, seen_from) = (size_of(canvas), @angle)
+    walls.draw(
+      ink.fresh_pen(canvas) else return,
+      camera_for(size),
+      play.game.board.cavity,
+      play.cleft.hue(),
+    )
+    while size_of(canvas) == size and @angle == seen_from { _ = await Window.next_frame() }
   }
 }
 
+fn paint_snake(canvas: HTMLCanvasElement) {
+  var pose = Pose(play.game.board)
+  var last_frame = await Window.next_frame()
+  loop {
+    now = await Window.next_frame()
+    is_still = Window.matches_media("(prefers-reduced-motion: reduce)")
+    pose.approach(
+      play.game.board,
+      if is_still { 1.0 } else { 1.0 - ((last_frame - now) / swing_time).exp() },
+    )
+    last_frame = now
+    time = if is_still { 0.0 } else { now / 1000.0 }
+    pen = ink.fresh_pen(canvas) else return
+    scene.draw_snowfall(pen, size_of(canvas).0, time)
+    scene.draw(pen, camera_for(size_of(canvas)), play.game.board, pose, time)
+  }
+}
+
+// Give this a key, so that it starts afresh for each cleft.
 pub view Stage() {
   <canvas class="backdrop" aria-hidden="true" on.mount={await paint_backdrop(element)}></canvas>
-  <canvas
-    class="cavity"
-    role="img"
-    aria-label="The cavity"
-    on.mount={await animate(element)}
-  ></canvas>
+  <div class="stage">
+    <canvas class="walls" aria-hidden="true" on.mount={await paint_walls(element)}></canvas>
+    <canvas
+      class="snake"
+      role="img"
+      aria-label="The snake in its cleft"
+      on.mount={await paint_snake(element)}
+    ></canvas>
+  </div>
 }

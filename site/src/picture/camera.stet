@@ -7,7 +7,7 @@ import ./space { Vector, center_of }
 pub const ground = 170.0
 
 const margin = 30.0
-const largest_cell = 124.0
+const largest_cell = 112.0
 
 // A place on the canvas, in CSS pixels.
 pub data Point { x: F64, y: F64 }
@@ -55,6 +55,11 @@ pub fn Camera.offset(self, move: Vector) -> Point {
 }
 
 pub fn Camera.nearness(self, point: Vector) -> F64 { point.dot(@toward_viewer) }
+
+// Whichever end of an axis points toward the viewer.
+pub fn Camera.facing(self, axis: Vector) -> Vector {
+  if @nearness(axis) < 0.0 { -axis } else { axis }
+}
 
 // The middle of the cavity, as it's seen from above.
 pub fn middle_of(hollow: Cavity) -> Vector {

@@ -38,6 +38,13 @@ pub fn line(pen: Pen, points: [Point], color: Str, width: F64) {
   stroke(pen, color, width)
 }
 
+pub fn dotted_line(pen: Pen, points: [Point], color: Str, width: F64) {
+  pen.save()
+  pen.set_line_dash([0.1, width * 2.6])
+  line(pen, points, color, width)
+  pen.restore()
+}
+
 pub fn stroke(pen: Pen, color: Str, width: F64) {
   pen.stroke_style = color
   pen.line_width = width

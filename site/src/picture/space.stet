@@ -41,3 +41,22 @@ pub fn face_of(cell: Cell, side: Direction) -> Square {
   along = unit(sideways(side)) * 0.5
   Square { center: center_of(cell) + unit(side) * 0.5, across: along.cross(unit(side)), along }
 }
+
+// A rotation, given by where it takes each axis.
+pub data Frame {
+  x: Vector = Vector { x: 1.0 },
+  y: Vector = Vector { y: 1.0 },
+  z: Vector = Vector { z: 1.0 },
+}
+
+pub fn Frame.apply(self, to: Vector) -> Vector { @x * to.x + @y * to.y + @z * to.z }
+
+pub fn Frame.turned(self, axis: Vector, angle: F64) -> Frame {
+  Frame { x: @x.turned(axis, angle), y: @y.turned(axis, angle), z: @z.turned(axis, angle) }
+}
+
+fn Vector.turned(self, axis: Vector, angle: F64) -> Vector {
+  self * angle.cos()
+    + axis.cross(self) * angle.sin()
+    + axis * (axis.dot(self) * (1.0 - angle.cos()))
+}

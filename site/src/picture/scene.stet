@@ -1,0 +1,39 @@
+// Puts one frame together, from the back to the front.
+import browser
+import ../rules/board { Board }
+import ./camera { Camera, ground }
+import ./head { Mood }
+import ./ink { Pen, at, noise }
+import ./marks
+import ./pose { Pose }
+import ./wood
+
+// `time` is in seconds, and only moves the decorations.
+pub fn draw(pen: Pen, camera: Camera, board: Board, pose: Pose, time: F64) {
+  mood: Mood = if board.is_won() {
+    :asleep
+  } else if board.openings().is_empty() {
+    :worried
+  } else {
+    :awake
+  }
+
+  if mood != :asleep { marks.draw_mouth(pen, camera, board.cavity.mouth) }
+  marks.draw_specks(pen, camera, board)
+  wood.draw(pen, camera, board, pose.blocks(board), mood, time)
+  marks.draw_rings(pen, camera, board, time)
+}
+
+pub fn draw_snowfall(pen: Pen, width: F64, time: F64) {
+  for i in 0..(width / 18.0).to_int_clamped(0, 200) {
+    weight = noise(i, 31)
+    x = noise(i, 32) * width + time * 5.0 + 9.0 * (time * 0.7 + F64(i)).sin()
+    y = noise(i, 33) * ground + time * (8.0 + 14.0 * weight)
+    ink.disc(
+      pen,
+      at(x.floor_mod(width), y.floor_mod(ground)),
+      0.8 + 1.2 * weight,
+      "rgb(241 245 255 / 0.75)",
+    )
+  }
+}

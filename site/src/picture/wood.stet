@@ -1,0 +1,99 @@
+// Draws the snake's body: wooden cubes, and the string between them.
+import browser
+import math { tau }
+import ../rules/board { Board }
+import ./camera { Camera }
+import ./head { Mood }
+import ./ink { Pen, at }
+import ./pose { Block }
+import ./space { Square, Vector }
+
+table Wood | hue: F64 | saturation: F64 | lightness: F64 {
+  maple    | 36.0     | 58.0            | 71.0
+  walnut   | 24.0     | 50.0            | 43.0
+  fitting  | 96.0     | 48.0            | 60.0
+  blocked  | 4.0      | 72.0            | 58.0
+}
+
+type Part = cube(Int) | string_after(Int)
+
+pub fn draw(pen: Pen, camera: Camera, board: Board, blocks: [Block], mood: Mood, time: F64) {
+  var parts = List<(F64, Part)>()
+  for i, block in blocks {
+    parts.push((camera.nearness(block.center), :cube(i)))
+    if blocks.get(i + 1) is some(next) {
+      parts.push((camera.nearness((block.center + next.center) / 2.0), :string_after(i)))
+    }
+  }
+
+  for (_, part) in parts.sorted_by(it => it.0) {
+    match part {
+      :string_after(i) => draw_string(pen, camera, blocks[i], blocks[i + 1])
+      :cube(i) => {
+        draw_cube(pen, camera, blocks[i], wood_of(board, i))
+        if i == blocks.size - 1 { head.draw(pen, camera, blocks[i], mood, time) }
+      }
+    }
+  }
+}
+
+// Each cube of the run that's being twisted shows whether there's room for it.
+fn wood_of(board: Board, cube: Int) -> Wood {
+  if board.heading() is some(heading)
+      and board.run_toward(heading).get(cube - board.settled.size) is some(cell) {
+    return if board.obstacle_at(cell) is none { :fitting } else { :blocked }
+  }
+
+  if cube % 2 == board.snake.links.size % 2 { :maple } else { :walnut }
+}
+
+fn draw_string(pen: Pen, camera: Camera, from: Block, to: Block) {
+  link = to.center - from.center
+  ends = [
+    camera.project(from.center + link * (from.size / 2.0)),
+    camera.project(to.center - link * (to.size / 2.0)),
+  ]
+  width = camera.scale * 0.5 * min(from.size, to.size).powi(2)
+  ink.line(pen, ends, "#3d2412", width + 2.0)
+  ink.line(pen, ends, "#c99a62", width)
+}
+
+fn draw_cube(pen: Pen, camera: Camera, block: Block, wood: Wood) {
+  half = block.size / 2.0
+  for (out, across, along) in [(0, 1, 2), (1, 0, 2), (2, 0, 1)] {
+    normal = camera.facing(block.axes[out])
+    face = Square {
+      center: block.center + normal * half,
+      across: block.axes[across] * half,
+      along: block.axes[along] * half,
+    }
+
+    lightness = wood.lightness * (0.66 + 0.48 * ink.light_on(camera, normal))
+    ink.on_square(pen, camera, face, () => draw_face(pen, wood, lightness, is_end_grain: out == 0))
+  }
+}
+
+fn draw_face(pen: Pen, wood: Wood, lightness: F64, is_end_grain: Bool) {
+  for (half, shade) in [(1.02, 0.72), (0.93, 1.0)] {
+    pen.fill_style = wood.color(lightness * shade)
+    pen.begin_path()
+    pen.round_rect(-half, -half, half * 2.0, half * 2.0, 0.1)
+    pen.fill()
+  }
+
+  pen.begin_path()
+  for offset in [0.25, 0.52, 0.76] {
+    if is_end_grain {
+      pen.move_to(offset, 0)
+      pen.arc(0, 0, offset, 0, tau)
+    } else {
+      y = offset * 2.2 - 1.1
+      pen.move_to(-0.88, y)
+      pen.bezier_curve_to(-0.3, y - 0.2, 0.3, y + offset * 0.3, 0.88, y)
+    }
+  }
+
+  ink.stroke(pen, wood.color(lightness * 0.92), 0.05)
+}
+
+fn Wood.color(self, lightness: F64) -> Text { "hsl({@hue} {@saturation}% {lightness.round()}%)" }
