@@ -5,8 +5,54 @@
 :root {
   --radius: 10px;
   --font-heading: "Iowan Old Style", "Palatino Linotype", Palatino, Georgia, serif;
+  --maple: #e0bd8a;
+  --walnut: #a86a40;
+  --fitting: #8fca68;
+  --sealed: #ff5fb8;
+  --gold: #ffe282;
 }
 
-.game { position: relative; height: 100dvh; min-height: 600px }
 canvas { position: absolute; inset: 0; width: 100%; height: 100% }
-.stage { position: absolute; inset: 0 }
+
+/* The first row is the sky and the snow, and the stage lies behind both rows. */
+.game {
+  position: relative;
+  display: grid;
+  grid-template: 236px 1fr / 1fr 330px minmax(0, 780px) 250px 1fr;
+  min-height: max(100dvh, 620px);
+}
+.stage { position: relative; grid-area: 1 / 1 / -1 / -1 }
+
+.masthead { position: relative; grid-area: 1 / 2 / 2 / 5; align-self: start; padding: 20px; pointer-events: none }
+.masthead h1 { margin: 0; color: #fff4dc; font-size: 2rem; font-weight: 600 }
+.masthead p { margin: 2px 0 0; color: #dcdcf5 }
+
+.panel {
+  position: relative;
+  display: grid;
+  gap: 14px;
+  align-self: start;
+  margin-bottom: 16px;
+  padding: 16px;
+  border: 1px solid #ffffff14;
+  border-radius: 16px;
+  background: #0d1019d0;
+}
+.panel.left { grid-area: 2 / 2; margin-left: 20px }
+.panel.right { grid-area: 2 / 4; margin-right: 20px }
+.panel h2 { margin: 0; font-size: 1.25rem }
+
+@media (max-width: 1000px) {
+  .game { grid-template: clamp(480px, 100dvh - 250px, 800px) auto 1fr / minmax(0, 1fr) }
+  .stage, .masthead { grid-area: 1 / 1 }
+  .masthead { padding: 12px }
+  .masthead h1 { font-size: 1.15rem }
+  .masthead p { display: none }
+  .panel.left, .panel.right { grid-area: auto / 1; width: min(100% - 16px, 560px); margin: 0 auto 8px; padding: 12px }
+}
+
+/* A phone's snake is small, so it needs less sky. */
+@media (max-width: 480px) {
+  .game { margin-top: -50px }
+  .masthead { margin-top: 50px }
+}

@@ -1,10 +1,51 @@
-import test_tabs { css, open_tab, wait }
+import test_tabs
+import ./player { fork_to_a_pocket, fork_to_the_win, message, open_game, press_all, to_the_fork }
 
 with test_tabs
 
-test "the cavity is cut into the rock, under the snow" {
-  tab = open_tab("/")
-  wait(100ms)
-  expect tab.color_at(css(".backdrop"), 100.0, 167.0).r > 230
-  expect tab.color_at(css(".walls"), 640.0, 400.0).a == 255
+test "a run settles only where it fits" {
+  tab = open_game()
+  expect tab.is_disabled("Step back") and tab.is_disabled("Rewind")
+  tab.click("Settle")
+  expect message(tab).starts_with("This run hits the rock.") and tab.is_disabled("Settle")
+  tab.press("up")
+  tab.click("Twist left")
+  tab.click("Settle")
+  tab.click("Twist right")
+  expect message(tab).starts_with("This run hits the snake's own body.")
+    and tab.is_disabled("Settle")
+  tab.click("Twist left")
+  expect message(tab).starts_with("This run hits the rock.")
+}
+
+test "filling the cleft wins, and a stray key doesn't spoil it" {
+  tab = open_game()
+  press_all(tab, "{to_the_fork} {fork_to_the_win} up left down r h")
+  expect message(tab).starts_with("Snug until spring!")
+}
+
+test "sealing a pocket brings a warning, and stepping back lifts it" {
+  tab = open_game()
+  press_all(tab, "{to_the_fork} {fork_to_a_pocket}")
+  expect message(tab) == "The body has sealed off 2 empty cells. Step back, or rewind."
+  tab.click("Step back")
+  expect message(tab).starts_with("This run fits.")
+}
+
+test "a rewind goes back to the wrong twist, and a second one goes no further" {
+  tab = open_game()
+  press_all(tab, "{to_the_fork} {fork_to_a_pocket}")
+  tab.click("Rewind")
+  expect message(tab) == "Rewound 2 cubes, to the last twist on a solution."
+  tab.click("Rewind")
+  expect message(tab) == "Nothing to rewind: every settled cube is on a solution."
+}
+
+test "a hint says when the snake has gone astray, and otherwise leads to a win" {
+  tab = open_game()
+  press_all(tab, "{to_the_fork} right up")
+  tab.click("Hint")
+  expect message(tab) == "No solution goes on from here. Step back, or rewind."
+  press_all(tab, "down h up h up h up h up")
+  expect message(tab).starts_with("Snug until spring!")
 }

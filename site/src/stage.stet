@@ -2,7 +2,7 @@
 // the snake is painted at every frame.
 import browser
 import ./picture/backdrop
-import ./picture/camera { Camera, first_angle }
+import ./picture/camera { Angle, Camera, first_angle }
 import ./picture/ink
 import ./picture/pose { Pose }
 import ./picture/scene
@@ -12,15 +12,17 @@ import ./play
 // A swing has about a third of its way left to go after this many milliseconds.
 const swing_time = 95.0
 
-pub var angle = first_angle(play.game.board.cavity)
+pub var angle = first_angle(play.board.cavity)
+
+pub fn turn(yaw: F64, pitch: F64) {
+  @angle = Angle { yaw: @angle.yaw + yaw, pitch: (@angle.pitch + pitch).clamp(0.25, 0.65) }
+}
 
 fn size_of(canvas: HTMLCanvasElement) -> (F64, F64) {
   (F64(canvas.client_width), F64(canvas.client_height))
 }
 
-fn camera_for(size: (F64, F64)) -> Camera {
-  Camera.fit(play.game.board.cavity, @angle, size.0, size.1)
-}
+fn camera_for(size: (F64, F64)) -> Camera { Camera.fit(play.board.cavity, @angle, size.0, size.1) }
 
 // The page's height also changes with what's on it, so this can't just wait for a resize.
 fn paint_backdrop(canvas: HTMLCanvasElement) {
@@ -37,7 +39,7 @@ fn paint_walls(canvas: HTMLCanvasElement) {
     walls.draw(
       ink.fresh_pen(canvas) else return,
       camera_for(size),
-      play.game.board.cavity,
+      play.board.cavity,
       play.cleft.hue(),
     )
     while size_of(canvas) == size and @angle == seen_from { _ = await Window.next_frame() }
@@ -45,20 +47,20 @@ fn paint_walls(canvas: HTMLCanvasElement) {
 }
 
 fn paint_snake(canvas: HTMLCanvasElement) {
-  var pose = Pose(play.game.board)
+  var pose = Pose(play.board)
   var last_frame = await Window.next_frame()
   loop {
     now = await Window.next_frame()
     is_still = Window.matches_media("(prefers-reduced-motion: reduce)")
     pose.approach(
-      play.game.board,
+      play.board,
       if is_still { 1.0 } else { 1.0 - ((last_frame - now) / swing_time).exp() },
     )
     last_frame = now
     time = if is_still { 0.0 } else { now / 1000.0 }
     pen = ink.fresh_pen(canvas) else return
     scene.draw_snowfall(pen, size_of(canvas).0, time)
-    scene.draw(pen, camera_for(size_of(canvas)), play.game.board, pose, time)
+    scene.draw(pen, camera_for(size_of(canvas)), play.board, play.sealed, pose, time)
   }
 }
 

@@ -4,10 +4,14 @@ import ../rules/cavity { Cavity }
 import ./space { Vector, center_of }
 
 // The surface of the snow is this many pixels from the top of the page.
-pub const ground = 170.0
+pub const ground = 200.0
 
 const margin = 30.0
-const largest_cell = 112.0
+const largest_cell = 130.0
+
+// On a wide page, style.css puts a panel over each side of the canvas.
+const wide_page = 980.0
+const panel_widths = (330.0, 250.0)
 
 // A place on the canvas, in CSS pixels.
 pub data Point { x: F64, y: F64 }
@@ -25,7 +29,7 @@ pub fn Angle.ahead(self) -> Vector { Vector { x: -@yaw.sin(), y: @yaw.cos() } }
 // The first view of a cavity has its mouth at the back, so that its floors hang clear of the snow.
 pub fn first_angle(hollow: Cavity) -> Angle {
   offset = center_of(hollow.mouth) - middle_of(hollow)
-  corners = List.filled_by(4, quarter => Angle { yaw: 0.5 + F64(quarter) * pi / 2.0 })
+  corners = List.filled_by(4, quarter => Angle { yaw: 0.58 + F64(quarter) * pi / 2.0 })
   corners.max_by(angle => angle.ahead().dot(offset)) else never
 }
 
@@ -41,9 +45,15 @@ pub fn Camera.fit(hollow: Cavity, angle: Angle, width: F64, height: F64) -> Came
   opening = center_of(hollow.mouth) - Vector { z: 0.5 }
   lowest = hollow.cells.map(cell => cell.z).min() else never
   drop = F64(hollow.mouth.z - lowest) * level + reach(hollow, opening) * rise
-  widest = (width / 2.0 - margin) / reach(hollow, middle)
+  (left_panel, right_panel) = if width > wide_page { panel_widths } else { (0.0, 0.0) }
+  half_room = (width - left_panel - right_panel) / 2.0
+  widest = (half_room - margin / 2.0) / reach(hollow, middle)
   scale = min(widest, (height - ground - margin) / drop).clamp(1.0, largest_cell)
-  origin = Point { x: width / 2.0 - middle.dot(right) * scale, y: ground + opening.dot(up) * scale }
+  origin = Point {
+    x: left_panel + half_room - middle.dot(right) * scale,
+    y: ground + opening.dot(up) * scale,
+  }
+
   Camera { right, up, toward_viewer: right.cross(up), scale, origin }
 }
 

@@ -5,7 +5,7 @@ import ../rules/board { Board }
 import ../rules/grid { Cell, Direction }
 import ./camera { Camera, Point }
 import ./ink { Pen, at }
-import ./space { center_of, face_of }
+import ./space { center_of, face_of, unit }
 
 // A ring marks where the next run would end, for one of the ways in which it fits.
 pub data Ring { direction: Direction, center: Point }
@@ -18,13 +18,14 @@ pub fn rings(board: Board, camera: Camera) -> List<Ring> {
 }
 
 pub fn draw_rings(pen: Pen, camera: Camera, board: Board, time: F64) {
-  tip = camera.project(center_of(board.tip()))
   for ring in rings(board, camera) {
     if ring.direction != board.heading() {
-      ink.dotted_line(pen, [tip, ring.center], "#ffe282", 3.0)
+      for cell in board.run_toward(ring.direction) {
+        draw_ghost(pen, camera, cell, 0.5, "255 226 130")
+      }
     }
 
-    radius = camera.scale * (0.16 + 0.012 * (time * 4.0).sin())
+    radius = camera.scale * (0.13 + 0.01 * (time * 4.0).sin())
     ink.glow(pen, ring.center, radius * 2.4, "255 226 130", 0.35)
     pen.begin_path()
     pen.arc(ring.center.x, ring.center.y, radius, 0, tau)
@@ -44,11 +45,32 @@ pub fn draw_specks(pen: Pen, camera: Camera, board: Board) {
   }
 }
 
-// The mouth is above the rock and has no walls, so a dashed frame stands for it.
+// The mouth is above the rock and has no walls, so a ghost of the head stands for it.
 pub fn draw_mouth(pen: Pen, camera: Camera, mouth: Cell) {
-  top = face_of(mouth, :up).corners().map(corner => camera.project(corner))
-  drop = camera.project(center_of(mouth.step(:down))) - camera.project(center_of(mouth))
-  for i, corner in top {
-    ink.dotted_line(pen, [corner + drop, corner, top[(i + 1) % 4]], "#a9bbe6", 2.0)
+  draw_ghost(pen, camera, mouth, 0.88, "170 200 255")
+}
+
+// A glassy cube, in a cell where a real one could go.
+fn draw_ghost(pen: Pen, camera: Camera, cell: Cell, size: F64, rgb: Str) {
+  center = center_of(cell)
+  for side in Direction.all {
+    if camera.nearness(unit(side)) < 0.0 { continue }
+    corners = face_of(cell, side).corners().map(it => camera.project(center + (it - center) * size))
+    ink.polygon(pen, corners, "rgb({rgb} / {0.08 + 0.2 * ink.light_on(camera, unit(side))})")
+    pen.close_path()
+    ink.stroke(pen, "rgb({rgb} / 0.55)", 1.2)
+  }
+}
+
+// A pocket is often behind the body that sealed it, so draw these crosses over the snake.
+pub fn draw_sealed(pen: Pen, camera: Camera, sealed: [Cell]) {
+  arm = camera.scale * 0.055
+  for cell in sealed {
+    center = camera.project(center_of(cell))
+    ink.glow(pen, center, camera.scale * 0.5, "255 95 184", 0.55)
+    ink.disc(pen, center, arm * 2.6, "#ff5fb8")
+    for slant in [at(arm, arm), at(arm, -arm)] {
+      ink.line(pen, [center - slant, center + slant], "#3d0a28", arm * 0.7)
+    }
   }
 }

@@ -48,12 +48,12 @@ fn size_of(board: Board, cube: Int) -> F64 {
   if cube == 0 { return 0.58 }
   if cube <= board.pivot() { return 0.72 }
   if cube <= board.pivot() + board.run_size() { return 0.56 }
-  if cube == board.snake.links.size { 0.5 } else { 0.27 }
+  if cube == board.snake.links.size { 0.46 } else { 0.23 }
 }
 
 fn span_after(board: Board, cube: Int) -> F64 {
   if cube < board.pivot() + board.run_size() { return 1.0 }
-  (size_of(board, cube) + size_of(board, cube + 1)) / 2.0 + 0.06
+  (size_of(board, cube) + size_of(board, cube + 1)) / 2.0 + 0.08
 }
 
 pub fn Pose.blocks(self, board: Board) -> List<Block> {

@@ -1,6 +1,7 @@
 // Puts one frame together, from the back to the front.
 import browser
 import ../rules/board { Board }
+import ../rules/grid { Cell }
 import ./camera { Camera, ground }
 import ./head { Mood }
 import ./ink { Pen, at, noise }
@@ -9,10 +10,10 @@ import ./pose { Pose }
 import ./wood
 
 // `time` is in seconds, and only moves the decorations.
-pub fn draw(pen: Pen, camera: Camera, board: Board, pose: Pose, time: F64) {
+pub fn draw(pen: Pen, camera: Camera, board: Board, sealed: [Cell], pose: Pose, time: F64) {
   mood: Mood = if board.is_won() {
     :asleep
-  } else if board.openings().is_empty() {
+  } else if board.openings().is_empty() or not sealed.is_empty() {
     :worried
   } else {
     :awake
@@ -21,6 +22,7 @@ pub fn draw(pen: Pen, camera: Camera, board: Board, pose: Pose, time: F64) {
   if mood != :asleep { marks.draw_mouth(pen, camera, board.cavity.mouth) }
   marks.draw_specks(pen, camera, board)
   wood.draw(pen, camera, board, pose.blocks(board), mood, time)
+  marks.draw_sealed(pen, camera, sealed)
   marks.draw_rings(pen, camera, board, time)
 }
 

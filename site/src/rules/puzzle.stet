@@ -11,14 +11,18 @@ const tail = Cell { x: 0, y: 0, z: 0 }
 // isn't on top.
 pub fn set_up(solved: Snake) -> Game? {
   hollow = try Cavity.around(solved.cells(tail))
-  Game.of(try Board.start(hollow, coiled(solved), tail))
+  var trial = try Board.start(hollow, solved, tail)
+
+  // The first loose run starts somewhere that it fits, which may or may not be right.
+  trial.point(try trial.openings().first())
+  Game.of(try Board.start(hollow, coiled(trial.snake, beyond: trial.pivot()), tail))
 }
 
-// Twists a snake into a loose coil, so that it stays in sight as it swings. The coil depends only
-// on the chain and its first link, so it gives nothing away.
-fn coiled(solved: Snake) -> Snake {
-  var coil = copy solved
-  for elbow in 1..coil.links.size {
+// Twists the later elbows so that the snake rears up. The shape that it gets depends only on the
+// chain, so it gives nothing away.
+fn coiled(shape: Snake, beyond: Int) -> Snake {
+  var coil = copy shape
+  for elbow in beyond + 1..coil.links.size {
     if not coil.is_elbow(elbow) { continue }
     var twists = List<Snake>()
     for _ in 0..4 {

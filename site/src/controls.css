@@ -1,0 +1,19 @@
+.controls { display: grid; gap: 10px; outline: none }
+
+/* Every message has room, so the buttons never move under the pointer. */
+.message {
+  display: flex;
+  align-items: center;
+  min-height: 4.6em;
+  margin: 0;
+  padding: 4px 12px;
+  border-radius: var(--radius);
+  background: #ffffff0d;
+  line-height: 1.3;
+}
+.message.stuck { background: #5c1f45; color: #ffdcf0 }
+.message.won { background: #4d3a14; color: #ffe9b8 }
+
+.moves { display: grid; grid-template-columns: repeat(3, 1fr); gap: 6px }
+.moves button { flex-direction: column; gap: 3px; height: 56px; padding: 0; font-size: 0.82rem; touch-action: manipulation }
+.moves :global(svg) { width: 20px; height: 20px }

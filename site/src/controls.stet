@@ -1,0 +1,109 @@
+// The buttons and keys that play the game, and the message that says how it's going.
+import icons { Icon }
+import widgets/shortcuts { Command }
+import ./play
+import ./rules/outlook { Outlook }
+import ./stage
+
+pub type Action =
+  | twist_left
+  | twist_right
+  | settle
+  | step_back
+  | rewind
+  | hint
+  | look_left
+  | look_right
+
+pub const commands: List<Command<Action>> = [
+  Command { id: :twist_left, label: "Twist left", keys: "left" },
+  Command { id: :twist_right, label: "Twist right", keys: "right" },
+  Command { id: :settle, label: "Settle", keys: "up" },
+  Command { id: :step_back, label: "Step back", keys: "down" },
+  Command { id: :rewind, label: "Rewind", keys: "r" },
+  Command { id: :hint, label: "Hint", keys: "h" },
+  Command { id: :look_left, label: "Look from the left", keys: "a" },
+  Command { id: :look_right, label: "Look from the right", keys: "d" },
+]
+
+fn is_possible(choice: Action) -> Bool {
+  match choice {
+    :twist_left | :twist_right | :hint => play.outlook != :won
+    :settle => play.board.heading() is some(heading) and play.board.openings().has(heading)
+    :step_back | :rewind => play.outlook != :won and play.board.previous_elbow() is not none
+    :look_left | :look_right => true
+  }
+}
+
+pub fn perform(choice: Action) {
+  if not is_possible(choice) { return }
+  match choice {
+    :twist_left => play.make(:twist_back)
+    :twist_right => play.make(:twist)
+    :settle => play.make(:settle)
+    :step_back => play.step_back()
+    :rewind => play.make(:rewind)
+    :hint => play.make(:hint)
+    :look_left => stage.turn(-0.13, 0.0)
+    :look_right => stage.turn(0.13, 0.0)
+  }
+}
+
+fn describe(outlook: Outlook) -> Text {
+  match outlook {
+    :won => "Snug until spring! There's a cube in every cell."
+    :sealed(cells) => "The body has sealed off {cells.with_noun("empty cell", "empty cells")}. Step back, or rewind."
+    :dead_end => "Dead end: the next run fits nowhere. Step back, or rewind."
+    :blocked(:rock) => "This run hits the rock. Twist the elbow, or pick a golden ring."
+    :blocked(:body) => "This run hits the snake's own body. Twist the elbow, or pick a golden ring."
+    :fits => "This run fits. Settle it, or twist to try another way."
+  }
+}
+
+pub view Controls() {
+  <section class="controls" aria-label="Moves" tabindex="-1">
+    <p
+      role="status"
+      class="message"
+      class.stuck={play.outlook.is_stuck()}
+      class.won={play.outlook == :won}
+    >
+      {play.remark else describe(play.outlook)}
+    </p>
+    <div class="moves">
+      <MoveButton choice={:twist_left} tip="Swing the loose cubes a quarter turn (←)">
+        <Icon name={icons.rotate_ccw}/>
+      </MoveButton>
+      <MoveButton
+        choice={:settle}
+        tip="Lay this run in the cleft (↑)"
+        class.primary={not play.outlook.is_stuck()}
+      >
+        <Icon name={icons.check}/>
+      </MoveButton>
+      <MoveButton choice={:twist_right} tip="Swing the loose cubes a quarter turn (→)">
+        <Icon name={icons.rotate_cw}/>
+      </MoveButton>
+      <MoveButton choice={:step_back} tip="Loosen the last run (↓)">
+        <Icon name={icons.undo_2}/>
+      </MoveButton>
+      <MoveButton
+        choice={:rewind}
+        tip="Go back to the last twist on a solution (R)"
+        class.primary={play.outlook.is_stuck()}
+      >
+        <Icon name={icons.rewind}/>
+      </MoveButton>
+      <MoveButton choice={:hint} tip="Twist this elbow the right way (H)">
+        <Icon name={icons.lightbulb}/>
+      </MoveButton>
+    </div>
+  </section>
+}
+
+view MoveButton(choice: Action, tip: Str, children: view(), ...button) {
+  <button disabled={not is_possible(choice)} data-tip={tip} on.click={perform(choice)} ...>
+    children()
+    {commands.first_where(command => command.id == choice)?.label else ""}
+  </button>
+}

@@ -1,0 +1,22 @@
+// Steps and questions that the page tests share.
+import test_tabs { BrowserTab, css, open_tab }
+
+// The Nook has two floors of four cells, a throat and a mouth. After its tail, the runs go south,
+// east and up to a fork. Going east from there wins, and going north and then east seals the
+// throat.
+pub const to_the_fork = "up left up right right up"
+pub const fork_to_the_win = "up right right up right right up up"
+pub const fork_to_a_pocket = "right up up"
+
+// Drawing is what takes the time in these tests, so this tab has few frames.
+pub fn open_game() -> BrowserTab {
+  tab = open_tab("/")
+  tab.set_frame_rate(4)
+  tab
+}
+
+pub fn message(tab: BrowserTab) -> Text { tab.texts(css(".message")).join("") }
+
+pub fn press_all(tab: BrowserTab, keys: Str) {
+  for key in keys.split(' ') { tab.press(key) }
+}
