@@ -21,7 +21,8 @@ canvas { position: absolute; inset: 0; width: 100%; height: 100% }
   grid-template: 236px 1fr / 1fr 330px minmax(0, 780px) 250px 1fr;
   min-height: max(100dvh, 620px);
 }
-.stage { position: relative; grid-area: 1 / 1 / -1 / -1 }
+.stage { position: relative; grid-area: 1 / 1 / -1 / -1; cursor: grab; touch-action: pan-y; user-select: none }
+.stage.on-ring { cursor: pointer }
 
 .masthead { position: relative; grid-area: 1 / 2 / 2 / 5; align-self: start; padding: 20px; pointer-events: none }
 .masthead h1 { margin: 0; color: #fff4dc; font-size: 2rem; font-weight: 600 }

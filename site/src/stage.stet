@@ -1,13 +1,16 @@
 // The picture, in three layers. The backdrop and the walls are painted only when they change, and
 // the snake is painted at every frame.
 import browser
+import extra/gestures
 import ./picture/backdrop
 import ./picture/camera { Angle, Camera, first_angle }
 import ./picture/ink
+import ./picture/marks
 import ./picture/pose { Pose }
 import ./picture/scene
 import ./picture/walls
 import ./play
+import ./rules/grid { Direction }
 
 // A swing has about a third of its way left to go after this many milliseconds.
 const swing_time = 95.0
@@ -64,10 +67,44 @@ fn paint_snake(canvas: HTMLCanvasElement) {
   }
 }
 
+fn ring_under(event: PointerEvent) -> Direction? {
+  marks.ring_near(ink.at(event.x, event.y), play.board, camera_for((event.width, event.height)))
+}
+
 // Give this a key, so that it starts afresh for each cleft.
 pub view Stage() {
+  var pointers = gestures.Pointers()
+  var hovered: Direction? = none
+
+  // Dragging turns the view, and a pointer that comes to a ring tries that twist.
+  fn move(event: PointerEvent) {
+    if @pointers.move(event) is some(motion) { turn(-motion.dx * 0.009, motion.dy * 0.004) }
+    if @pointers.count() > 0 { return }
+    ring = ring_under(event)
+    if ring != @hovered and ring != play.board.heading() and ring is some(direction) {
+      play.make(:point(direction))
+    }
+
+    @hovered = ring
+  }
+
+  fn lift(event: PointerEvent) {
+    if @pointers.lift(event) and ring_under(event) is some(direction) {
+      play.make(:point(direction))
+      play.make(:settle)
+      @hovered = none
+    }
+  }
+
   <canvas class="backdrop" aria-hidden="true" on.mount={await paint_backdrop(element)}></canvas>
-  <div class="stage">
+  <div
+    class="stage"
+    class.on-ring={@hovered is not none}
+    on.pointerdown={if event.button == 0 { @pointers.press(event) }}
+    on.pointermove={move(event)}
+    on.pointerup={lift(event)}
+    on.pointercancel={@pointers.cancel(event)}
+  >
     <canvas class="walls" aria-hidden="true" on.mount={await paint_walls(element)}></canvas>
     <canvas
       class="snake"

@@ -45,3 +45,52 @@ test "just the sealed cells are marked" {
   tab.press("down")
   expect color_at(tab, ".snake", spot(0.0, 0.0, 3.12)) != pink
 }
+
+fn point_at(tab: BrowserTab, point: camera.Point) { tab.point_at(css(".stage"), point.x, point.y) }
+
+fn click_at(tab: BrowserTab, point: camera.Point) {
+  point_at(tab, point)
+  tab.pointer_down()
+  tab.pointer_up()
+}
+
+test "clicking the rings wins, even if each is clicked twice" {
+  tab = open_game()
+  for cell in Cleft.level(:nook).new_game().solutions[0].settled[2..] {
+    for _ in 0..2 { click_at(tab, spot(F64(cell.x), F64(cell.y), F64(cell.z))) }
+  }
+
+  expect message(tab).starts_with("Snug until spring!")
+}
+
+test "hovering over a ring twists to it, but doesn't settle" {
+  tab = open_game()
+  tab.press("right")
+  expect tab.is_disabled("Settle")
+  point_at(tab, spot(-1.0, -1.0, 0.0))
+  expect not tab.is_disabled("Settle") and tab.is_disabled("Step back")
+}
+
+test "dragging turns the view, and settles nothing even if it ends on a ring" {
+  tab = open_game()
+  (ring, far_wall) = (spot(-1.0, -1.0, 0.0), spot(1.3, 0.5, 1.0))
+  before = color_at(tab, ".walls", far_wall)
+  point_at(tab, ring)
+  tab.pointer_down()
+  point_at(tab, ring + ink.at(120.0, 0.0))
+  expect color_at(tab, ".walls", far_wall) != before
+  point_at(tab, ring)
+  tab.pointer_up()
+  expect color_at(tab, ".walls", far_wall) == before and tab.is_disabled("Step back")
+}
+
+test "an interrupted touch settles nothing, and the next tap works" {
+  tab = open_game()
+  ring = spot(-1.0, -1.0, 0.0)
+  tab.finger_down(css(".stage"), ring.x, ring.y)
+  tab.cancel_touch()
+  expect tab.is_disabled("Step back")
+  tab.finger_down(css(".stage"), ring.x, ring.y)
+  tab.finger_up()
+  expect not tab.is_disabled("Step back")
+}

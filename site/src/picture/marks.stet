@@ -8,13 +8,20 @@ import ./ink { Pen, at }
 import ./space { center_of, face_of, unit }
 
 // A ring marks where the next run would end, for one of the ways in which it fits.
-pub data Ring { direction: Direction, center: Point }
+data Ring { direction: Direction, center: Point }
 
-pub fn rings(board: Board, camera: Camera) -> List<Ring> {
+fn rings(board: Board, camera: Camera) -> List<Ring> {
   board.openings().map(direction => {
     end = board.run_toward(direction).last() else never
     Ring { direction, center: camera.project(center_of(end)) }
   })
+}
+
+// The direction of the nearest ring, if one is close enough to pick. A finger needs some 24 pixels.
+pub fn ring_near(point: Point, board: Board, camera: Camera) -> Direction? {
+  close = rings(board, camera)
+    .filter(ring => ring.center.distance_to(point) <= max(camera.scale * 0.34, 24.0))
+  close.min_by(ring => ring.center.distance_to(point))?.direction
 }
 
 pub fn draw_rings(pen: Pen, camera: Camera, board: Board, time: F64) {
