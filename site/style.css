@@ -41,7 +41,16 @@ canvas { position: absolute; inset: 0; width: 100%; height: 100% }
 }
 .panel.left { grid-area: 2 / 2; margin-left: 20px }
 .panel.right { grid-area: 2 / 4; margin-right: 20px }
-.panel h2 { margin: 0; font-size: 1.25rem }
+.panel h2 { margin: 0; font: 600 1.45rem var(--font-heading) }
+
+.caption {
+  display: flex;
+  justify-content: space-between;
+  margin: 0 0 6px;
+  color: var(--muted-foreground);
+  font-size: 0.82rem;
+  font-weight: 500;
+}
 
 @media (max-width: 1000px) {
   .game { grid-template: clamp(480px, 100dvh - 250px, 800px) auto 1fr / minmax(0, 1fr) }

@@ -1,6 +1,8 @@
 import widgets/shortcuts
 import widgets/tooltips
+import ./chain { Chain }
 import ./controls { Controls }
+import ./floors { Floors }
 import ./play
 import ./stage { Stage }
 
@@ -21,7 +23,9 @@ view Page() {
     <div class="panel left">
       <h2>{play.cleft.title()}</h2>
       <Controls/>
+      <Chain/>
     </div>
+    <div class="panel right"><Floors/></div>
     <tooltips.Tooltips delay={700ms}/>
   </main>
 }

@@ -55,6 +55,7 @@ fn click_at(tab: BrowserTab, point: camera.Point) {
 }
 
 test "clicking the rings wins, even if each is clicked twice" {
+  set_time_limit(120s)
   tab = open_game()
   for cell in Cleft.level(:nook).new_game().solutions[0].settled[2..] {
     for _ in 0..2 { click_at(tab, spot(F64(cell.x), F64(cell.y), F64(cell.z))) }

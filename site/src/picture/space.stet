@@ -12,6 +12,8 @@ pub fn unit(direction: Direction) -> Vector {
 
 pub fn Vector.dot(self, other: Vector) -> F64 { @x * other.x + @y * other.y + @z * other.z }
 
+pub fn Vector.length(self) -> F64 { @dot(self).sqrt() }
+
 pub fn Vector.cross(self, other: Vector) -> Vector {
   Vector {
     x: @y * other.z - @z * other.y,

@@ -39,6 +39,21 @@ pub fn Snake.run_end(self, cube: Int) -> Int {
   @links.size
 }
 
+// A straight stretch, which swings on the cube `from`. Only the tail's run counts that cube as its
+// own.
+pub data Run { from: Int, size: Int }
+
+pub fn Snake.runs(self) -> List<Run> {
+  var runs = List<Run>(), from = 0
+  while from < @links.size {
+    end = @run_end(from)
+    runs.push(Run { from, size: if from == 0 { end + 1 } else { end - from } })
+    from = end
+  }
+
+  runs
+}
+
 // Where every cube is, if the tail is at `tail`.
 pub fn Snake.cells(self, tail: Cell) -> List<Cell> {
   var cells: List<Cell> = [tail]

@@ -39,3 +39,5 @@ test "the cubes follow the links from the tail" {
   cells = snake("enu").cells(Cell { x: 5, y: 0, z: 0 })
   expect cells.map(cell => (cell.x, cell.y, cell.z)) == [(5, 0, 0), (6, 0, 0), (6, 1, 0), (6, 1, 1)]
 }
+
+expect snake("eenuuu").runs().map(run => (run.from, run.size)) == [(0, 3), (2, 1), (3, 3)]

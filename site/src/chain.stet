@@ -1,0 +1,28 @@
+// The snake laid out run by run, so that the player can see what's coming.
+import ./play
+
+pub view Chain() {
+  <section aria-label="The snake's runs">
+    <h3 class="caption">
+      <span>"Runs, tail to head"</span>
+      <span class="tally">"{play.board.settled.size} of {play.board.cavity.cells.size} cells"</span>
+    </h3>
+    <div class="runs" tabindex="-1">
+      for number, run in play.board.snake.runs() key number {
+        is_settled = run.from < play.board.pivot()
+        can_loosen = is_settled and number > 0 and play.outlook != :won
+        <button
+          class="plain run"
+          class.settled={is_settled}
+          aria-current={if run.from == play.board.pivot() { "step" } else { "false" }}
+          aria-label="Run {number + 1}, of {run.size.with_noun("cube", "cubes")}"
+          data-tip={if can_loosen { "Go back and twist this run again" } else { none }}
+          disabled={not can_loosen}
+          on.click={play.make(:loosen_to(run.from))}
+        >
+          for _ in 0..run.size { <i></i> }
+        </button>
+      }
+    </div>
+  </section>
+}

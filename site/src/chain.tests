@@ -1,0 +1,16 @@
+import test_tabs { css }
+import ./player { fork_to_a_pocket, open_game, press_all, to_the_fork }
+
+with test_tabs
+
+test "the chain shows how far the snake is in, and a settled run can be gone back to" {
+  tab = open_game()
+  expect tab.count(css(".run")) == 8 and tab.count(css(".run:last-child i")) == 2
+  expect tab.texts(css(".tally")) == ["2 of 10 cells"]
+  press_all(tab, "{to_the_fork} {fork_to_a_pocket}")
+  expect tab.texts(css(".tally")) == ["7 of 10 cells"] and tab.count(css(".run.settled i")) == 7
+  expect tab.is_disabled("Run 1, of 2 cubes") and tab.is_disabled("Run 8, of 2 cubes")
+  tab.click("Run 3, of 1 cube")
+  expect tab.texts(css(".tally")) == ["3 of 10 cells"]
+  expect tab.attribute("Run 3, of 1 cube", "aria-current") == "step"
+}
