@@ -16,7 +16,7 @@ table Content | class: Literal {
 }
 
 live middle = middle_of(play.board.cavity)
-live radius = max(reach(play.board.cavity, @middle), 2.9)
+live radius = max(reach(play.board.cavity, @middle), 2.3)
 live heights = Set.of(play.board.cavity.cells.map(cell => cell.z)).keys().sorted()
 
 fn content_of(cell: Cell) -> Content {
@@ -49,7 +49,7 @@ pub view Floors() {
 
 view Floor(z: Int) {
   live cells = play.board.cavity.cells.keys().filter(cell => cell.z == z)
-  live empty_count = @cells.count(cell => content_of(cell) != :filled)
+  live open_count = @cells.count(cell => content_of(cell) is :empty | :trying)
   live sealed_count = play.sealed.count(cell => cell.z == z)
 
   // The picture is high enough for this floor at any angle, so the list keeps still as it turns.
@@ -71,7 +71,7 @@ view Floor(z: Int) {
       <Body z={z}/>
     </svg>
     <p class="count">
-      if @empty_count == 0 { "full" } else { "{@empty_count} empty" }
+      if @open_count > 0 { "{@open_count} open" } else if @sealed_count == 0 { "full" }
       if @sealed_count > 0 { " " <strong>"{@sealed_count} sealed"</strong> }
     </p>
   </li>

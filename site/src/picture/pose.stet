@@ -45,9 +45,9 @@ fn Pose.catch_twist(edit self, wanted: Snake, elbow: Int) {
 // swings, and it hides little of the cavity.
 fn size_of(board: Board, cube: Int) -> F64 {
   if board.is_won() { return 0.88 }
-  if cube == 0 { return 0.58 }
-  if cube <= board.pivot() { return 0.72 }
-  if cube <= board.pivot() + board.run_size() { return 0.56 }
+  if cube == 0 { return 0.5 }
+  if cube <= board.pivot() { return 0.66 }
+  if cube <= board.pivot() + board.run_size() { return 0.54 }
   if cube == board.snake.links.size { 0.46 } else { 0.23 }
 }
 

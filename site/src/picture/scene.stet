@@ -2,11 +2,12 @@
 import browser
 import ../rules/board { Board }
 import ../rules/grid { Cell }
-import ./camera { Camera, ground }
+import ./camera { Camera, ground, middle_of }
 import ./head { Mood }
 import ./ink { Pen, at, noise }
 import ./marks
 import ./pose { Pose }
+import ./space { Vector }
 import ./wood
 
 // `time` is in seconds, and only moves the decorations.
@@ -19,11 +20,29 @@ pub fn draw(pen: Pen, camera: Camera, board: Board, sealed: [Cell], pose: Pose, 
     :awake
   }
 
-  if mood != :asleep { marks.draw_mouth(pen, camera, board.cavity.mouth) }
+  if mood == :asleep {
+    draw_warmth(pen, camera, board, time)
+  } else {
+    marks.draw_mouth(pen, camera, board.cavity.mouth)
+  }
+
   marks.draw_specks(pen, camera, board)
   wood.draw(pen, camera, board, pose.blocks(board), mood, time)
   marks.draw_sealed(pen, camera, sealed)
   marks.draw_rings(pen, camera, board, time)
+}
+
+// The rock glows in time with the sleeping snake's breath.
+fn draw_warmth(pen: Pen, camera: Camera, board: Board, time: F64) {
+  height = F64(board.cavity.mouth.z)
+  heart = camera.project(middle_of(board.cavity) + Vector { z: height / 2.0 - 0.8 })
+  ink.glow(
+    pen,
+    heart,
+    camera.scale * (2.4 + height * 0.4),
+    "255 165 70",
+    0.6 + 0.12 * (time * 1.4).sin(),
+  )
 }
 
 pub fn draw_snowfall(pen: Pen, width: F64, time: F64) {

@@ -53,7 +53,7 @@ fn draw_string(pen: Pen, camera: Camera, from: Block, to: Block) {
     camera.project(from.center + link * (from.size / 2.0)),
     camera.project(to.center - link * (to.size / 2.0)),
   ]
-  width = camera.scale * 0.5 * min(from.size, to.size).powi(2)
+  width = camera.scale * 0.42 * min(from.size, to.size).powi(2)
   ink.line(pen, ends, "#3d2412", width + 2.0)
   ink.line(pen, ends, "#c99a62", width)
 }
