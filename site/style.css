@@ -24,7 +24,19 @@ canvas { position: absolute; inset: 0; width: 100%; height: 100% }
 .stage { position: relative; grid-area: 1 / 1 / -1 / -1; cursor: grab; touch-action: pan-y; user-select: none }
 .stage.on-ring { cursor: pointer }
 
-.masthead { position: relative; grid-area: 1 / 2 / 2 / 5; align-self: start; padding: 20px; pointer-events: none }
+.masthead {
+  position: relative;
+  display: flex;
+  grid-area: 1 / 2 / 2 / 5;
+  align-items: start;
+  align-self: start;
+  justify-content: space-between;
+  padding: 20px;
+  pointer-events: none;
+}
+.masthead nav { display: flex; gap: 6px; pointer-events: auto }
+.masthead button { border: 1px solid #ffffff24; background: #0d101980 }
+.masthead button:hover { background: #0d1019 }
 .masthead h1 { margin: 0; color: #fff4dc; font-size: 2rem; font-weight: 600 }
 .masthead p { margin: 2px 0 0; color: #dcdcf5 }
 
@@ -41,7 +53,9 @@ canvas { position: absolute; inset: 0; width: 100%; height: 100% }
 }
 .panel.left { grid-area: 2 / 2; margin-left: 20px }
 .panel.right { grid-area: 2 / 4; margin-right: 20px }
-.panel h2 { margin: 0; font: 600 1.45rem var(--font-heading) }
+.panel header { flex-wrap: nowrap }
+
+h2 { margin: 0; font: 600 1.3rem var(--font-heading) }
 
 .caption {
   display: flex;

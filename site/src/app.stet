@@ -1,12 +1,15 @@
+import icons { Icon }
 import widgets/shortcuts
 import widgets/tooltips
 import ./chain { Chain }
+import ./chooser { Chooser }
 import ./controls { Controls }
 import ./floors { Floors }
 import ./play
 import ./stage { Stage }
 
 var keys = shortcuts.Listener()
+var is_choosing = false
 
 view Page() {
   <main
@@ -15,17 +18,26 @@ view Page() {
       if @keys.press(event, controls.commands) is some(choice) { controls.perform(choice) }
     }
   >
-    <Stage/>
+    <Stage key={play.cleft}/>
     <header class="masthead">
-      <h1>"Snake in the Chimney"</h1>
-      <p>"Fill every cell, and leave its head poking out."</p>
+      <hgroup>
+        <h1>"Snake in the Chimney"</h1>
+        <p>"Fill every cell, and leave its head poking out."</p>
+      </hgroup>
+      <nav>
+        <button on.click={@is_choosing = true}><Icon name={icons.mountain_snow}/>"Clefts"</button>
+      </nav>
     </header>
     <div class="panel left">
-      <h2>{play.cleft.title()}</h2>
+      <header class="row">
+        <h2>{play.cleft.title()}</h2>
+        <button class="ghost small end" on.click={play.start_over()}>"Start over"</button>
+      </header>
       <Controls/>
       <Chain/>
     </div>
     <div class="panel right"><Floors/></div>
+    if @is_choosing { <Chooser on.close={@is_choosing = false}/> }
     <tooltips.Tooltips delay={700ms}/>
   </main>
 }

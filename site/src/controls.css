@@ -17,3 +17,6 @@
 .moves { display: grid; grid-template-columns: repeat(3, 1fr); gap: 6px }
 .moves button { flex-direction: column; gap: 3px; height: 56px; padding: 0; font-size: 0.82rem; touch-action: manipulation }
 .moves :global(svg) { width: 20px; height: 20px }
+
+.victory { display: grid; align-content: end; gap: 12px; height: 118px; text-align: center }
+.victory button { height: 52px; font-size: 1.05rem }

@@ -70,35 +70,47 @@ pub view Controls() {
     >
       {play.remark else describe(play.outlook)}
     </p>
-    <div class="moves">
-      <MoveButton choice={:twist_left} tip="Swing the loose cubes a quarter turn (←)">
-        <Icon name={icons.rotate_ccw}/>
-      </MoveButton>
-      <MoveButton
-        choice={:settle}
-        tip="Lay this run in the cleft (↑)"
-        class.primary={not play.outlook.is_stuck()}
-      >
-        <Icon name={icons.check}/>
-      </MoveButton>
-      <MoveButton choice={:twist_right} tip="Swing the loose cubes a quarter turn (→)">
-        <Icon name={icons.rotate_cw}/>
-      </MoveButton>
-      <MoveButton choice={:step_back} tip="Loosen the last run (↓)">
-        <Icon name={icons.undo_2}/>
-      </MoveButton>
-      <MoveButton
-        choice={:rewind}
-        tip="Go back to the last twist on a solution (R)"
-        class.primary={play.outlook.is_stuck()}
-      >
-        <Icon name={icons.rewind}/>
-      </MoveButton>
-      <MoveButton choice={:hint} tip="Twist this elbow the right way (H)">
-        <Icon name={icons.lightbulb}/>
-      </MoveButton>
-    </div>
+    if play.outlook == :won { <Victory/> } else { <Moves/> }
   </section>
+}
+
+view Victory() {
+  <div class="victory">
+    <button class="primary" autofocus on.click={play.open_next()}>
+      "Next cleft"<Icon name={icons.arrow_right}/>
+    </button>
+  </div>
+}
+
+view Moves() {
+  <div class="moves">
+    <MoveButton choice={:twist_left} tip="Swing the loose cubes a quarter turn (←)">
+      <Icon name={icons.rotate_ccw}/>
+    </MoveButton>
+    <MoveButton
+      choice={:settle}
+      tip="Lay this run in the cleft (↑)"
+      class.primary={not play.outlook.is_stuck()}
+    >
+      <Icon name={icons.check}/>
+    </MoveButton>
+    <MoveButton choice={:twist_right} tip="Swing the loose cubes a quarter turn (→)">
+      <Icon name={icons.rotate_cw}/>
+    </MoveButton>
+    <MoveButton choice={:step_back} tip="Loosen the last run (↓)">
+      <Icon name={icons.undo_2}/>
+    </MoveButton>
+    <MoveButton
+      choice={:rewind}
+      tip="Go back to the last twist on a solution (R)"
+      class.primary={play.outlook.is_stuck()}
+    >
+      <Icon name={icons.rewind}/>
+    </MoveButton>
+    <MoveButton choice={:hint} tip="Twist this elbow the right way (H)">
+      <Icon name={icons.lightbulb}/>
+    </MoveButton>
+  </div>
 }
 
 view MoveButton(choice: Action, tip: Str, children: view(), ...button) {

@@ -1,5 +1,5 @@
 // The game that's on the screen.
-import ./rules/clefts { Cleft }
+import ./rules/clefts { Cleft, Level, Roominess }
 import ./rules/game { Move }
 import ./rules/outlook { Outlook }
 import ./rules/pockets
@@ -13,6 +13,27 @@ pub live sealed = pockets.sealed_cells(@board)
 
 // An answer to the last move, such as what a rewind did. The next move clears it.
 pub var remark: Text? = none
+
+pub fn open(chosen: Cleft) {
+  @cleft = chosen
+  start_over()
+}
+
+pub fn start_over() {
+  @game = @cleft.new_game()
+  @remark = none
+}
+
+// After the last level, the clefts are wild.
+pub fn open_next() {
+  open(match @cleft {
+    :level(level) if Level.all.get(Int(level) + 1) is some(next) => :level(next)
+    :level(_) => random_cleft(:roomy)
+    :wild(roominess, _) => random_cleft(roominess)
+  })
+}
+
+pub fn random_cleft(roominess: Roominess) -> Cleft { :wild(roominess, u32(Random.below(1 << 32))) }
 
 pub fn make(move: Move) {
   settled_before = @board.settled.size

@@ -20,3 +20,12 @@ pub fn message(tab: BrowserTab) -> Text { tab.texts(css(".message")).join("") }
 pub fn press_all(tab: BrowserTab, keys: Str) {
   for key in keys.split(' ') { tab.press(key) }
 }
+
+pub fn title(tab: BrowserTab) -> Text { tab.texts(css(".panel h2")).join("") }
+
+pub fn tally(tab: BrowserTab) -> Text { tab.texts(css(".tally")).join("") }
+
+pub fn choose(tab: BrowserTab, level: Str) {
+  tab.click("Clefts")
+  tab.click(css(".level strong", text: level))
+}

@@ -17,6 +17,12 @@ const swing_time = 95.0
 
 pub var angle = first_angle(play.board.cavity)
 
+task face_each_cleft {
+  restart on play.cleft
+
+  @angle = first_angle(play.board.cavity)
+}
+
 pub fn turn(yaw: F64, pitch: F64) {
   @angle = Angle { yaw: @angle.yaw + yaw, pitch: (@angle.pitch + pitch).clamp(0.25, 0.65) }
 }

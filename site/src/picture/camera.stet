@@ -26,6 +26,8 @@ pub fn Angle.right(self) -> Vector { Vector { x: @yaw.cos(), y: @yaw.sin() } }
 
 pub fn Angle.ahead(self) -> Vector { Vector { x: -@yaw.sin(), y: @yaw.cos() } }
 
+fn Angle.up(self) -> Vector { @ahead() * @pitch.sin() + Vector { z: @pitch.cos() } }
+
 // The first view of a cavity has its mouth at the back, so that its floors hang clear of the snow.
 pub fn first_angle(hollow: Cavity) -> Angle {
   offset = center_of(hollow.mouth) - middle_of(hollow)
@@ -39,8 +41,7 @@ pub data Camera { right: Vector, up: Vector, toward_viewer: Vector, scale: F64, 
 // Puts the mouth on the snow, at a scale that fits the canvas however the view is turned.
 pub fn Camera.fit(hollow: Cavity, angle: Angle, width: F64, height: F64) -> Camera {
   (rise, level) = (angle.pitch.sin(), angle.pitch.cos())
-  right = angle.right()
-  up = angle.ahead() * rise + Vector { z: level }
+  (right, up) = (angle.right(), angle.up())
   middle = middle_of(hollow)
   opening = center_of(hollow.mouth) - Vector { z: 0.5 }
   lowest = hollow.cells.map(cell => cell.z).min() else never
@@ -52,6 +53,20 @@ pub fn Camera.fit(hollow: Cavity, angle: Angle, width: F64, height: F64) -> Came
   origin = Point {
     x: left_panel + half_room - middle.dot(right) * scale,
     y: ground + opening.dot(up) * scale,
+  }
+
+  Camera { right, up, toward_viewer: right.cross(up), scale, origin }
+}
+
+// Fills a small canvas with the cavity, leaving no room for the sky.
+pub fn Camera.centered(hollow: Cavity, angle: Angle, width: F64, height: F64) -> Camera {
+  (right, up) = (angle.right(), angle.up())
+  top = F64(hollow.mouth.z)
+  middle = middle_of(hollow) + Vector { z: top / 2.0 - 0.2 }
+  scale = min(width / 2.0 / reach(hollow, middle), height / (top + 2.8))
+  origin = Point {
+    x: width / 2.0 - middle.dot(right) * scale,
+    y: height / 2.0 + middle.dot(up) * scale,
   }
 
   Camera { right, up, toward_viewer: right.cross(up), scale, origin }

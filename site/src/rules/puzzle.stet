@@ -7,10 +7,12 @@ import ./snake { Snake }
 
 const tail = Cell { x: 0, y: 0, z: 0 }
 
+pub fn cavity_of(solved: Snake) -> Cavity? { Cavity.around(solved.cells(tail)) }
+
 // The cavity is the cells that `solved` fills. Returns none if it crosses itself, or if its head
 // isn't on top.
 pub fn set_up(solved: Snake) -> Game? {
-  hollow = try Cavity.around(solved.cells(tail))
+  hollow = try cavity_of(solved)
   var trial = try Board.start(hollow, solved, tail)
 
   // The first loose run starts somewhere that it fits, which may or may not be right.

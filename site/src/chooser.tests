@@ -1,0 +1,48 @@
+import test_tabs { css, wait }
+import ./player {
+  choose, fork_to_the_win, message, open_game, press_all, tally, title, to_the_fork,
+}
+
+with test_tabs
+
+test "a chosen cleft replaces the one on the screen, whether it's larger or smaller" {
+  tab = open_game()
+  choose(tab, "The Great Chimney")
+  expect title(tab) == "The Great Chimney" and tally(tab) == "2 of 43 cells"
+  tab.press("h")
+  choose(tab, "Vole's Larder")
+  wait(1s)
+  expect tally(tab) == "2 of 13 cells" and message(tab).starts_with("This run fits.")
+}
+
+test "keys don't reach the game through the list, and closing it changes nothing" {
+  tab = open_game()
+  tab.click("Clefts")
+  press_all(tab, "up escape")
+  expect tab.count(css("dialog")) == 0 and tally(tab) == "2 of 10 cells"
+}
+
+test "a win leads on to the next cleft" {
+  tab = open_game()
+  press_all(tab, "{to_the_fork} {fork_to_the_win}")
+  tab.click("Next cleft")
+  tab.press("up")
+  expect title(tab) == "Vole's Larder" and tally(tab) == "4 of 13 cells"
+}
+
+test "starting over leaves just the tail" {
+  tab = open_game()
+  press_all(tab, to_the_fork)
+  tab.click("Start over")
+  expect tally(tab) == "2 of 10 cells"
+}
+
+test "a wild cleft can be won, and leads to another" {
+  set_time_limit(120s)
+  tab = open_game()
+  tab.click("Clefts")
+  tab.click("Snug")
+  for _ in 0..12 { press_all(tab, "h up") }
+  tab.click("Next cleft")
+  expect title(tab) == "A snug wild cleft" and tab.is_disabled("Step back")
+}
