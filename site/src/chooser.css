@@ -6,3 +6,4 @@
 .level.current { box-shadow: inset 0 0 0 2px var(--primary) }
 .level canvas { position: static; width: 120px; height: 128px }
 .level small { color: var(--muted-foreground) }
+.level .star { color: var(--gold) }

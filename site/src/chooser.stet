@@ -40,23 +40,30 @@ pub view Chooser(on.close) {
 view LevelCard(level: Level, on.choose) {
   live hollow = puzzle.cavity_of(Cleft.level(level).solved()) else panic("a level has no mouth")
 
+  live medal = play.medal(level)
+
   fn paint(canvas: HTMLCanvasElement) {
     // The canvas has no size until the dialog has opened.
     _ = await Window.next_frame()
     pen = ink.fresh_pen(canvas) else return
+    (hue, saturation) = if @medal is none { (level.hue, 18.0) } else { (33.0, 56.0) }
     thumbnail.draw(
       pen,
       @hollow,
       F64(canvas.client_width),
       F64(canvas.client_height),
-      level.hue,
-      18.0,
+      hue,
+      saturation,
     )
   }
 
   <button class="plain level" class.current={play.cleft == :level(level)} on.click={on.choose()}>
     <canvas aria-hidden="true" on.mount={await paint(element)}></canvas>
     <strong>{level.title}</strong>
-    <small>"{@hollow.cells.size} cubes"</small>
+    match @medal {
+      none => <small>"{@hollow.cells.size} cubes"</small>
+      some(:finished) => <small>"Filled"</small>
+      some(:unaided) => <small class="star">"★ Filled unaided"</small>
+    }
   </button>
 }

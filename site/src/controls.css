@@ -20,3 +20,5 @@
 
 .victory { display: grid; align-content: end; gap: 12px; height: 118px; text-align: center }
 .victory button { height: 52px; font-size: 1.05rem }
+.victory p { margin: 0 }
+.star { color: var(--gold); font: 600 1.25rem/2 var(--font-heading) }

@@ -76,6 +76,11 @@ pub view Controls() {
 
 view Victory() {
   <div class="victory">
+    if play.was_helped {
+      <p class="muted">"Win without a hint or a rewind to earn a star."</p>
+    } else {
+      <p class="star">"★ No hints, no rewinds"</p>
+    }
     <button class="primary" autofocus on.click={play.open_next()}>
       "Next cleft"<Icon name={icons.arrow_right}/>
     </button>

@@ -1,11 +1,16 @@
-// The game that's on the screen.
+// The game that's on the screen, and the progress that's saved.
+import storage
 import ./rules/clefts { Cleft, Level, Roominess }
 import ./rules/game { Move }
 import ./rules/outlook { Outlook }
 import ./rules/pockets
+import ./rules/progress { Attempt, Medal, Progress }
 
-pub var cleft = Cleft.level(:nook)
-pub var game = @cleft.new_game()
+live saved = storage.slot("progress", Progress())
+
+pub var cleft = @saved.value.latest().cleft
+pub var game = @saved.value.latest().resume()
+pub var was_helped = @saved.value.latest().was_helped
 
 pub live board = @game.board
 pub live outlook = Outlook.of(@board)
@@ -14,14 +19,24 @@ pub live sealed = pockets.sealed_cells(@board)
 // An answer to the last move, such as what a rewind did. The next move clears it.
 pub var remark: Text? = none
 
-pub fn open(chosen: Cleft) {
-  @cleft = chosen
-  start_over()
+pub fn medal(level: Level) -> Medal? { @saved.value.medal(level) }
+
+pub fn open(chosen: Cleft) { resume(@saved.value.attempt_at(chosen)) }
+
+pub fn start_over() { resume(Attempt { cleft: @cleft }) }
+
+fn resume(attempt: Attempt) {
+  @cleft = attempt.cleft
+  @game = attempt.resume()
+  @was_helped = attempt.was_helped
+  @remark = none
+  save()
 }
 
-pub fn start_over() {
-  @game = @cleft.new_game()
-  @remark = none
+fn save() {
+  attempt = Attempt { cleft: @cleft, moves: @board.moves(), was_helped: @was_helped }
+  is_won = @board.is_won()
+  @saved.change(it => it.record(attempt, is_won))
 }
 
 // After the last level, the clefts are wild.
@@ -39,6 +54,9 @@ pub fn make(move: Move) {
   settled_before = @board.settled.size
   @game.play(move)
   @remark = remark_on(move, loosened: settled_before - @board.settled.size)
+  is_help = move is :hint | :rewind
+  if is_help { @was_helped = true }
+  if is_help or @board.settled.size != settled_before { save() }
 }
 
 pub fn step_back() {

@@ -114,6 +114,11 @@ pub fn Board.settle(edit self) -> Bool {
   true
 }
 
+// The direction of each settled run after the tail's.
+pub fn Board.moves(self) -> List<Direction> {
+  @snake.runs().filter(run => 0 < run.from < @pivot()).map(run => @snake.links[run.from])
+}
+
 // The elbow that was settled last. It's none while only the tail's run is in place.
 pub fn Board.previous_elbow(self) -> Int? {
   for cube in reverse 1..@pivot() {

@@ -1,0 +1,54 @@
+import test_tabs { BrowserTab, css }
+import ./player { choose, fork_to_the_win, open_game, press_all, tally, title, to_the_fork }
+
+with test_tabs
+
+// What the list of clefts says under the first two.
+fn captions(tab: BrowserTab) -> List<Text> {
+  tab.click("Clefts")
+  texts = tab.texts(css(".level small"))
+  tab.click("Close")
+  texts[..2]
+}
+
+test "each cleft is as it was left, even after a reload" {
+  tab = open_game()
+  press_all(tab, to_the_fork)
+  choose(tab, "Vole's Larder")
+  tab.press("up")
+  tab.reload()
+  expect title(tab) == "Vole's Larder" and tally(tab) == "4 of 13 cells"
+  choose(tab, "The Nook")
+  expect tally(tab) == "5 of 10 cells"
+}
+
+test "a win with help earns no star, even after a reload, but a fresh one without help does" {
+  set_time_limit(120s)
+  tab = open_game()
+  press_all(tab, "{to_the_fork} {each("h", "r")} {fork_to_the_win}")
+  tab.reload()
+  expect tab.is_visible("Win without a hint or a rewind to earn a star.")
+  expect captions(tab) == ["Filled", "13 cubes"]
+  tab.click("Start over")
+  press_all(tab, "{to_the_fork} {fork_to_the_win}")
+  expect captions(tab) == ["★ Filled unaided", "13 cubes"]
+}
+
+test "two tabs that take turns keep each other's progress" {
+  (first, second) = (open_game(), open_game())
+  choose(second, "Vole's Larder")
+  press_all(first, to_the_fork)
+  second.press("up")
+  press_all(first, fork_to_the_win)
+  expect captions(second) == ["★ Filled unaided", "13 cubes"]
+  choose(first, "Vole's Larder")
+  expect tally(first) == "4 of 13 cells"
+}
+
+test "progress that can't be read gives a new game" {
+  tab = open_game()
+  tab.press("up")
+  tab.store(:local, "progress", "nonsense")
+  tab.reload()
+  expect tally(tab) == "2 of 10 cells"
+}

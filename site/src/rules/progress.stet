@@ -1,0 +1,52 @@
+// What's kept between visits.
+import json { Json }
+import ./clefts { Cleft, Level }
+import ./game { Game }
+import ./grid { Direction }
+
+// `moves` has the direction of each run that the player has settled. Only moves are saved, and they
+// are played again to resume, so nothing in storage can put a game in a state that breaks its
+// rules.
+pub data Attempt { cleft: Cleft, moves: List<Direction> = [], was_helped: Bool = false }
+
+pub type Medal = finished | unaided
+
+// The attempt that was played last is at the end of `attempts`.
+pub type Progress { attempts: List<Attempt> = [], medals: Map<Level, Medal> = Map() }
+pub Progress is Json
+
+pub fn Attempt.resume(self) -> Game {
+  var resumed = @cleft.new_game()
+  for direction in @moves {
+    if not resumed.board.openings().has(direction) { break }
+    resumed.play(:point(direction))
+    resumed.play(:settle)
+  }
+
+  resumed
+}
+
+pub fn Progress.new() -> Progress { Progress {} }
+
+pub fn Progress.latest(self) -> Attempt { @attempts.last() else Attempt { cleft: :level(:nook) } }
+
+pub fn Progress.attempt_at(self, cleft: Cleft) -> Attempt {
+  @attempts.first_where(attempt => attempt.cleft == cleft) else Attempt { cleft }
+}
+
+pub fn Progress.medal(self, level: Level) -> Medal? { @medals.get(level) }
+
+// Each level keeps one attempt. There's no way back to a wild cleft, so it's dropped once it's
+// left.
+pub fn Progress.record(edit self, attempt: Attempt, is_won: Bool) {
+  // A medal is never lost or made worse.
+  claim every level, medal in old @medals {
+    @medals.get(level) == medal or @medals.get(level) == :unaided
+  }
+
+  @attempts.retain(other => other.cleft != attempt.cleft and other.cleft is :level(_))
+  @attempts.push(attempt)
+  if is_won and attempt.cleft is :level(level) and @medal(level) != :unaided {
+    @medals[level] = if attempt.was_helped { :finished } else { :unaided }
+  }
+}
