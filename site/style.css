@@ -57,6 +57,15 @@ canvas { position: absolute; inset: 0; width: 100%; height: 100% }
 
 h2 { margin: 0; font: 600 1.3rem var(--font-heading) }
 
+.nudge {
+  position: relative;
+  grid-area: 2 / 3;
+  place-self: end center;
+  margin: 0 0 8px;
+  color: var(--muted-foreground);
+  pointer-events: none;
+}
+
 .caption {
   display: flex;
   justify-content: space-between;
@@ -71,7 +80,7 @@ h2 { margin: 0; font: 600 1.3rem var(--font-heading) }
   .stage, .masthead { grid-area: 1 / 1 }
   .masthead { padding: 12px }
   .masthead h1 { font-size: 1.15rem }
-  .masthead p { display: none }
+  .masthead p, .nudge { display: none }
   .panel.left, .panel.right { grid-area: auto / 1; width: min(100% - 16px, 560px); margin: 0 auto 8px; padding: 12px }
 }
 

@@ -5,11 +5,13 @@ import ./chain { Chain }
 import ./chooser { Chooser }
 import ./controls { Controls }
 import ./floors { Floors }
+import ./help { Help }
 import ./play
 import ./stage { Stage }
 
 var keys = shortcuts.Listener()
 var is_choosing = false
+var shows_help = false
 
 view Page() {
   <main
@@ -26,6 +28,14 @@ view Page() {
       </hgroup>
       <nav>
         <button on.click={@is_choosing = true}><Icon name={icons.mountain_snow}/>"Clefts"</button>
+        <button
+          class="icon"
+          aria-label="How to play"
+          data-tip="How to play"
+          on.click={@shows_help = true}
+        >
+          <Icon name={icons.circle_question_mark}/>
+        </button>
       </nav>
     </header>
     <div class="panel left">
@@ -38,6 +48,10 @@ view Page() {
     </div>
     <div class="panel right"><Floors/></div>
     if @is_choosing { <Chooser on.close={@is_choosing = false}/> }
+    if @shows_help { <Help on.close={@shows_help = false}/> }
+    if play.outlook != :won {
+      <p class="nudge">"Click a golden ring to settle there. Drag to look round."</p>
+    }
     <tooltips.Tooltips delay={700ms}/>
   </main>
 }

@@ -1,4 +1,4 @@
-import test_tabs
+import test_tabs { css }
 import ./player { fork_to_a_pocket, fork_to_the_win, message, open_game, press_all, to_the_fork }
 
 with test_tabs
@@ -48,4 +48,12 @@ test "a hint says when the snake has gone astray, and otherwise leads to a win" 
   expect message(tab) == "No solution goes on from here. Step back, or rewind."
   press_all(tab, "down h up h up h up h up")
   expect message(tab).starts_with("Snug until spring!")
+}
+
+test "the help lists every key" {
+  tab = open_game()
+  tab.click("How to play")
+  expect tab.count(css("dl.shortcuts dt")) == 8
+  tab.click("Close")
+  expect tab.count(css("dialog")) == 0
 }
