@@ -7,6 +7,7 @@ import ./controls { Controls }
 import ./floors { Floors }
 import ./help { Help }
 import ./play
+import ./sound
 import ./stage { Stage }
 
 var keys = shortcuts.Listener()
@@ -35,6 +36,15 @@ view Page() {
           on.click={@shows_help = true}
         >
           <Icon name={icons.circle_question_mark}/>
+        </button>
+        <button
+          class="icon"
+          aria-label="Sound"
+          aria-pressed={sound.is_on}
+          data-tip="Sound"
+          on.click={sound.toggle()}
+        >
+          <Icon name={if sound.is_on { icons.volume_2 } else { icons.volume_x }}/>
         </button>
       </nav>
     </header>

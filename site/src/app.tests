@@ -57,3 +57,11 @@ test "the help lists every key" {
   tab.click("Close")
   expect tab.count(css("dialog")) == 0
 }
+
+test "the sound stays off after a reload" {
+  tab = open_game()
+  expect tab.attribute("Sound", "aria-pressed") == "true"
+  tab.click("Sound")
+  tab.reload()
+  expect tab.attribute("Sound", "aria-pressed") == "false"
+}

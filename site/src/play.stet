@@ -5,6 +5,8 @@ import ./rules/game { Move }
 import ./rules/outlook { Outlook }
 import ./rules/pockets
 import ./rules/progress { Attempt, Medal, Progress }
+import ./sound { Effect }
+import ./rules/grid
 
 live saved = storage.slot("progress", Progress())
 
@@ -53,10 +55,19 @@ pub fn random_cleft(roominess: Roominess) -> Cleft { :wild(roominess, u32(Random
 pub fn make(move: Move) {
   settled_before = @board.settled.size
   @game.play(move)
-  @remark = remark_on(move, loosened: settled_before - @board.settled.size)
+  loosened = settled_before - @board.settled.size
+  @remark = remark_on(move, loosened)
   is_help = move is :hint | :rewind
   if is_help { @was_helped = true }
-  if is_help or @board.settled.size != settled_before { save() }
+  if is_help or loosened != 0 { save() }
+  sound.play(effect_of(loosened))
+}
+
+// Twists in silence, since a hover can come before the click that lets a page make sound.
+pub fn aim(direction: grid.Direction) {
+  if @board.heading() == direction { return }
+  @game.play(:point(direction))
+  @remark = none
 }
 
 pub fn step_back() {
@@ -71,4 +82,12 @@ fn remark_on(move: Move, loosened: Int) -> Text? {
     :hint => "This twist is on a solution. Settle it."
     else => none
   }
+}
+
+fn effect_of(loosened: Int) -> Effect {
+  if loosened == 0 { return :twist }
+  if loosened > 0 { return :loosen }
+  if @outlook == :won { return :win }
+  if @outlook.is_stuck() { return :stuck }
+  :settle(F64(@board.settled.size) / F64(@board.snake.cube_count()))
 }

@@ -87,16 +87,14 @@ pub view Stage() {
     if @pointers.move(event) is some(motion) { turn(-motion.dx * 0.009, motion.dy * 0.004) }
     if @pointers.count() > 0 { return }
     ring = ring_under(event)
-    if ring != @hovered and ring != play.board.heading() and ring is some(direction) {
-      play.make(:point(direction))
-    }
+    if ring != @hovered and ring is some(direction) { play.aim(direction) }
 
     @hovered = ring
   }
 
   fn lift(event: PointerEvent) {
     if @pointers.lift(event) and ring_under(event) is some(direction) {
-      play.make(:point(direction))
+      play.aim(direction)
       play.make(:settle)
       @hovered = none
     }
