@@ -78,6 +78,7 @@ h2 { margin: 0; font: 600 1.3rem var(--font-heading) }
 @media (max-width: 1000px) {
   .game { grid-template: clamp(480px, 100dvh - 250px, 800px) auto 1fr / minmax(0, 1fr) }
   .stage, .masthead { grid-area: 1 / 1 }
+  .stage { mask-image: linear-gradient(to top, transparent, black 28px) }
   .masthead { padding: 12px }
   .masthead h1 { font-size: 1.15rem }
   .masthead p, .nudge { display: none }
@@ -86,6 +87,6 @@ h2 { margin: 0; font: 600 1.3rem var(--font-heading) }
 
 /* A phone's snake is small, so it needs less sky. */
 @media (max-width: 480px) {
-  .game { margin-top: -50px }
-  .masthead { margin-top: 50px }
+  .game { margin-top: -30px }
+  .masthead { margin-top: 30px }
 }

@@ -1,5 +1,7 @@
 import test_tabs { css }
-import ./player { fork_to_a_pocket, fork_to_the_win, message, open_game, press_all, to_the_fork }
+import ./player {
+  choose, fork_to_a_pocket, fork_to_the_win, message, open_game, press_all, to_the_fork,
+}
 
 with test_tabs
 
@@ -64,4 +66,13 @@ test "the sound stays off after a reload" {
   tab.click("Sound")
   tab.reload()
   expect tab.attribute("Sound", "aria-pressed") == "false"
+}
+
+test "on a phone, the moves are in sight and nothing sticks out" {
+  tab = open_game()
+  tab.resize(360, 740)
+  choose(tab, "The Great Chimney")
+  expect not tab.overflows_horizontally(css("html"))
+  box = tab.bounding_box("Hint")
+  expect box.y + box.height <= 740.0
 }

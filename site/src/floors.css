@@ -1,5 +1,5 @@
 ol { display: grid; gap: 2px; margin: 0; padding: 0; list-style: none }
-li { display: grid; grid-template-columns: 138px 56px; gap: 4px; align-items: center; justify-content: center; margin: 0 }
+li { display: grid; grid-template-columns: 134px 54px; gap: 10px; align-items: center; justify-content: center; margin: 0 }
 svg { display: block; width: 100%; overflow: visible }
 
 polygon { stroke: #12151f; stroke-width: 0.06; stroke-linejoin: round }

@@ -48,7 +48,7 @@ pub fn Camera.fit(hollow: Cavity, angle: Angle, width: F64, height: F64) -> Came
   drop = F64(hollow.mouth.z - lowest) * level + reach(hollow, opening) * rise
   (left_panel, right_panel) = if width > wide_page { panel_widths } else { (0.0, 0.0) }
   half_room = (width - left_panel - right_panel) / 2.0
-  widest = (half_room - margin / 2.0) / reach(hollow, middle)
+  widest = (half_room - margin / 2.0) / max(reach(hollow, middle), 2.3)
   scale = min(widest, (height - ground - margin) / drop).clamp(1.0, largest_cell)
   origin = Point {
     x: left_panel + half_room - middle.dot(right) * scale,
@@ -61,14 +61,12 @@ pub fn Camera.fit(hollow: Cavity, angle: Angle, width: F64, height: F64) -> Came
 // Fills a small canvas with the cavity, leaving no room for the sky.
 pub fn Camera.centered(hollow: Cavity, angle: Angle, width: F64, height: F64) -> Camera {
   (right, up) = (angle.right(), angle.up())
-  top = F64(hollow.mouth.z)
-  middle = middle_of(hollow) + Vector { z: top / 2.0 - 0.2 }
-  scale = min(width / 2.0 / reach(hollow, middle), height / (top + 2.8))
-  origin = Point {
-    x: width / 2.0 - middle.dot(right) * scale,
-    y: height / 2.0 + middle.dot(up) * scale,
-  }
-
+  middle = middle_of(hollow)
+  heights = hollow.cells.map(cell => center_of(cell).dot(up))
+  (bottom, top) = (heights.min() else never, heights.max() else never)
+  scale = min(width / 2.0 / reach(hollow, middle), height / (top - bottom + 2.0))
+  origin =
+    Point { x: width - 2.0 * middle.dot(right) * scale, y: height + (bottom + top) * scale } / 2.0
   Camera { right, up, toward_viewer: right.cross(up), scale, origin }
 }
 

@@ -42,6 +42,19 @@ pub fn draw_rings(pen: Pen, camera: Camera, board: Board, time: F64) {
   }
 }
 
+// Outlines the run that's being twisted, so that it shows even from behind the body or inside it.
+pub fn draw_run(pen: Pen, camera: Camera, board: Board) {
+  for cell in board.run_toward(board.heading() else return) {
+    draw_ghost(
+      pen,
+      camera,
+      cell,
+      0.54,
+      if board.obstacle_at(cell) is none { "170 240 120" } else { "255 80 70" },
+    )
+  }
+}
+
 // Puts a speck of light in each empty cell.
 pub fn draw_specks(pen: Pen, camera: Camera, board: Board) {
   for cell in board.cavity.cells {

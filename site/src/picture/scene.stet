@@ -28,6 +28,7 @@ pub fn draw(pen: Pen, camera: Camera, board: Board, sealed: [Cell], pose: Pose, 
 
   marks.draw_specks(pen, camera, board)
   wood.draw(pen, camera, board, pose.blocks(board), mood, time)
+  marks.draw_run(pen, camera, board)
   marks.draw_sealed(pen, camera, sealed)
   marks.draw_rings(pen, camera, board, time)
 }

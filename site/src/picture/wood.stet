@@ -11,6 +11,8 @@ import ./space { Square, Vector }
 table Wood | hue: F64 | saturation: F64 | lightness: F64 {
   maple    | 36.0     | 58.0            | 71.0
   walnut   | 24.0     | 50.0            | 43.0
+  birch    | 60.0     | 30.0            | 84.0
+  willow   | 125.0    | 24.0            | 58.0
   fitting  | 96.0     | 48.0            | 60.0
   blocked  | 4.0      | 72.0            | 58.0
 }
@@ -44,7 +46,14 @@ fn wood_of(board: Board, cube: Int) -> Wood {
     return if board.obstacle_at(cell) is none { :fitting } else { :blocked }
   }
 
-  if cube % 2 == board.snake.links.size % 2 { :maple } else { :walnut }
+  // Light and dark alternate from the head, and the loose cubes are paler than the settled ones.
+  from_head = board.snake.links.size - cube
+  is_light = from_head % 2 == 0
+  if cube > board.pivot() and from_head > 0 {
+    return if is_light { :birch } else { :willow }
+  }
+
+  if is_light { :maple } else { :walnut }
 }
 
 fn draw_string(pen: Pen, camera: Camera, from: Block, to: Block) {

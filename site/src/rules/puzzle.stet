@@ -44,6 +44,7 @@ fn untidiness(shape: Snake, elbow: Int) -> (Int, Int, Int) {
   end = shape.run_end(elbow)
   cells = shape.cells(tail)
   crossings = end + 1 - Set.of(cells[..end + 1]).size
-  reach = cells[end].x.pow(2) + cells[end].y.pow(2) + (cells[end].z - 8).pow(2)
+  reach =
+    cells[end].x.pow(2) + cells[end].y.pow(2) + (cells[end].z - max(shape.links.size / 2, 8)).pow(2)
   (crossings, reach, Int(shape.links[elbow]))
 }
