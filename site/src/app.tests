@@ -76,3 +76,8 @@ test "on a phone, the moves are in sight and nothing sticks out" {
   box = tab.bounding_box("Hint")
   expect box.y + box.height <= 740.0
 }
+
+test "random clicks and reloads break nothing" {
+  set_time_limit(120s)
+  open_game().run_random_steps(40)
+}

@@ -6,7 +6,7 @@ import ./rules/outlook { Outlook }
 import ./rules/pockets
 import ./rules/progress { Attempt, Medal, Progress }
 import ./sound { Effect }
-import ./rules/grid
+import ./rules/grid { Direction }
 
 live saved = storage.slot("progress", Progress())
 
@@ -23,7 +23,9 @@ pub var remark: Text? = none
 
 pub fn medal(level: Level) -> Medal? { @saved.value.medal(level) }
 
-pub fn open(chosen: Cleft) { resume(@saved.value.attempt_at(chosen)) }
+pub fn open(chosen: Cleft) {
+  if chosen != @cleft { resume(@saved.value.attempt_at(chosen)) }
+}
 
 pub fn start_over() { resume(Attempt { cleft: @cleft }) }
 
@@ -64,7 +66,7 @@ pub fn make(move: Move) {
 }
 
 // Twists in silence, since a hover can come before the click that lets a page make sound.
-pub fn aim(direction: grid.Direction) {
+pub fn aim(direction: Direction) {
   if @board.heading() == direction { return }
   @game.play(:point(direction))
   @remark = none

@@ -52,3 +52,11 @@ test "progress that can't be read gives a new game" {
   tab.reload()
   expect tally(tab) == "2 of 10 cells"
 }
+
+test "with nowhere to save, choosing the open cleft doesn't lose the game" {
+  tab = open_game()
+  tab.set_storage_full(true)
+  press_all(tab, to_the_fork)
+  choose(tab, "The Nook")
+  expect tally(tab) == "5 of 10 cells"
+}
