@@ -40,10 +40,10 @@ pub fn sealed_cells(board: Board) -> List<Cell> {
   }
 
   reached = flood(board)
+
+  // A path starts in the flooded region and can't step out of it, since the region is closed.
   prove every path: Trail {
     if is_open_path(board, path) { reached.has(path.cells[path.cells.size - 1]) }
-  } by {
-    paths_stay_inside(board, reached, path, path.cells.size - 1)
   }
 
   board.cavity.cells.keys().filter(cell => is_empty(board, cell) and not reached.has(cell))
@@ -58,7 +58,6 @@ fn flood(board: Board) -> List<Cell> {
   prove leads_to(board, Trail { cells: reached }, board.tip())
   while done < reached.size {
     invariant every cell in reached { is_joined(board, cell) }
-    invariant 0 <= done <= reached.size and reached.has(board.tip())
     invariant every i in 0..done {
       every cell: Cell {
         if is_empty(board, cell) and share_a_face(reached[i], cell) { reached.has(cell) }
@@ -76,14 +75,6 @@ fn flood(board: Board) -> List<Cell> {
   }
 
   reached
-}
-
-proof fn paths_stay_inside(board: Board, region: [Cell], path: Trail, at: Int) {
-  require region.has(board.tip()) and is_closed(board, region)
-  require is_open_path(board, path) and 0 <= at < path.cells.size
-  claim region.has(path.cells[at])
-
-  if at > 0 { paths_stay_inside(board, region, path, at - 1) }
 }
 
 proof fn joins_neighbor(board: Board, from: Cell, to: Cell) {

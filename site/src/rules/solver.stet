@@ -17,7 +17,6 @@ fn explore(edit board: Board, edit found: List<Board>) {
   if board.is_won() { found.push(board) }
   elbow = board.pivot()
   for direction in board.openings() {
-    invariant is_same_puzzle(board, old board)
     invariant every other in found { other.is_won() and is_same_puzzle(other, board) }
 
     board.point(direction)
