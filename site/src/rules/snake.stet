@@ -8,6 +8,9 @@ pub type Joint = straight | elbow | fold
 pub data Snake { links: List<Direction> }
 
 pub fn joint_between(before: Direction, after: Direction) -> Joint {
+  spec cosine = before.dx * after.dx + before.dy * after.dy + before.dz * after.dz
+  claim (result == :straight) == (cosine == 1) and (result == :elbow) == (cosine == 0)
+
   if after == before { :straight } else if after == opposite(before) { :fold } else { :elbow }
 }
 
