@@ -13,3 +13,14 @@ test "each floor counts and colors its own cells, from the top down" {
   expect tab.count(css("li:nth-child(3) polyline")) == 2
     and tab.count(css("li:nth-child(3) circle")) == 1
 }
+
+test "the floors are seen from the same side as the cleft" {
+  tab = open_game()
+
+  // The first run goes south, which is toward the viewer and to the left.
+  (tip, run) = (tab.bounding_box(css("li circle")), tab.bounding_box(css("polygon.trying")))
+  expect run.x + run.width / 2.0 < tip.x and run.y + run.height / 2.0 > tip.y + tip.height
+  press_all(tab, "a a a a a a a a a")
+  (new_tip, new_run) = (tab.bounding_box(css("li circle")), tab.bounding_box(css("polygon.trying")))
+  expect new_run.x + new_run.width / 2.0 > new_tip.x + new_tip.width
+}

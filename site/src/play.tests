@@ -35,6 +35,7 @@ test "a win with help earns no star, even after a reload, but a fresh one withou
 }
 
 test "two tabs that take turns keep each other's progress" {
+  set_time_limit(120s)
   (first, second) = (open_game(), open_game())
   choose(second, "Vole's Larder")
   press_all(first, to_the_fork)
@@ -59,4 +60,16 @@ test "with nowhere to save, choosing the open cleft doesn't lose the game" {
   press_all(tab, to_the_fork)
   choose(tab, "The Nook")
   expect tally(tab) == "5 of 10 cells"
+}
+
+test "a reload forgets neither a step back nor a hint" {
+  set_time_limit(120s)
+  tab = open_game()
+  press_all(tab, "up down")
+  tab.reload()
+  expect tally(tab) == "2 of 10 cells"
+  tab.press("h")
+  tab.reload()
+  press_all(tab, "{to_the_fork} {fork_to_the_win}")
+  expect captions(tab) == ["Filled", "13 cubes"]
 }

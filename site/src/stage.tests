@@ -95,3 +95,11 @@ test "an interrupted touch settles nothing, and the next tap works" {
   tab.finger_up()
   expect not tab.is_disabled("Step back")
 }
+
+test "the near rock is cut away to show the lit floor, and an empty cell has a speck" {
+  tab = open_game()
+  floor = color_at(tab, ".walls", spot(-1.0, -1.0, -0.5))
+  expect floor.g > color_at(tab, ".walls", spot(0.0, 0.5, 2.0)).g + 25
+  expect color_at(tab, ".snake", spot(1.0, 0.0, 1.0))
+    == TestColor { r: 223, g: 243, b: 255, a: 255 }
+}
