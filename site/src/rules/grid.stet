@@ -43,6 +43,15 @@ pub table opposite(direction: Direction) -> Direction {
   :down  => :up
 }
 
+// Whether a quarter turn about `axis` takes `from` to `to`. This is Rodrigues' formula: the part
+// that lies along the axis stays, and the rest becomes the cross product.
+pub spec fn is_quarter_turn(from: Direction, axis: Direction, to: Direction) -> Bool {
+  along = axis.dx * from.dx + axis.dy * from.dy + axis.dz * from.dz
+  to.dx == along * axis.dx + axis.dy * from.dz - axis.dz * from.dy
+    and to.dy == along * axis.dy + axis.dz * from.dx - axis.dx * from.dz
+    and to.dz == along * axis.dz + axis.dx * from.dy - axis.dy * from.dx
+}
+
 // A quarter turn about `axis`, which is clockwise to someone who looks along it.
 pub table turned(direction: Direction, axis: Direction) -> Direction {
   :north | :east  => :up

@@ -1,5 +1,5 @@
 // The chain of cubes, and the one thing that can be done to it: a twist.
-import ./grid { Cell, Direction, opposite, turned }
+import ./grid { Cell, Direction, is_quarter_turn, opposite, turned }
 
 // How the string passes through a cube. No puzzle has a fold, which puts two cubes in one cell.
 pub type Joint = straight | elbow | fold
@@ -69,7 +69,9 @@ pub fn Snake.twist(edit self, pivot: Int) {
   require 0 < pivot < @links.size
   claim is_same_chain(self, old self)
   claim every i in 0..pivot { @links[i] == old @links[i] }
-  claim every i in pivot..@links.size { @links[i] == turned(old @links[i], @links[pivot - 1]) }
+  claim every i in pivot..@links.size {
+    is_quarter_turn(old @links[i], @links[pivot - 1], @links[i])
+  }
 
   axis = @links[pivot - 1]
   for i in pivot..@links.size { @links[i] = turned(@links[i], axis) }
