@@ -16,17 +16,38 @@ pub type Board {
   // None is in the rock, and no two share a cell.
   claim every cell in @settled { @cavity.cells.has(cell) }
   claim @settled.all_distinct(cell => cell)
+  // Every joint is straight or an elbow, and the last settled cube is an elbow or the head.
+  claim not @snake.has_fold()
+  claim @settled.size == @snake.links.size + 1 or @snake.is_elbow(@settled.size - 1)
 
 // What stops a run from settling.
 pub type Obstacle = rock | body
 
-// Wedges the snake's first run in the cavity, for good. Returns none if it doesn't fit.
+// Wedges the snake's first run in the cavity, for good. Returns none if it doesn't fit, or if the
+// snake folds back on itself.
 pub fn Board.start(take cavity: Cavity, take snake: Snake, tail: Cell) -> Board? {
-  first = tail.step(try snake.links.first())
-  if not cavity.cells.has(tail) or not cavity.cells.has(first) { return none }
-  var board = Board { cavity, snake, settled: [tail, first] }
-  if board.has_loose_cubes() and not board.snake.is_elbow(1) and not board.settle() { return none }
-  board
+  claim if result is some(board) {
+    identical(board.cavity, cavity)
+      and board.snake == snake
+      and board.settled[0] == tail
+      and every cube in 1..board.pivot() { not snake.is_elbow(cube) }
+  }
+
+  if snake.links.is_empty() or snake.has_fold() or not cavity.cells.has(tail) { return none }
+  settled = try with_next_run([tail], cavity, snake)
+  Board { cavity, snake, settled }
+}
+
+// Adds the cells of the snake's next run. Returns none if one is in the rock or is taken.
+fn with_next_run(settled: [Cell], cavity: Cavity, snake: Snake) -> List<Cell>? {
+  var grown: List<Cell> = settled
+  for cube in settled.size - 1..snake.run_end(settled.size - 1) {
+    cell = grown[cube].step(snake.links[cube])
+    if not cavity.cells.has(cell) or grown.has(cell) { return none }
+    grown.push(cell)
+  }
+
+  grown
 }
 
 // The number of the last settled cube, which is the elbow that the player is twisting.
@@ -103,14 +124,7 @@ pub fn Board.settle(edit self) -> Bool {
   claim every i, cell in old @settled { @settled[i] == cell }
 
   if not @has_loose_cubes() { return false }
-  var grown = copy @settled
-  for cube in @pivot()..@snake.run_end(@pivot()) {
-    cell = grown[cube].step(@snake.links[cube])
-    if not @cavity.cells.has(cell) or grown.has(cell) { return false }
-    grown.push(cell)
-  }
-
-  @settled = grown
+  @settled = with_next_run(@settled, @cavity, @snake) else return false
   true
 }
 

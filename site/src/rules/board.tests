@@ -8,6 +8,21 @@ test "the tail's run starts settled, and can't be loosened" {
   expect board.settled.size == 3
 }
 
+fn start_in_two_floors(letters: Str, tail_x: Int) -> Board? {
+  shape = Snake.parse(letters) else panic("not a snake")
+  Board.start(board_for(two_floors).cavity, shape, Cell { x: tail_x, y: 0, z: 0 })
+}
+
+test "a snake with no elbow starts all the way in" {
+  board = start_in_two_floors("ee", 0) else panic("it fits")
+  expect board.settled.size == 3 and board.heading() is none and not board.is_won()
+}
+
+test "there's no start for a snake that's in the rock, folds back, or has just one cube" {
+  (letters, tail_x) = each(("een", -1), ("een", 1), ("eensu", 0), ("", 0))
+  expect start_in_two_floors(letters, tail_x) is none
+}
+
 test "a run doesn't settle in the rock" {
   var board = board_for(two_floors)
   board.point(:south)

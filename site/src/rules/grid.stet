@@ -11,6 +11,8 @@ pub table Direction | dx: Int | dy: Int | dz: Int {
   down              | 0       | 0       | -1
 }
 
+pub spec fn cosine(a: Direction, b: Direction) -> Int { a.dx * b.dx + a.dy * b.dy + a.dz * b.dz }
+
 pub spec fn is_step(from: Cell, direction: Direction, to: Cell) -> Bool {
   to.x == from.x + direction.dx and to.y == from.y + direction.dy and to.z == from.z + direction.dz
 }
@@ -46,7 +48,7 @@ pub table opposite(direction: Direction) -> Direction {
 // Whether a quarter turn about `axis` takes `from` to `to`. This is Rodrigues' formula: the part
 // that lies along the axis stays, and the rest becomes the cross product.
 pub spec fn is_quarter_turn(from: Direction, axis: Direction, to: Direction) -> Bool {
-  along = axis.dx * from.dx + axis.dy * from.dy + axis.dz * from.dz
+  along = cosine(axis, from)
   to.dx == along * axis.dx + axis.dy * from.dz - axis.dz * from.dy
     and to.dy == along * axis.dy + axis.dz * from.dx - axis.dx * from.dz
     and to.dz == along * axis.dz + axis.dx * from.dy - axis.dy * from.dx

@@ -1,5 +1,5 @@
 // The chain of cubes, and the one thing that can be done to it: a twist.
-import ./grid { Cell, Direction, is_quarter_turn, opposite, turned }
+import ./grid { Cell, Direction, cosine, is_quarter_turn, opposite, turned }
 
 // How the string passes through a cube. No puzzle has a fold, which puts two cubes in one cell.
 pub type Joint = straight | elbow | fold
@@ -8,8 +8,8 @@ pub type Joint = straight | elbow | fold
 pub data Snake { links: List<Direction> }
 
 pub fn joint_between(before: Direction, after: Direction) -> Joint {
-  spec cosine = before.dx * after.dx + before.dy * after.dy + before.dz * after.dz
-  claim (result == :straight) == (cosine == 1) and (result == :elbow) == (cosine == 0)
+  claim (result == :straight) == (cosine(before, after) == 1)
+  claim (result == :elbow) == (cosine(before, after) == 0)
 
   if after == before { :straight } else if after == opposite(before) { :fold } else { :elbow }
 }
@@ -24,7 +24,20 @@ pub spec fn is_same_chain(a: Snake, b: Snake) -> Bool {
 
 pub fn Snake.cube_count(self) -> Int { @links.size + 1 }
 
+pub fn Snake.has_fold(self) -> Bool {
+  claim result
+    == any cube in 1..@links.size { joint_between(@links[cube - 1], @links[cube]) == :fold }
+
+  for cube in 1..@links.size {
+    if joint_between(@links[cube - 1], @links[cube]) == :fold { return true }
+  }
+
+  false
+}
+
 pub fn Snake.is_elbow(self, cube: Int) -> Bool {
+  claim result == (0 < cube < @links.size and cosine(@links[cube - 1], @links[cube]) == 0)
+
   0 < cube < @links.size and joint_between(@links[cube - 1], @links[cube]) == :elbow
 }
 
