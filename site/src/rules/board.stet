@@ -1,6 +1,6 @@
 // A snake that's partway into a cavity, and the moves that a player has.
 import ./cavity { Cavity }
-import ./grid { Cell, Direction, is_step }
+import ./grid { Cell, Direction, cosine, is_along, is_step }
 import ./snake { Snake, is_same_chain }
 
 // `settled` has the cells of the cubes that are in place, from the tail up. The rest of the snake
@@ -38,11 +38,43 @@ pub fn Board.start(take cavity: Cavity, take snake: Snake, tail: Cell) -> Board?
   Board { cavity, snake, settled }
 }
 
+// What Board claims of its settled cubes.
+spec fn is_laid(cells: [Cell], cavity: Cavity, snake: Snake) -> Bool {
+  cells.size <= snake.links.size + 1
+    and (every i in 1..cells.size { is_step(cells[i - 1], snake.links[i - 1], cells[i]) })
+    and (every cell in cells { cavity.cells.has(cell) })
+    and cells.all_distinct(cell => cell)
+}
+
 // Adds the cells of the snake's next run. Returns none if one is in the rock or is taken.
 fn with_next_run(settled: [Cell], cavity: Cavity, snake: Snake) -> List<Cell>? {
+  proved require 1 <= settled.size <= snake.links.size and not snake.has_fold()
+  proved require is_laid(settled, cavity, snake)
+  spec pivot = settled.size - 1
+  spec way = snake.links[pivot]
+  claim (result is not none)
+    == every steps in 1..=snake.run_end(pivot) - pivot { is_clear(settled, cavity, way, steps) }
+  claim if result is some(longer) {
+    longer.size == snake.run_end(pivot) + 1
+      and settled.is_prefix_of(longer)
+      and is_laid(longer, cavity, snake)
+  }
+
   var grown: List<Cell> = settled
   for cube in settled.size - 1..snake.run_end(settled.size - 1) {
+    invariant grown.size == cube + 1
+      and settled.is_prefix_of(grown)
+      and is_laid(grown, cavity, snake)
+    invariant every i in pivot..cube { snake.links[i] == way }
+    invariant every i in pivot..grown.size { is_along(settled[pivot], way, i - pivot, grown[i]) }
+    invariant every steps in 1..=cube - pivot { is_clear(settled, cavity, way, steps) }
+
     cell = grown[cube].step(snake.links[cube])
+    prove snake.links[cube] == way
+    prove is_along(settled[pivot], way, cube + 1 - pivot, cell)
+    prove grown.has(cell) == settled.has(cell)
+    prove is_clear(settled, cavity, way, cube + 1 - pivot)
+      == (cavity.cells.has(cell) and not settled.has(cell))
     if not cavity.cells.has(cell) or grown.has(cell) { return none }
     grown.push(cell)
   }
@@ -53,7 +85,11 @@ fn with_next_run(settled: [Cell], cavity: Cavity, snake: Snake) -> List<Cell>? {
 // The number of the last settled cube, which is the elbow that the player is twisting.
 pub fn Board.pivot(self) -> Int { @settled.size - 1 }
 
-pub fn Board.tip(self) -> Cell { @settled[@pivot()] }
+pub fn Board.tip(self) -> Cell {
+  claim result == @settled.last()
+
+  @settled[@pivot()]
+}
 
 pub fn Board.has_loose_cubes(self) -> Bool { @pivot() < @snake.links.size }
 
@@ -66,22 +102,61 @@ pub fn Board.heading(self) -> Direction? { @snake.links.get(@pivot()) }
 
 // How many cubes the next run has.
 pub fn Board.run_size(self) -> Int {
+  spec end = @pivot() + result
+  claim result >= 0 and (result > 0) == @has_loose_cubes()
+  claim end == @snake.links.size or @snake.is_elbow(end)
+  claim every cube in @settled.size..end { not @snake.is_elbow(cube) }
+
   if @has_loose_cubes() { @snake.run_end(@pivot()) - @pivot() } else { 0 }
+}
+
+// Whether the elbow can point the next run this way, and each of its cubes would then be in an
+// empty cell of the cavity.
+pub spec fn fits(board: Board, way: Direction) -> Bool {
+  can_bend(board, way)
+    and every steps in 1..=board.run_size() { is_clear(board.settled, board.cavity, way, steps) }
+}
+
+// An elbow is always a right angle.
+pub spec fn can_bend(board: Board, way: Direction) -> Bool {
+  board.settled.size <= board.snake.links.size
+    and cosine(board.snake.links[board.settled.size - 2], way) == 0
+}
+
+// Whether there's an empty cell this many steps from the last settled cube.
+pub spec fn is_clear(settled: [Cell], cavity: Cavity, way: Direction, steps: Int) -> Bool {
+  settled.size > 0 and any cell in cavity.cells {
+    is_along(settled[settled.size - 1], way, steps, cell) and not settled.has(cell)
+  }
 }
 
 // The cells that the next run would take if it pointed this way.
 pub fn Board.run_toward(self, direction: Direction) -> List<Cell> {
+  claim result.size == @run_size()
+  claim every i, cell in result { is_along(@tip(), direction, i + 1, cell) }
+
   Snake { links: List.filled(@run_size(), direction) }.cells(@tip())[1..]
 }
 
 pub fn Board.obstacle_at(self, cell: Cell) -> Obstacle? {
+  claim (result == :rock) == not @cavity.cells.has(cell)
+  claim (result == :body) == @settled.has(cell)
+
   if not @cavity.cells.has(cell) { return :rock }
   if @settled.has(cell) { :body } else { none }
 }
 
 // The first thing that the next run would hit if it pointed this way.
 pub fn Board.obstacle_toward(self, direction: Direction) -> Obstacle? {
-  @run_toward(direction).filter_map(cell => @obstacle_at(cell)).first()
+  claim (result is none)
+    == every steps in 1..=@run_size() { is_clear(@settled, @cavity, direction, steps) }
+
+  run = @run_toward(direction)
+  prove every i, cell in run {
+    is_clear(@settled, @cavity, direction, i + 1) == (@obstacle_at(cell) is none)
+  }
+
+  run.filter_map(cell => @obstacle_at(cell)).first()
 }
 
 pub fn Board.can_point(self, direction: Direction) -> Bool {
@@ -90,6 +165,8 @@ pub fn Board.can_point(self, direction: Direction) -> Bool {
 
 // The ways that the elbow can point in which the next run fits.
 pub fn Board.openings(self) -> List<Direction> {
+  claim every way: Direction { result.has(way) == fits(self, way) }
+
   Direction.all.filter(way => @can_point(way) and @obstacle_toward(way) is none)
 }
 
@@ -114,6 +191,7 @@ pub fn Board.point(edit self, direction: Direction) {
 
 // Settles the next run where it points. Returns false if it doesn't fit.
 pub fn Board.settle(edit self) -> Bool {
+  claim result == (old @heading() is some(way) and fits(old self, way))
   claim @snake == old @snake and identical(@cavity, old @cavity)
   claim if result {
     @settled.size == old @settled.size + old @run_size()

@@ -17,6 +17,13 @@ pub spec fn is_step(from: Cell, direction: Direction, to: Cell) -> Bool {
   to.x == from.x + direction.dx and to.y == from.y + direction.dy and to.z == from.z + direction.dz
 }
 
+// Whether `to` is this many steps from `from`, in a straight line.
+pub spec fn is_along(from: Cell, direction: Direction, steps: Int, to: Cell) -> Bool {
+  to.x == from.x + steps * direction.dx
+    and to.y == from.y + steps * direction.dy
+    and to.z == from.z + steps * direction.dz
+}
+
 pub spec fn share_a_face(a: Cell, b: Cell) -> Bool {
   gap(a.x, b.x) + gap(a.y, b.y) + gap(a.z, b.z) == 1
 }

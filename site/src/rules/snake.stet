@@ -1,5 +1,5 @@
 // The chain of cubes, and the one thing that can be done to it: a twist.
-import ./grid { Cell, Direction, cosine, is_quarter_turn, opposite, turned }
+import ./grid { Cell, Direction, cosine, is_quarter_turn, is_step, opposite, turned }
 
 // How the string passes through a cube. No puzzle has a fold, which puts two cubes in one cell.
 pub type Joint = straight | elbow | fold
@@ -72,6 +72,9 @@ pub fn Snake.runs(self) -> List<Run> {
 
 // Where every cube is, if the tail is at `tail`.
 pub fn Snake.cells(self, tail: Cell) -> List<Cell> {
+  claim result.size == @links.size + 1 and result[0] == tail
+  claim every cube, link in @links { is_step(result[cube], link, result[cube + 1]) }
+
   var cells: List<Cell> = [tail]
   for cube, link in @links { cells.push(cells[cube].step(link)) }
   cells
