@@ -1,7 +1,7 @@
 // A snake that's partway into a cavity, and the moves that a player has.
 import ./cavity { Cavity }
-import ./grid { Cell, Direction, cosine, is_along, is_step }
-import ./snake { Snake, is_same_chain }
+import ./grid { Cell, Direction, cosine, four_turns_go_round, is_along, is_step }
+import ./snake { Snake, is_same_chain, is_twist, is_twisted_by }
 
 // `settled` has the cells of the cubes that are in place, from the tail up. The rest of the snake
 // is loose, and swings through anything. Only this file can change a Board.
@@ -174,16 +174,48 @@ pub fn Board.openings(self) -> List<Direction> {
 pub fn Board.twist(edit self) {
   claim is_same_puzzle(self, old self)
   claim @settled == old @settled
+  claim is_twist(old @snake, @pivot(), @snake) and is_twisted_by(old @snake, @pivot(), 1, @snake)
 
   if @has_loose_cubes() { @snake.twist(@settled.size - 1) }
+}
+
+// Swings the loose cubes by a quarter turn the other way.
+pub fn Board.twist_back(edit self) {
+  claim is_same_puzzle(self, old self)
+  claim @settled == old @settled
+  claim is_twist(@snake, @pivot(), old @snake) and is_twisted_by(old @snake, @pivot(), 3, @snake)
+
+  for count in 0..3 {
+    invariant is_twisted_by(old @snake, @pivot(), count, @snake)
+
+    @twist()
+  }
+
+  spec axis = @snake.links[@pivot() - 1]
+  prove every link in old @snake.links { grid.after_turns(link, axis, 4) == link } by {
+    four_turns_go_round(link, axis, link)
+  }
 }
 
 // Twists until the next run points this way. If it can't, four twists leave it where it was.
 pub fn Board.point(edit self, direction: Direction) {
   claim is_same_puzzle(self, old self)
   claim @settled == old @settled
+  claim if can_bend(old self, direction) { @heading() == direction } else { @snake == old @snake }
+  claim any count in 0..=4 { is_twisted_by(old @snake, @pivot(), count, @snake) }
 
-  for _ in 0..4 {
+  spec axis = @snake.links[@pivot() - 1]
+  prove every link in @snake.links { grid.after_turns(link, axis, 4) == link } by {
+    four_turns_go_round(link, axis, link)
+  }
+
+  proof four_turns_go_round(@heading() else direction, axis, direction)
+  for count in 0..4 {
+    invariant is_twisted_by(old @snake, @pivot(), count, @snake)
+    invariant if old @heading() is some(first) {
+      every fewer in 0..count { grid.after_turns(first, axis, fewer) != direction }
+    }
+
     if @heading() == direction { return }
     @twist()
   }
@@ -213,6 +245,9 @@ pub fn Board.moves(self) -> List<Direction> {
 
 // The elbow that was settled last. It's none while only the tail's run is in place.
 pub fn Board.previous_elbow(self) -> Int? {
+  claim if result is some(elbow) { @snake.is_elbow(elbow) and elbow < @pivot() }
+  claim every cube in (result else 0) + 1..@pivot() { not @snake.is_elbow(cube) }
+
   for cube in reverse 1..@pivot() {
     if @snake.is_elbow(cube) { return cube }
   }

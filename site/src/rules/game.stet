@@ -1,6 +1,7 @@
 // A board together with its solutions, which is what rewinding and hints need.
-import ./board { Board, is_same_puzzle }
+import ./board { Board, can_bend, fits, is_same_puzzle }
 import ./grid { Cell, Direction }
+import ./snake { is_twist, is_twisted_by }
 import ./solver
 
 pub type Game { pub readonly board: Board, pub readonly solutions: List<Board> }
@@ -25,11 +26,39 @@ pub fn Game.of(take board: Board) -> Game? {
 
 // Every change to a game goes through here. A move that isn't allowed does nothing.
 pub fn Game.play(edit self, move: Move) {
-  claim is_same_puzzle(@board, old @board)
+  spec before = old @board
+  claim is_same_puzzle(@board, before) and identical(@solutions, old @solutions)
+
+  // A move swings the loose cubes or changes which are settled, but never both.
+  claim if move is :twist | :twist_back | :point(_) | :hint {
+    @board.settled == before.settled and any count in 0..=4 {
+      is_twisted_by(before.snake, before.pivot(), count, @board.snake)
+    }
+  } else {
+    @board.snake == before.snake
+  }
+
+  claim if move is :twist { is_twist(before.snake, before.pivot(), @board.snake) }
+  claim if move is :twist_back { is_twist(@board.snake, before.pivot(), before.snake) }
+  claim if move is :point(way) {
+    if can_bend(before, way) { @board.heading() == way } else { @board.snake == before.snake }
+  }
+
+  claim if move is :settle {
+    gained = if before.heading() is some(way) and fits(before, way) { before.run_size() } else { 0 }
+    before.settled.is_prefix_of(@board.settled) and @board.pivot() == before.pivot() + gained
+  }
+
+  claim if move is :loosen_to(cube) {
+    last = if before.snake.is_elbow(cube) { min(cube, before.pivot()) } else { before.pivot() }
+    @board.settled.is_prefix_of(before.settled) and @board.pivot() == last
+  }
+
+  claim if move is :rewind { is_rewind(before, @solutions, @board) }
 
   match move {
     :twist => @board.twist()
-    :twist_back => for _ in 0..3 { @board.twist() }
+    :twist_back => @board.twist_back()
     :point(direction) => @board.point(direction)
     :settle => _ = @board.settle()
     :loosen_to(elbow) => @board.loosen_to(elbow)
@@ -48,20 +77,20 @@ pub fn Game.hint(self) -> Direction? {
 // Loosens the snake back to the last twist that's on a solution.
 fn Game.rewind(edit self) {
   claim @board.snake == old @board.snake and is_same_puzzle(@board, old @board)
-  claim agree(@board.settled, old @board.settled, @board.settled.size)
-
-  // What's left can be finished.
-  claim any solution in @solutions { agree(solution.settled, @board.settled, @board.settled.size) }
-
-  // No cube that was on a solution is lost.
-  claim every solution in @solutions {
-    not agree(solution.settled, old @board.settled, @board.settled.size + 1)
-  }
+  claim identical(@solutions, old @solutions)
+  claim is_rewind(old @board, @solutions, @board)
 
   nearest = @solutions.max_by(it => shared(it.settled, @board.settled)) else never
   kept = shared(nearest.settled, @board.settled)
   proof boards_part_at_an_elbow(nearest, @board, kept)
   @board.loosen_to(kept - 1)
+}
+
+spec fn is_rewind(before: Board, solutions: [Board], after: Board) -> Bool {
+  kept = after.settled.size
+  can_be_finished = any solution in solutions { agree(solution.settled, after.settled, kept) }
+  could_keep_more = any solution in solutions { agree(solution.settled, before.settled, kept + 1) }
+  agree(after.settled, before.settled, kept) and can_be_finished and not could_keep_more
 }
 
 spec fn agree(a: [Cell], b: [Cell], count: Int) -> Bool {

@@ -55,6 +55,7 @@ pub table opposite(direction: Direction) -> Direction {
 // Whether a quarter turn about `axis` takes `from` to `to`. This is Rodrigues' formula: the part
 // that lies along the axis stays, and the rest becomes the cross product.
 pub spec fn is_quarter_turn(from: Direction, axis: Direction, to: Direction) -> Bool {
+  opaque
   along = cosine(axis, from)
   to.dx == along * axis.dx + axis.dy * from.dz - axis.dz * from.dy
     and to.dy == along * axis.dy + axis.dz * from.dx - axis.dx * from.dz
@@ -88,4 +89,21 @@ pub table turned(direction: Direction, axis: Direction) -> Direction {
   :west  | :down  => :north
   :north | :down  => :east
   _      | _      => direction
+}
+
+pub proof fn the_table_is_a_quarter_turn(from: Direction, axis: Direction, to: Direction) {
+  about is_quarter_turn
+  claim is_quarter_turn(from, axis, to) == (to == turned(from, axis))
+}
+
+pub spec fn after_turns(direction: Direction, axis: Direction, count: Int) -> Direction {
+  if count <= 0 { direction } else { turned(after_turns(direction, axis, count - 1), axis) }
+}
+
+// Four quarter turns come back to the start, by way of every right angle to the axis.
+pub proof fn four_turns_go_round(from: Direction, axis: Direction, to: Direction) {
+  claim after_turns(from, axis, 4) == from
+  claim if cosine(axis, from) == 0 {
+    (cosine(axis, to) == 0) == any count in 0..4 { after_turns(from, axis, count) == to }
+  }
 }

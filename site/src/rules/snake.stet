@@ -1,5 +1,5 @@
 // The chain of cubes, and the one thing that can be done to it: a twist.
-import ./grid { Cell, Direction, cosine, is_quarter_turn, is_step, opposite, turned }
+import ./grid { Cell, Direction, after_turns, cosine, is_quarter_turn, is_step, opposite, turned }
 
 // How the string passes through a cube. No puzzle has a fold, which puts two cubes in one cell.
 pub type Joint = straight | elbow | fold
@@ -20,6 +20,27 @@ pub spec fn is_same_chain(a: Snake, b: Snake) -> Bool {
     joint_between(a.links[cube - 1], a.links[cube])
       == joint_between(b.links[cube - 1], b.links[cube])
   }
+}
+
+// Whether `after` is `before` with everything beyond the cube `pivot` swung by a quarter turn,
+// about the run that leads to it.
+pub spec fn is_twist(before: Snake, pivot: Int, after: Snake) -> Bool {
+  0 < pivot <= before.links.size
+    and after.links.size == before.links.size
+    and (every i in 0..pivot { after.links[i] == before.links[i] })
+    and every i in pivot..before.links.size {
+      is_quarter_turn(before.links[i], before.links[pivot - 1], after.links[i])
+    }
+}
+
+// The same, for this many twists in a row.
+pub spec fn is_twisted_by(before: Snake, pivot: Int, count: Int, after: Snake) -> Bool {
+  0 < pivot <= before.links.size
+    and after.links.size == before.links.size
+    and (every i in 0..pivot { after.links[i] == before.links[i] })
+    and every i in pivot..before.links.size {
+      after.links[i] == after_turns(before.links[i], before.links[pivot - 1], count)
+    }
 }
 
 pub fn Snake.cube_count(self) -> Int { @links.size + 1 }
@@ -84,10 +105,7 @@ pub fn Snake.cells(self, tail: Cell) -> List<Cell> {
 pub fn Snake.twist(edit self, pivot: Int) {
   require 0 < pivot < @links.size
   claim is_same_chain(self, old self)
-  claim every i in 0..pivot { @links[i] == old @links[i] }
-  claim every i in pivot..@links.size {
-    is_quarter_turn(old @links[i], @links[pivot - 1], @links[i])
-  }
+  claim is_twist(old self, pivot, self)
 
   axis = @links[pivot - 1]
   for i in pivot..@links.size { @links[i] = turned(@links[i], axis) }
