@@ -7,6 +7,7 @@ import ./solver
 pub type Game { pub readonly board: Board, pub readonly solutions: List<Board> }
   claim @solutions.size > 0
   claim every solution in @solutions { solution.is_won() and is_same_puzzle(solution, @board) }
+  claim solver.has_every_win(@solutions, @board)
 
 pub type Move =
   | twist
@@ -17,8 +18,11 @@ pub type Move =
   | rewind
   | hint
 
-// Returns none if the board can't be won.
+// Returns none if the board's puzzle can't be won.
 pub fn Game.of(take board: Board) -> Game? {
+  claim (result is not none) == any win: Board { win.is_won() and is_same_puzzle(win, board) }
+  claim if result is some(game) { identical(game.board, board) }
+
   solutions = solver.solutions(board)
   if solutions.is_empty() { return none }
   Game { board, solutions }

@@ -1,5 +1,5 @@
 import ./pockets
-import ./samples { board_for, three_floors, two_floors }
+import ./samples { board_for, played, three_floors, two_floors }
 import ./snake { Snake }
 
 fn game_after(route: Str, moves: Str) -> Game {
@@ -64,4 +64,9 @@ test "after any moves, a rewind and then hints win without sealing a pocket" (mo
   }
 
   expect game.board.is_won()
+}
+
+test "a game that's made partway knows the solutions that it has already left" {
+  game = Game.of(played(board_for(three_floors), "nwueuw")) else panic("no solution")
+  expect game.solutions.map(it => it.snake.letters()) == [three_floors]
 }
