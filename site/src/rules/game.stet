@@ -3,6 +3,7 @@ import ./board { Board, can_bend, fits, is_same_puzzle }
 import ./grid { Cell, Direction }
 import ./snake { is_twist, is_twisted_by }
 import ./solver
+import ./wins { a_solution_takes_an_opening, can_be_finished, finishes, leads_to_a_win }
 
 pub type Game { pub readonly board: Board, pub readonly solutions: List<Board> }
   claim @solutions.size > 0
@@ -58,7 +59,14 @@ pub fn Game.play(edit self, move: Move) {
     @board.settled.is_prefix_of(before.settled) and @board.pivot() == last
   }
 
-  claim if move is :rewind { is_rewind(before, @solutions, @board) }
+  claim if move is :rewind { is_rewind(before, @board) }
+  claim if move is :hint {
+    if can_be_finished(before) and not before.is_won() {
+      @board.heading() is some(way) and leads_to_a_win(@board, way)
+    } else {
+      @board.snake == before.snake
+    }
+  }
 
   match move {
     :twist => @board.twist()
@@ -73,8 +81,12 @@ pub fn Game.play(edit self, move: Move) {
 
 // The way that a solution points the next run, if one goes on from the settled cubes.
 pub fn Game.hint(self) -> Direction? {
+  claim (result is not none) == (can_be_finished(@board) and not @board.is_won())
+  claim if result is some(way) { leads_to_a_win(@board, way) and fits(@board, way) }
+
   solution =
     try @solutions.first_where(it => shared(it.settled, @board.settled) == @board.settled.size)
+  proof a_solution_takes_an_opening(solution, @board)
   solution.snake.links.get(@board.pivot())
 }
 
@@ -82,19 +94,23 @@ pub fn Game.hint(self) -> Direction? {
 fn Game.rewind(edit self) {
   claim @board.snake == old @board.snake and is_same_puzzle(@board, old @board)
   claim identical(@solutions, old @solutions)
-  claim is_rewind(old @board, @solutions, @board)
+  claim is_rewind(old @board, @board)
 
   nearest = @solutions.max_by(it => shared(it.settled, @board.settled)) else never
   kept = shared(nearest.settled, @board.settled)
   proof boards_part_at_an_elbow(nearest, @board, kept)
   @board.loosen_to(kept - 1)
+  prove finishes(nearest, @board)
 }
 
-spec fn is_rewind(before: Board, solutions: [Board], after: Board) -> Bool {
+// What's left can be finished, and no cube that was on a solution is lost.
+spec fn is_rewind(before: Board, after: Board) -> Bool {
   kept = after.settled.size
-  can_be_finished = any solution in solutions { agree(solution.settled, after.settled, kept) }
-  could_keep_more = any solution in solutions { agree(solution.settled, before.settled, kept + 1) }
-  agree(after.settled, before.settled, kept) and can_be_finished and not could_keep_more
+  could_keep_more = any win: Board {
+    win.is_won() and is_same_puzzle(win, before) and agree(win.settled, before.settled, kept + 1)
+  }
+
+  agree(after.settled, before.settled, kept) and can_be_finished(after) and not could_keep_more
 }
 
 spec fn agree(a: [Cell], b: [Cell], count: Int) -> Bool {

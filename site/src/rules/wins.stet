@@ -7,6 +7,17 @@ pub spec fn finishes(win: Board, board: Board) -> Bool {
   win.is_won() and is_same_puzzle(win, board) and board.settled.is_prefix_of(win.settled)
 }
 
+pub spec fn can_be_finished(board: Board) -> Bool {
+  any win: Board { finishes(win, board) }
+}
+
+// Whether a solution goes on from the settled cubes, and points the next run this way.
+pub spec fn leads_to_a_win(board: Board, way: Direction) -> Bool {
+  any win: Board {
+    finishes(win, board) and win.snake.links.get(board.pivot()) == way
+  }
+}
+
 // Trying just the openings misses no solution, and a board that has none can't be finished.
 pub proof fn a_solution_takes_an_opening(win: Board, board: Board) {
   require finishes(win, board)
