@@ -1,12 +1,35 @@
 // Sums up how a board stands, for the page's messages and the snake's face.
-import ./board { Board, Obstacle }
-import ./pockets
+import ./board { Board, Obstacle, fits }
+import ./grid { Direction }
+import ./pockets { a_solution_seals_nothing, is_sealed }
+import ./wins { a_solution_takes_an_opening, can_be_finished, finishes }
 
 pub type Outlook = won | sealed(cells: Int) | dead_end | blocked(Obstacle) | fits
 
 pub fn Outlook.of(board: Board) -> Outlook {
+  spec sealed_count = board.cavity.cells.keys().count(cell => is_sealed(board, cell))
+  spec is_open = not board.is_won() and sealed_count == 0
+  spec has_a_move = any way: Direction { fits(board, way) }
   claim (result is :won) == board.is_won()
-  claim (result is :sealed(_)) == (not board.is_won() and pockets.sealed_cells(board).size > 0)
+  claim (result is :sealed(_)) == (not board.is_won() and sealed_count > 0)
+  claim if result is :sealed(count) { count == sealed_count }
+  claim (result is :dead_end) == (is_open and not has_a_move)
+  claim (result is :fits) == (is_open and board.heading() is some(way) and fits(board, way))
+  claim if result is :blocked(obstacle) {
+    board.heading() is some(way) and board.obstacle_toward(way) == obstacle
+  }
+
+  // A player who could still win from here is never told to go back.
+  claim if can_be_finished(board) {
+    result is :won | :blocked(_) | :fits and not result.is_stuck()
+  }
+
+  prove every win: Board {
+    if finishes(win, board) { sealed_count == 0 and (board.is_won() or has_a_move) }
+  } by {
+    a_solution_seals_nothing(win, board)
+    a_solution_takes_an_opening(win, board)
+  }
 
   if board.is_won() { return :won }
   sealed = pockets.sealed_cells(board)

@@ -1,8 +1,11 @@
 // Finds the empty cells that the snake's body has cut off.
-import ./board { Board }
+import ./board { Board, a_win_fills_the_cavity }
 import ./grid { Cell, share_a_face }
+import ./wins { finishes }
 
 pub fn is_empty(board: Board, cell: Cell) -> Bool {
+  claim result == (board.obstacle_at(cell) is none)
+
   board.cavity.cells.has(cell) and not board.settled.has(cell)
 }
 
@@ -24,6 +27,11 @@ spec fn is_joined(board: Board, cell: Cell) -> Bool {
   any path: Trail { leads_to(board, path, cell) }
 }
 
+// A cell is sealed if it's empty and no path leads to it.
+pub spec fn is_sealed(board: Board, cell: Cell) -> Bool {
+  is_empty(board, cell) and not is_joined(board, cell)
+}
+
 // No empty cell outside the region touches it.
 spec fn is_closed(board: Board, region: [Cell]) -> Bool {
   every inside in region {
@@ -34,10 +42,8 @@ spec fn is_closed(board: Board, region: [Cell]) -> Bool {
 }
 
 pub fn sealed_cells(board: Board) -> List<Cell> {
-  // A cell is called sealed just when it's empty and no path leads to it.
-  claim every cell: Cell {
-    result.has(cell) == (is_empty(board, cell) and not is_joined(board, cell))
-  }
+  claim every cell: Cell { result.has(cell) == is_sealed(board, cell) }
+  claim result.size == board.cavity.cells.keys().count(cell => is_sealed(board, cell))
 
   reached = flood(board)
 
@@ -75,6 +81,17 @@ fn flood(board: Board) -> List<Cell> {
   }
 
   reached
+}
+
+// The rest of a solution is itself a path, which goes through every empty cell.
+pub proof fn a_solution_seals_nothing(win: Board, board: Board) {
+  require finishes(win, board)
+  claim every cell in board.cavity.cells { not is_sealed(board, cell) }
+
+  a_win_fills_the_cavity(win)
+  prove every cube in board.pivot()..win.settled.size { is_joined(board, win.settled[cube]) } by {
+    path_joins(board, Trail { cells: win.settled[board.pivot()..cube + 1] }, win.settled[cube])
+  }
 }
 
 proof fn joins_neighbor(board: Board, from: Cell, to: Cell) {
