@@ -31,6 +31,8 @@ pub fn Progress.new() -> Progress { Progress {} }
 pub fn Progress.latest(self) -> Attempt { @attempts.last() else Attempt { cleft: :level(:nook) } }
 
 pub fn Progress.attempt_at(self, cleft: Cleft) -> Attempt {
+  claim result.cleft == cleft
+
   @attempts.first_where(attempt => attempt.cleft == cleft) else Attempt { cleft }
 }
 
@@ -42,6 +44,22 @@ pub fn Progress.record(edit self, attempt: Attempt, is_won: Bool) {
   // A medal is never lost or made worse.
   claim every level, medal in old @medals {
     @medals.get(level) == medal or @medals.get(level) == :unaided
+  }
+
+  // Only a win changes a medal, and only its own level's. A new star takes a win without help.
+  claim every level: Level {
+    is_earned = is_won and attempt.cleft == :level(level)
+    had = (old @medals).get(level)
+    @medals.has(level) == (had is not none or is_earned)
+      and (@medals.get(level) == :unaided)
+        == (had == :unaided or (is_earned and not attempt.was_helped))
+  }
+
+  // This attempt is the one to resume, and every other level keeps its own.
+  claim @latest() == attempt and @attempt_at(attempt.cleft) == attempt
+  claim every level: Level {
+    attempt.cleft == :level(level)
+      or @attempt_at(:level(level)) == (old self).attempt_at(:level(level))
   }
 
   @attempts.retain(other => other.cleft != attempt.cleft and other.cleft is :level(_))

@@ -27,3 +27,16 @@ test "wild clefts and repeated levels don't pile up" {
   expect progress.attempts.map(it => it.cleft) == [:level(:dip), :wild(:snug, 4)]
   expect progress.medals.is_empty()
 }
+
+test "a medal takes a win, and a star takes a win without help" {
+  var progress = Progress(), medals = List<Medal?>()
+  for (was_helped, is_won) in [
+    (false, false), (true, true), (false, false), (false, true), (true, true),
+  ] {
+    progress.record(Attempt { cleft: :level(:dip), was_helped }, is_won)
+    medals.push(progress.medal(:dip))
+  }
+
+  expect medals == [none, :finished, :finished, :unaided, :unaided]
+  expect progress.medal(:nook) is none
+}
