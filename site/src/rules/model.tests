@@ -1,0 +1,96 @@
+// Compares the game with a plain model, which lays one cube at a time. The model knows nothing of
+// twists or runs, and calls none of the rules.
+import ./clefts { Cleft, Level, Roominess }
+import ./game { Game }
+import ./grid { Cell, Direction }
+import ./outlook { Outlook }
+import ./puzzle
+import ./snake { Snake }
+
+fn next_to(cell: Cell, way: Direction) -> Cell {
+  Cell { x: cell.x + way.dx, y: cell.y + way.dy, z: cell.z + way.dz }
+}
+
+fn route_of(solved: Snake) -> List<Cell> {
+  var route: List<Cell> = [Cell { x: 0, y: 0, z: 0 }]
+  for cube, way in solved.links { route.push(next_to(route[cube], way)) }
+  route
+}
+
+// Whether the cube between these two is straight.
+fn are_in_line(a: Cell, b: Cell) -> Bool {
+  (a.x - b.x).abs() == 2 or (a.y - b.y).abs() == 2 or (a.z - b.z).abs() == 2
+}
+
+// Every way to go on from `laid` that visits the route's cells, bends where it does, and ends where
+// it does.
+fn endings(route: [Cell], laid: [Cell]) -> List<List<Cell>> {
+  cube = laid.size
+  if cube == route.size {
+    return if laid.last() == route.last() { [laid] } else { [] }
+  }
+
+  is_straight = are_in_line(route[cube - 2], route[cube])
+  Direction.all
+    .map(way => next_to(laid[cube - 1], way))
+    .filter(cell => are_in_line(laid[cube - 2], cell) == is_straight)
+    .filter(cell => route.has(cell) and not laid.has(cell))
+    .flat_map(cell => endings(route, laid + [cell]))
+}
+
+fn wins_for(solved: Snake) -> List<List<Cell>> {
+  route = route_of(solved)
+  endings(route, route[..2])
+}
+
+fn expect_the_models_solutions(cleft: Cleft) {
+  found = cleft.new_game().solutions.map(it => it.settled)
+  wins = wins_for(cleft.solved())
+  expect found.size == wins.size and Set.of(found) == Set.of(wins)
+}
+
+test "each level has the model's solutions" { expect_the_models_solutions(:level(each(Level.all))) }
+
+test "a wild cleft has the model's solutions" (roominess: Roominess, seed: u32) {
+  expect_the_models_solutions(:wild(roominess, seed))
+}
+
+// Tries a rewind and a hint here, and on every board that can follow. Returns how many are won.
+fn check_from(game: Game, wins: [List<Cell>]) -> Int {
+  settled = game.board.settled
+  var kept = settled.size
+  while not wins.any(win => win[..kept] == settled[..kept]) { kept -= 1 }
+
+  var rewound = copy game
+  rewound.play(:rewind)
+  expect rewound.board.settled == settled[..kept]
+  if kept == settled.size { expect not Outlook.of(game.board).is_stuck() }
+  expect game.board.is_won() == wins.has(settled)
+  if game.board.is_won() { return 1 }
+
+  expect (game.hint() is none) == (kept < settled.size)
+  rewound.play(:hint)
+  rewound.play(:settle)
+  hinted = rewound.board.settled
+  expect hinted.size > kept and wins.any(win => win[..hinted.size] == hinted)
+
+  var won = 0
+  for way in Direction.all {
+    var next = copy game
+    next.play(:point(way))
+    if next.board.heading() != way { continue }
+    next.play(:settle)
+    if next.board.settled.size > settled.size { won += check_from(next, wins) }
+  }
+
+  won
+}
+
+// These came from the carver. The second forks again on one branch, and the third on both.
+test "with several solutions, hints and rewinds are right on every board that can be reached" {
+  (letters, count) =
+    each(("nesunedsuenuu", 2), ("swwneuenwwsuseenwusenesuu", 3), ("senesuwneeunwswnueswwnuu", 4))
+  solved = Snake.parse(letters) else panic("not a snake")
+  game = puzzle.set_up(solved) else panic("no solution")
+  expect check_from(game, wins_for(solved)) == count
+}
