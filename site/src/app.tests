@@ -1,6 +1,7 @@
 import test_tabs { css }
 import ./player {
-  choose, fork_to_a_pocket, fork_to_the_win, message, open_game, press_all, to_the_fork,
+  choose, fork_to_a_pocket, fork_to_the_win, message, open_game, press_all, resume_game, tally,
+  to_the_fork,
 }
 
 with test_tabs
@@ -50,6 +51,37 @@ test "a hint says when the snake has gone astray, and otherwise leads to a win" 
   expect message(tab) == "No solution goes on from here. Step back, or rewind."
   press_all(tab, "down h up h up h up h up")
   expect message(tab).starts_with("Snug until spring!")
+}
+
+// This cleft's two solutions part at the second move, and going east at the fourth leaves either.
+test "with two solutions, a rewind and hints keep to the one that the player was on" {
+  set_time_limit(120s)
+  moves = each(`["east","south","up","east"]`, `["east","up","south","east"]`)
+  tab = resume_game(`{"wild":["snug",8]}`, moves)
+  tab.click("Hint")
+  expect message(tab) == "No solution goes on from here. Step back, or rewind."
+  tab.click("Rewind")
+  expect message(tab) == "Rewound 1 cube, to the last twist on a solution."
+  expect tally(tab) == "5 of 14 cells"
+  for _ in 0..8 {
+    tab.click("Hint")
+    expect message(tab) == "This twist is on a solution. Settle it."
+    tab.click("Settle")
+  }
+
+  expect message(tab).starts_with("Snug until spring!")
+}
+
+test "a dead end brings a warning, and no twist lets the run settle" {
+  tab = resume_game(`{"level":"dip"}`, `["west","north","east"]`)
+  for _ in 0..4 {
+    expect message(tab) == "Dead end: the next run fits nowhere. Step back, or rewind."
+    expect tab.is_disabled("Settle") and tab.count(css(".message.stuck")) == 1
+    tab.click("Twist right")
+  }
+
+  tab.click("Step back")
+  expect message(tab).starts_with("This run fits.") and tab.count(css(".message.stuck")) == 0
 }
 
 test "the help lists every key" {

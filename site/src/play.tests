@@ -34,6 +34,30 @@ test "a win with help earns no star, even after a reload, but a fresh one withou
   expect captions(tab) == ["★ Filled unaided", "13 cubes"]
 }
 
+test "help counts against its own cleft, even after a visit to another, and no other" {
+  set_time_limit(120s)
+  (hinted, caption) = each(("The Nook", "Filled"), ("Vole's Larder", "★ Filled unaided"))
+  tab = open_game()
+  for level in ["The Nook", "Vole's Larder"] {
+    choose(tab, level)
+    if level == hinted { tab.press("h") }
+  }
+
+  choose(tab, "The Nook")
+  press_all(tab, "{to_the_fork} {fork_to_the_win}")
+  expect captions(tab) == [caption, "13 cubes"]
+}
+
+test "there's no medal before the win, and stepping back doesn't cost the star" {
+  set_time_limit(120s)
+  tab = open_game()
+  press_all(tab, "{to_the_fork} down up")
+  expect captions(tab) == ["10 cubes", "13 cubes"]
+  press_all(tab, fork_to_the_win)
+  expect tab.is_visible("★ No hints, no rewinds")
+  expect captions(tab) == ["★ Filled unaided", "13 cubes"]
+}
+
 test "two tabs that take turns keep each other's progress" {
   set_time_limit(120s)
   (first, second) = (open_game(), open_game())

@@ -15,6 +15,15 @@ pub fn open_game() -> BrowserTab {
   tab
 }
 
+// Opens the game on a saved attempt, whose cleft and moves are given as JSON.
+pub fn resume_game(cleft: Str, moves: Str) -> BrowserTab {
+  tab = open_game()
+  attempt = `{"cleft":` + cleft + `,"moves":` + moves + `,"was_helped":false}`
+  tab.store(:local, "progress", `{"attempts":[` + attempt + `],"medals":[]}`)
+  tab.reload()
+  tab
+}
+
 pub fn message(tab: BrowserTab) -> Text { tab.texts(css(".message")).join("") }
 
 pub fn press_all(tab: BrowserTab, keys: Str) {

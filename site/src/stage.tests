@@ -72,6 +72,14 @@ test "hovering over a ring twists to it, but doesn't settle" {
   expect not tab.is_disabled("Settle") and tab.is_disabled("Step back")
 }
 
+test "a hint's promise goes as soon as a key or a hover twists the run elsewhere" {
+  tab = open_game()
+  press_all(tab, "{to_the_fork} h")
+  expect message(tab) == "This twist is on a solution. Settle it."
+  if each(true, false) { tab.press("right") } else { point_at(tab, spot(0.0, 0.0, 1.0)) }
+  expect message(tab).starts_with("This run fits.")
+}
+
 test "dragging turns the view, and settles nothing even if it ends on a ring" {
   tab = open_game()
   (ring, far_wall) = (spot(-1.0, -1.0, 0.0), spot(1.3, 0.5, 1.0))

@@ -38,6 +38,12 @@ test "a run doesn't settle in the body" {
   expect not board.settle()
 }
 
+test "a run that would cross the body and then the rock is stopped by the body" {
+  board = played(board_for(two_floors), "nwues")
+  expect board.run_toward(:down).map(cell => board.obstacle_at(cell)) == [:body, :rock]
+  expect board.obstacle_toward(:down) == :body
+}
+
 test "an elbow can't be straightened or folded" {
   var board = board_for(two_floors)
   board.point(each(Direction.east, Direction.west))

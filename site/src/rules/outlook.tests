@@ -6,3 +6,4 @@ expect after("") == :fits
 expect after("uwn") == :sealed(2)
 expect after("nwueswu") == :won
 expect Outlook.of(played(board_for("uedswwnuneeuu"), "wne")) == :dead_end
+expect after("uwn").is_stuck()

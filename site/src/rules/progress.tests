@@ -1,7 +1,6 @@
 import ./game { Move }
 
-test "resuming brings back the same settled cubes" (moves: List<Move>) {
-  cleft = Cleft.level(:dip)
+test "resuming brings back the same settled cubes" (cleft: Cleft, moves: List<Move>) {
   var played = cleft.new_game()
   for move in moves {
     played.play(move)
