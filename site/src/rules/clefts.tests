@@ -15,6 +15,12 @@ test "a wild cleft can be won, and goes through all of its floors" (
   expect not game.board.is_won()
 }
 
+// Only the seed is saved, so a change to the carver would swap the cleft under someone's game.
+test "a seed still carves the cleft that it always has" {
+  routes = Roominess.all.map(roominess => Cleft.wild(roominess, 4_000_000_000).solved().letters())
+  expect routes == ["seenwuseenwuu", "wneeueswwnuunesdswwnunuu", "ueennwdswwneuseuennwswnuu"]
+}
+
 test "a snake that crosses itself, or whose head isn't on top, is no puzzle" {
   expect puzzle.set_up(Snake.parse(each("enwsuu", "eun", "")) else never) is none
 }
