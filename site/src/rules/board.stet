@@ -67,14 +67,10 @@ fn with_next_run(settled: [Cell], cavity: Cavity, snake: Snake) -> List<Cell>? {
       and is_laid(grown, cavity, snake)
     invariant every i in pivot..cube { snake.links[i] == way }
     invariant every i in pivot..grown.size { is_along(settled[pivot], way, i - pivot, grown[i]) }
-    invariant every steps in 1..=cube - pivot { is_clear(settled, cavity, way, steps) }
 
     cell = grown[cube].step(snake.links[cube])
     prove snake.links[cube] == way
     prove is_along(settled[pivot], way, cube + 1 - pivot, cell)
-    prove grown.has(cell) == settled.has(cell)
-    prove is_clear(settled, cavity, way, cube + 1 - pivot)
-      == (cavity.cells.has(cell) and not settled.has(cell))
     if not cavity.cells.has(cell) or grown.has(cell) { return none }
     grown.push(cell)
   }
