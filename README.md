@@ -20,25 +20,33 @@ There are twelve levels, and wild clefts that are carved on request. A win witho
 
 ## The rules, and what's proved
 
-These are proved for every board, in site/src/rules. The proofs cover calls that return, and don't show that a call ends or never panics.
+These are proved for every board, in site/src/rules. A *solution* is any way to win with the same snake in the same cavity, with its tail where it's wedged.
 
 | Rule | Where |
 |-|-|
 | No move changes the order of the straight sections and elbows, the cavity, or where the tail is. | `Game.play` |
-| A twist turns every link beyond its elbow in the same way, and none before it. | `Snake.twist` |
-| The settled cubes follow the snake's shape. None is in the rock, and no two share a cell. | `Board` |
+| A twist swings everything beyond its elbow by a true quarter turn, and nothing before it. Twisting back is the opposite turn. An elbow can be pointed at any right angle, and in no other way. | `Game.play` |
+| A run settles just when each of its cubes would be in an empty cell of the cavity, and just those ways are offered. | `Game.play`, `Board.openings` |
+| Going back to an elbow loosens just the cubes beyond it. | `Game.play` |
+| The settled cubes follow the snake's shape. None is in the rock, no two share a cell, and the last is an elbow or the head. | `Board` |
 | A board is won just when the whole snake is in, with exactly one cube in every cell and its head above all the others. | `a_win_fills_the_cavity` |
 | A cell is called sealed just when it's empty and no path of empty cells, going from face to face, joins it to the last settled cube. | `sealed_cells` |
-| A game has at least one known solution, and each is a win for the same snake in the same cavity. | `Game` |
-| A rewind leaves the settled cubes on a known solution, and keeps as many of them as any known solution allows. | `Game.rewind` |
+| The number in the pocket warning is the number of sealed cells. A dead end is called just when the board isn't won, nothing is sealed, and no run fits. Neither warning comes while a solution goes on from the settled cubes. | `Outlook.of` |
+| A game has at least one solution, and knows them all. | `Game` |
+| Until the win, there's a hint just when a solution goes on from the settled cubes, and it twists the next run along one. | `Game.hint`, `Game.play` |
+| A rewind leaves the settled cubes on a solution, and keeps as many of them as any solution allows. | `Game.play` |
+| A level gains a medal just when it's recorded as won, and a star just when that win is recorded as unaided. No medal is lost or made worse. | `Progress.record` |
+| The attempt that was recorded last is the one to resume, and every other level keeps its own. | `Progress.record` |
 
-These are only tested:
+The proofs cover calls that return, and don't show that a call ends or never panics. They stop at the edge of the rules, so these are only tested:
 
-- A twist is a true quarter turn, and a run settles wherever it fits.
-- The solver finds every solution. It's compared with trying every shape, on three small snakes.
-- Each level has one solution, wild clefts can be won, and hints lead to a win.
-- The warning of a dead end, saving and resuming, and the stars.
-- The buttons, keys and gestures, and what the page shows. Page tests read back its messages and counts, and some of the canvas's pixels.
+- **Making a puzzle:** its cavity and its first board. Each level has one solution, a wild cleft can be won, and a seed keeps its cleft. That a cleft has a solution is also checked each time it's opened, and one that had none would panic.
+- **What the page records:** whether the attempt was won, and whether a hint or a rewind helped it. The stars rest on both.
+- **Saving and resuming:** turning a board into moves, keeping those in the browser, and playing them again.
+- **Whether the rock or the body is named,** when a run would hit both.
+- **The buttons, keys and gestures, and what the page shows,** including the words for a hint or a warning, and where the rings are drawn. Page tests read back its messages and counts, and some of the canvas's pixels.
+
+In case a claim is itself wrong, rules/model.tests compares the solver with a separate model, on every level and on generated wild clefts. In three puzzles that have several solutions, it tries a hint and a rewind on every unfinished board that can be reached.
 
 The scenery and the snake's face were only looked at. The sounds run in the tests, but nobody has listened to them.
 
@@ -55,7 +63,7 @@ The scenery and the snake's face were only looked at. The sounds run in the test
 
 | In site/src | What it has |
 |-|-|
-| rules/ | The snake, the board, pockets, the solver, the levels and saved progress, with no vars or views |
+| rules/ | The snake, the board, pockets, the solver, the levels and saved progress, with no vars or views. wins.stet has what the proofs mean by a solution |
 | picture/ | The camera, the swing, and all the drawing |
 | play.stet | The game that's on the screen |
 | stage.stet | The canvases and the pointer |
