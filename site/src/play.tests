@@ -97,3 +97,20 @@ test "a reload forgets neither a step back nor a hint" {
   press_all(tab, "{to_the_fork} {fork_to_the_win}")
   expect captions(tab) == ["Filled", "13 cubes"]
 }
+
+test "a tab that was left open doesn't wipe out the runs that another has settled" {
+  set_time_limit(120s)
+  (played, idle) = (open_game(), open_game())
+  press_all(played, to_the_fork)
+  idle.press("h")
+  played.reload()
+  expect tally(played) == "5 of 10 cells"
+}
+
+test "a hint in one tab costs the star in another" {
+  set_time_limit(120s)
+  (hinted, other) = (open_game(), open_game())
+  hinted.press("h")
+  press_all(other, "{to_the_fork} {fork_to_the_win}")
+  expect captions(other) == ["Filled", "13 cubes"]
+}
