@@ -1,0 +1,44 @@
+// However two tabs take turns in a cleft, they're playing one game.
+import json
+import test_tabs { BrowserTab }
+import ./player { open_game, press_all, tally, to_the_fork }
+import ./rules/progress { Progress }
+
+with test_tabs
+
+type Step = settle | twist | step_back | hint | rewind | start_over | reload
+data Turn { is_first_tab: Bool, step: Step }
+type Turns = List<Turn> where it.size <= 6
+
+fn is_saved_as_helped(tab: BrowserTab) -> Bool {
+  text = tab.stored(:local, "progress") else panic("nothing is saved")
+  progress = json.try_decode<Progress>(text) else panic("the progress can't be read")
+  progress.latest().was_helped
+}
+
+test "both tabs show the same game, and only starting over forgets help" (turns: Turns) {
+  set_time_limit(240s)
+  (first, second) = (open_game(), open_game())
+  press_all(first, to_the_fork)
+  expect tally(second) == tally(first)
+  var was_helped = false
+  for turn in turns {
+    tab = if turn.is_first_tab { first } else { second }
+    match turn.step {
+      :settle => tab.press("up")
+      :twist => tab.press("right")
+      :step_back => tab.press("down")
+      :hint => tab.press("h")
+      :rewind => tab.press("r")
+      :start_over => tab.click("Start over")
+      :reload => tab.reload()
+    }
+
+    if turn.step == :start_over { was_helped = false }
+    if turn.step == :hint or (turn.step == :rewind and not tab.is_disabled("Rewind")) {
+      was_helped = true
+    }
+
+    expect tally(second) == tally(first) and is_saved_as_helped(tab) == was_helped
+  }
+}
