@@ -57,7 +57,7 @@ The scenery and the snake's face were only looked at. The sounds run in the test
 - The cell above the snow, where the head ends up, counts as a cell of the cavity. So it can be sealed off too.
 - A pocket brings a warning, and the player may go on regardless.
 - Pressing Hint or Rewind costs the star even if nothing moves, since that tells you something. Start over gives a fresh chance, and never takes a star away.
-- The browser keeps the settled runs of each level. A wild cleft lasts through a reload, but is gone once you leave it. If two tabs play one level, the later move is the one that's kept.
+- The browser keeps the settled runs of each level. A wild cleft lasts through a reload, but is gone once you leave it. Two tabs that have one cleft open share its settled runs, and any help.
 
 ## The code
 

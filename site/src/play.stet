@@ -8,7 +8,7 @@ import ./rules/progress { Attempt, Medal, Progress }
 import ./sound { Effect }
 import ./rules/grid { Direction }
 
-live saved = storage.slot("progress", Progress())
+live saved = storage.slot("progress", Progress(), on.outside_change: catch_up())
 
 pub var cleft = @saved.value.latest().cleft
 pub var game = @saved.value.latest().resume()
@@ -30,15 +30,28 @@ pub fn open(chosen: Cleft) {
 pub fn start_over() { resume(Attempt { cleft: @cleft }) }
 
 fn resume(attempt: Attempt) {
+  show(attempt)
+  save()
+}
+
+// Takes up what another tab has done in this cleft, which the next save would otherwise undo.
+fn catch_up() {
+  if @saved.value.kept(@cleft) is some(attempt) and attempt != shown_attempt() { show(attempt) }
+}
+
+fn show(attempt: Attempt) {
   @cleft = attempt.cleft
   @game = attempt.resume()
   @was_helped = attempt.was_helped
   @remark = none
-  save()
+}
+
+fn shown_attempt() -> Attempt {
+  Attempt { cleft: @cleft, moves: @board.moves(), was_helped: @was_helped }
 }
 
 fn save() {
-  attempt = Attempt { cleft: @cleft, moves: @board.moves(), was_helped: @was_helped }
+  attempt = shown_attempt()
   is_won = @board.is_won()
   @saved.change(it => it.record(attempt, is_won))
 }

@@ -114,3 +114,26 @@ test "a hint in one tab costs the star in another" {
   press_all(other, "{to_the_fork} {fork_to_the_win}")
   expect captions(other) == ["Filled", "13 cubes"]
 }
+
+test "a move in another cleft doesn't undo a twist" {
+  set_time_limit(120s)
+  (twisted, other) = (open_game(), open_game())
+  choose(other, "Vole's Larder")
+  press_all(twisted, "up left")
+  other.press("up")
+  twisted.press("up")
+  expect tally(twisted) == "4 of 10 cells"
+}
+
+test "a save in another cleft doesn't undo runs that couldn't be saved" {
+  set_time_limit(120s)
+  (unsaved, other) = (open_game(), open_game())
+  choose(other, "Vole's Larder")
+  unsaved.press("up")
+  unsaved.set_storage_full(true)
+  press_all(unsaved, "left up")
+  expect unsaved.is_visible("Your changes couldn't be saved on this device.")
+  unsaved.set_storage_full(false)
+  other.press("up")
+  expect tally(unsaved) == "4 of 10 cells"
+}

@@ -1,5 +1,6 @@
 // However two tabs take turns in a cleft, they're playing one game.
 import json
+import random
 import test_tabs { BrowserTab }
 import ./player { open_game, press_all, tally, to_the_fork }
 import ./rules/progress { Progress }
@@ -8,7 +9,18 @@ with test_tabs
 
 type Step = settle | twist | step_back | hint | rewind | start_over | reload
 data Turn { is_first_tab: Bool, step: Step }
-type Turns = List<Turn> where it.size <= 6
+
+// Every step, twice in each tab. Opening two tabs takes seconds, so one long game stands for many.
+fn shuffled_turns(seed: Int) -> List<Turn> {
+  var turns = [true, false, true, false].flat_map(is_first_tab => Step.all.map(step => Turn {
+    is_first_tab,
+    step,
+  }))
+
+  var rng = random.new(seed)
+  rng.shuffle(edit turns)
+  turns
+}
 
 fn is_saved_as_helped(tab: BrowserTab) -> Bool {
   text = tab.stored(:local, "progress") else panic("nothing is saved")
@@ -16,13 +28,13 @@ fn is_saved_as_helped(tab: BrowserTab) -> Bool {
   progress.latest().was_helped
 }
 
-test "both tabs show the same game, and only starting over forgets help" (turns: Turns) {
+test "both tabs show the same game, and only starting over forgets help" {
   set_time_limit(240s)
   (first, second) = (open_game(), open_game())
   press_all(first, to_the_fork)
   expect tally(second) == tally(first)
   var was_helped = false
-  for turn in turns {
+  for turn in shuffled_turns(each(1, 2)) {
     tab = if turn.is_first_tab { first } else { second }
     match turn.step {
       :settle => tab.press("up")

@@ -30,10 +30,14 @@ pub fn Progress.new() -> Progress { Progress {} }
 
 pub fn Progress.latest(self) -> Attempt { @attempts.last() else Attempt { cleft: :level(:nook) } }
 
+pub fn Progress.kept(self, cleft: Cleft) -> Attempt? {
+  @attempts.first_where(attempt => attempt.cleft == cleft)
+}
+
 pub fn Progress.attempt_at(self, cleft: Cleft) -> Attempt {
   claim result.cleft == cleft
 
-  @attempts.first_where(attempt => attempt.cleft == cleft) else Attempt { cleft }
+  @kept(cleft) else Attempt { cleft }
 }
 
 pub fn Progress.medal(self, level: Level) -> Medal? { @medals.get(level) }
