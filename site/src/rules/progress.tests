@@ -39,3 +39,11 @@ test "a medal takes a win, and a star takes a win without help" {
   expect medals == [none, :finished, :finished, :unaided, :unaided]
   expect progress.medal(:nook) is none
 }
+
+test "a wild cleft is still there after a move in a level" {
+  var progress = Progress()
+  wild = Attempt { cleft: :wild(:snug, 8), moves: [:east, :south], was_helped: true }
+  progress.record(wild, is_won: false)
+  progress.record(Attempt { cleft: :level(:nook), moves: [:south] }, is_won: false)
+  expect progress.attempt_at(wild.cleft) == wild
+}
