@@ -59,11 +59,12 @@ pub fn Progress.record(edit self, attempt: Attempt, is_won: Bool) {
         == (had == :unaided or (is_earned and not attempt.was_helped))
   }
 
-  // This attempt is the one to resume, and every other level keeps its own.
+  // This attempt is the one to resume. No other is lost, unless one wild cleft replaces another.
   claim @latest() == attempt and @attempt_at(attempt.cleft) == attempt
-  claim every level: Level {
-    attempt.cleft == :level(level)
-      or @attempt_at(:level(level)) == (old self).attempt_at(:level(level))
+  claim every cleft: Cleft {
+    cleft == attempt.cleft
+      or (cleft is :wild(_, _) and attempt.cleft is :wild(_, _))
+      or @attempt_at(cleft) == (old self).attempt_at(cleft)
   }
 
   @attempts.retain(other => other.cleft != attempt.cleft and other.cleft is :level(_))
