@@ -36,13 +36,13 @@ These are proved for every board, in site/src/rules. A *solution* is any way to 
 | Until the win, there's a hint just when a solution goes on from the settled cubes, and it twists the next run along one. | `Game.hint`, `Game.play` |
 | A rewind leaves the settled cubes on a solution, and keeps as many of them as any solution allows. | `Game.play` |
 | A level gains a medal just when it's recorded as won, and a star just when that win is recorded as unaided. No medal is lost or made worse. | `Progress.record` |
-| The attempt that was recorded last is the one to resume, and every other level keeps its own. | `Progress.record` |
+| The attempt that was recorded last is the one to resume, and no other is lost, unless one wild cleft replaces another. | `Progress.record` |
 
 The proofs cover calls that return, and don't show that a call ends or never panics. They stop at the edge of the rules, so these are only tested:
 
 - **Making a puzzle:** its cavity and its first board. Each level has one solution, a wild cleft can be won, and a seed keeps its cleft. That a cleft has a solution is also checked each time it's opened, and one that had none would panic.
 - **What the page records:** whether the attempt was won, and whether a hint or a rewind helped it. The stars rest on both.
-- **Saving and resuming:** turning a board into moves, keeping those in the browser, and playing them again.
+- **Saving and resuming:** turning a board into moves, keeping those in the browser, sharing them between tabs, finding the wild cleft that's kept, and playing them again.
 - **Whether the rock or the body is named,** when a run would hit both.
 - **The buttons, keys and gestures, and what the page shows,** including the words for a hint or a warning, and where the rings are drawn. Page tests read back its messages and counts, and some of the canvas's pixels.
 
@@ -57,7 +57,7 @@ The scenery and the snake's face were only looked at. The sounds run in the test
 - The cell above the snow, where the head ends up, counts as a cell of the cavity. So it can be sealed off too.
 - A pocket brings a warning, and the player may go on regardless.
 - Pressing Hint or Rewind costs the star even if nothing moves, since that tells you something. Start over gives a fresh chance, and never takes a star away.
-- The browser keeps the settled runs of each level. A wild cleft lasts through a reload, but is gone once you leave it. Two tabs that have one cleft open share its settled runs, and any help.
+- The browser keeps the settled runs of each level. It keeps the wild cleft that was played last too, until another is carved, and the list of clefts leads back to it. Two tabs that have one cleft open share its settled runs, and any help.
 
 ## The code
 

@@ -33,6 +33,9 @@ pub view Chooser(on.close) {
           <Icon name={icons.pickaxe}/>{roominess.title}
         </button>
       }
+      if play.kept_wild_cleft is some(kept) and kept != play.cleft {
+        <button class="end" on.click={choose(kept)}>"Back to your wild cleft"</button>
+      }
     </div>
   </dialog.Dialog>
 }

@@ -1,6 +1,6 @@
 import test_tabs { css, wait }
 import ./player {
-  choose, fork_to_the_win, message, open_game, press_all, tally, title, to_the_fork,
+  choose, fork_to_the_win, message, open_game, press_all, resume_game, tally, title, to_the_fork,
 }
 
 with test_tabs
@@ -45,4 +45,28 @@ test "a wild cleft can be won, and leads to another" {
   for _ in 0..12 { press_all(tab, "h up") }
   tab.click("Next cleft")
   expect title(tab) == "A snug wild cleft" and tab.is_disabled("Step back")
+}
+
+test "the list leads back to a wild cleft, even after a move in another tab and a reload" {
+  set_time_limit(120s)
+  other = open_game()
+  other.click("Clefts")
+  expect not other.is_visible("Back to your wild cleft")
+  other.click("Close")
+  tab = resume_game(`{"wild":["snug",8]}`, `["east","south","up"]`)
+  other.press("up")
+  tab.reload()
+  expect title(tab) == "The Nook"
+  tab.click("Clefts")
+  tab.click("Back to your wild cleft")
+  expect title(tab) == "A snug wild cleft" and tally(tab) == "5 of 14 cells"
+}
+
+test "the last level leads on to the wild cleft that's kept, and doesn't carve over it" {
+  set_time_limit(240s)
+  tab = resume_game(`{"wild":["snug",8]}`, `["east","south","up"]`)
+  choose(tab, "The Great Chimney")
+  for _ in 1..tab.count(css(".run")) { press_all(tab, "h up") }
+  tab.click("Next cleft")
+  expect title(tab) == "A snug wild cleft" and tally(tab) == "5 of 14 cells"
 }

@@ -17,6 +17,7 @@ pub var was_helped = @saved.value.latest().was_helped
 pub live board = @game.board
 pub live outlook = Outlook.of(@board)
 pub live sealed = pockets.sealed_cells(@board)
+pub live kept_wild_cleft = @saved.value.wild_cleft()
 
 // An answer to the last move, such as what a rewind did. The next move clears it.
 pub var remark: Text? = none
@@ -56,11 +57,11 @@ fn save() {
   @saved.change(it => it.record(attempt, is_won))
 }
 
-// After the last level, the clefts are wild.
+// After the last level, the clefts are wild. The one that's kept comes first, or it would be lost.
 pub fn open_next() {
   open(match @cleft {
     :level(level) if Level.all.get(Int(level) + 1) is some(next) => :level(next)
-    :level(_) => random_cleft(:roomy)
+    :level(_) => @kept_wild_cleft else random_cleft(:roomy)
     :wild(roominess, _) => random_cleft(roominess)
   })
 }

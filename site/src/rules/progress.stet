@@ -42,8 +42,12 @@ pub fn Progress.attempt_at(self, cleft: Cleft) -> Attempt {
 
 pub fn Progress.medal(self, level: Level) -> Medal? { @medals.get(level) }
 
-// Each level keeps one attempt. There's no way back to a wild cleft, so it's dropped once it's
-// left.
+// The wild cleft that was played last.
+pub fn Progress.wild_cleft(self) -> Cleft? {
+  @attempts.last_where(attempt => attempt.cleft is :wild(_, _))?.cleft
+}
+
+// Each level keeps one attempt, and the wild clefts keep one between them.
 pub fn Progress.record(edit self, attempt: Attempt, is_won: Bool) {
   // A medal is never lost or made worse.
   claim every level, medal in old @medals {
@@ -67,7 +71,8 @@ pub fn Progress.record(edit self, attempt: Attempt, is_won: Bool) {
       or @attempt_at(cleft) == (old self).attempt_at(cleft)
   }
 
-  @attempts.retain(other => other.cleft != attempt.cleft and other.cleft is :level(_))
+  @attempts.retain(other => other.cleft != attempt.cleft)
+  if attempt.cleft is :wild(_, _) { @attempts.retain(other => other.cleft is :level(_)) }
   @attempts.push(attempt)
   if is_won and attempt.cleft is :level(level) and @medal(level) != :unaided {
     @medals[level] = if attempt.was_helped { :finished } else { :unaided }
