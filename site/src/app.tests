@@ -35,6 +35,12 @@ test "sealing a pocket brings a warning, and stepping back lifts it" {
   expect message(tab).starts_with("This run fits.")
 }
 
+test "asking for a hint doesn't take away the pocket warning" {
+  tab = open_game()
+  press_all(tab, "{to_the_fork} {fork_to_a_pocket} h")
+  expect message(tab) == "The body has sealed off 2 empty cells. Step back, or rewind."
+}
+
 test "a rewind goes back to the wrong twist, and a second one goes no further" {
   tab = open_game()
   press_all(tab, "{to_the_fork} {fork_to_a_pocket}")
