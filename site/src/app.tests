@@ -1,7 +1,7 @@
 import test_tabs { css }
 import ./player {
-  choose, fork_to_a_pocket, fork_to_the_win, message, open_game, press_all, resume_game, tally,
-  to_the_fork,
+  choose, fork_to_a_pocket, fork_to_the_win, message, open_game, press_all, resume_game, resume_in,
+  tally, to_the_fork,
 }
 
 with test_tabs
@@ -88,6 +88,22 @@ test "a dead end brings a warning, and no twist lets the run settle" {
 
   tab.click("Step back")
   expect message(tab).starts_with("This run fits.") and tab.count(css(".message.stuck")) == 0
+}
+
+test "whatever key is pressed, a warning stays just until the snake is loosened" {
+  set_time_limit(240s)
+  (cleft, moves) = each(
+    (`{"level":"nook"}`, `["south","east","up","north","east"]`),
+    (`{"level":"dip"}`, `["west","north","east"]`),
+  )
+  tab = open_game()
+  for command in controls.commands {
+    resume_in(tab, cleft, moves)
+    (warning, settled) = (message(tab), tally(tab))
+    expect tab.count(css(".message.stuck")) == 1
+    tab.press(command.keys)
+    expect (message(tab) == warning) == (tally(tab) == settled)
+  }
 }
 
 test "the help lists every key" {

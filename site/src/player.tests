@@ -18,10 +18,14 @@ pub fn open_game() -> BrowserTab {
 // Opens the game on a saved attempt, whose cleft and moves are given as JSON.
 pub fn resume_game(cleft: Str, moves: Str) -> BrowserTab {
   tab = open_game()
+  resume_in(tab, cleft, moves)
+  tab
+}
+
+pub fn resume_in(tab: BrowserTab, cleft: Str, moves: Str) {
   attempt = `{"cleft":` + cleft + `,"moves":` + moves + `,"was_helped":false}`
   tab.store(:local, "progress", `{"attempts":[` + attempt + `],"medals":[]}`)
   tab.reload()
-  tab
 }
 
 pub fn message(tab: BrowserTab) -> Text { tab.texts(css(".message")).join("") }
