@@ -55,7 +55,7 @@ The scenery and the snake's face were only looked at. The sounds run in the test
 - The tail's run starts wedged in place.
 - The loose part of the snake swings through rock and through itself, so only a settled run has to fit. Beyond the next run it's drawn in miniature, to keep the cavity in view.
 - The cell above the snow, where the head ends up, counts as a cell of the cavity. So it can be sealed off too.
-- A pocket brings a warning, and the player may go on regardless.
+- A pocket brings a warning, and the player may go on regardless. There's no hint while a warning shows.
 - Pressing Hint or Rewind costs the star even if nothing moves, since that tells you something. Start over gives a fresh chance, and never takes a star away.
 - The browser keeps the settled runs of each level. It keeps the wild cleft that was played last too, until another is carved, and the list of clefts leads back to it. Two tabs that have one cleft open share its settled runs, and any help.
 

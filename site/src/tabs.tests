@@ -47,10 +47,8 @@ test "both tabs show the same game, and only starting over forgets help" {
     }
 
     if turn.step == :start_over { was_helped = false }
-    if turn.step == :hint or (turn.step == :rewind and not tab.is_disabled("Rewind")) {
-      was_helped = true
-    }
-
+    if turn.step == :hint and not tab.is_disabled("Hint") { was_helped = true }
+    if turn.step == :rewind and not tab.is_disabled("Rewind") { was_helped = true }
     expect tally(second) == tally(first) and is_saved_as_helped(tab) == was_helped
   }
 }
