@@ -1,6 +1,6 @@
 import test_tabs { BrowserTab, TestColor, css, wait }
-import ./picture/space { Vector }
-import ./player { fork_to_a_pocket, message, open_game, press_all, to_the_fork }
+import ./picture/space { Vector, center_of }
+import ./player { fork_to_a_pocket, message, open_game, press_all, resume_game, tally, to_the_fork }
 import ./rules/clefts { Cleft }
 
 with test_tabs
@@ -62,6 +62,21 @@ test "clicking the rings wins, even if each is clicked twice" {
   }
 
   expect message(tab).starts_with("Snug until spring!")
+}
+
+test "on a phone, a double tap on a ring settles just that run" {
+  tab = resume_game(`{"level":"flue"}`, `["east","north","west"]`)
+  tab.resize(360, 740)
+  expect tally(tab) == "6 of 32 cells"
+  game = Cleft.level(:flue).new_game()
+  (hollow, box) = (game.board.cavity, tab.bounding_box(css(".stage")))
+  ring = Camera.fit(hollow, first_angle(hollow), box.width, box.height)
+    .project(center_of(game.solutions[0].settled[6]))
+  for _ in 0..2 {
+    tab.finger_down(css(".stage"), ring.x, ring.y)
+    tab.finger_up()
+    expect tally(tab) == "7 of 32 cells"
+  }
 }
 
 test "hovering over a ring twists to it, but doesn't settle" {
