@@ -1,0 +1,24 @@
+import ../rules/clefts { Cleft, Level }
+import ../rules/samples { wandered }
+import ./camera { Angle }
+
+test "from any side, a tap on a ring picks it, and a tap on the last settled cube picks none" (
+  level: Level,
+  choices: List<u8>,
+  turn: u8,
+  is_phone: Bool,
+) {
+  board = wandered(samples.board_for(level.route), choices)
+  (width, height) = if is_phone { (320.0, 480.0) } else { (1280.0, 800.0) }
+  angle = Angle { yaw: F64(turn) * tau / 256.0, pitch: each(0.25, 0.42, 0.65) }
+  view = Camera.fit(board.cavity, angle, width, height)
+  expect ring_near(view.project(center_of(board.tip())), board, view) is none
+  for way in board.openings() {
+    ring = view.project(center_of(board.run_toward(way).last() else never))
+
+    // The ring is drawn wider than this.
+    for offset in [at(0.0, 0.0), at(0.07, 0.0), at(-0.07, 0.0), at(0.0, 0.07), at(0.0, -0.07)] {
+      expect ring_near(ring + offset * view.scale, board, view) == way
+    }
+  }
+}
