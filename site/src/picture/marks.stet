@@ -19,8 +19,10 @@ fn rings(board: Board, camera: Camera) -> List<Ring> {
 
 // The direction of the nearest ring, if one is close enough to pick. A finger needs some 24 pixels.
 pub fn ring_near(point: Point, board: Board, camera: Camera) -> Direction? {
-  close = rings(board, camera)
-    .filter(ring => ring.center.distance_to(point) <= max(camera.scale * 0.34, 24.0))
+  // The last settled cube is where a ring has just been, so it takes the rest of a double tap.
+  to_the_tip = camera.project(center_of(board.tip())).distance_to(point)
+  reach = min(max(camera.scale * 0.34, 24.0), to_the_tip)
+  close = rings(board, camera).filter(ring => ring.center.distance_to(point) <= reach)
   close.min_by(ring => ring.center.distance_to(point))?.direction
 }
 
