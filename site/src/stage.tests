@@ -108,6 +108,28 @@ test "dragging turns the view, and settles nothing even if it ends on a ring" {
   expect color_at(tab, ".walls", far_wall) == before and tab.is_disabled("Step back")
 }
 
+// The colors down a line that crosses both floors of The Nook.
+fn wall_colors(tab: BrowserTab) -> List<TestColor> {
+  wait(1s)
+  List.filled_by(8, i => tab.color_at(css(".walls"), 640.0, 300.0 + 50.0 * F64(i)))
+}
+
+test "the keys tilt the view as far as a drag does, both ways" {
+  set_time_limit(120s)
+  (drag, key) = each((150.0, "w"), (-150.0, "s"))
+  tab = open_game()
+  before = wall_colors(tab)
+  point_at(tab, ink.at(1000.0, 400.0))
+  tab.pointer_down()
+  point_at(tab, ink.at(1000.0, 400.0 + drag))
+  tab.pointer_up()
+  dragged = wall_colors(tab)
+  expect dragged != before
+  tab.reload()
+  for _ in 0..5 { tab.press(key) }
+  expect wall_colors(tab) == dragged
+}
+
 test "an interrupted touch settles nothing, and the next tap works" {
   tab = open_game()
   ring = spot(-1.0, -1.0, 0.0)
