@@ -13,7 +13,7 @@ It's a web page, written in Stet and drawn on a 2D canvas. Stet's pages are expe
 
 - **Twist** (← →) swings everything beyond the current elbow. The next run is green where it fits, and red where it doesn't.
 - **Settle** (↑) lays that run in the cleft, and **Step back** (↓) loosens it. A click or a tap on a golden ring twists and settles at once.
-- **Drag** the rock (or press A and D) to look round. A panel shows the same cleft floor by floor.
+- **Drag** the rock (or press W, A, S and D) to look round. A panel shows the same cleft floor by floor.
 - Pink crosses mark a pocket that the body has sealed off. **Rewind** (R) goes back to the last twist on a solution, and **Hint** (H) makes the next one.
 
 There are twelve levels, and wild clefts that are carved on request. A win without a hint or a rewind earns a star.

@@ -109,7 +109,7 @@ test "whatever key is pressed, a warning stays just until the snake is loosened"
 test "the help lists every key" {
   tab = open_game()
   tab.click("How to play")
-  expect tab.count(css("dl.shortcuts dt")) == 8
+  expect tab.count(css("dl.shortcuts dt")) == 10
   tab.click("Close")
   expect tab.count(css("dialog")) == 0
 }

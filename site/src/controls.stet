@@ -14,6 +14,8 @@ pub type Action =
   | hint
   | look_left
   | look_right
+  | look_higher
+  | look_lower
 
 pub const commands: List<Command<Action>> = [
   Command { id: :twist_left, label: "Twist left", keys: "left" },
@@ -24,6 +26,8 @@ pub const commands: List<Command<Action>> = [
   Command { id: :hint, label: "Hint", keys: "h" },
   Command { id: :look_left, label: "Look from the left", keys: "a" },
   Command { id: :look_right, label: "Look from the right", keys: "d" },
+  Command { id: :look_higher, label: "Look from higher up", keys: "w" },
+  Command { id: :look_lower, label: "Look from lower down", keys: "s" },
 ]
 
 fn is_possible(choice: Action) -> Bool {
@@ -33,7 +37,7 @@ fn is_possible(choice: Action) -> Bool {
     :hint => play.outlook != :won and not play.outlook.is_stuck()
     :settle => play.board.heading() is some(heading) and play.board.openings().has(heading)
     :step_back | :rewind => play.outlook != :won and play.board.previous_elbow() is not none
-    :look_left | :look_right => true
+    :look_left | :look_right | :look_higher | :look_lower => true
   }
 }
 
@@ -48,6 +52,8 @@ pub fn perform(choice: Action) {
     :hint => play.make(:hint)
     :look_left => stage.turn(-0.13, 0.0)
     :look_right => stage.turn(0.13, 0.0)
+    :look_higher => stage.turn(0.0, 0.06)
+    :look_lower => stage.turn(0.0, -0.06)
   }
 }
 
