@@ -129,6 +129,9 @@ view Moves() {
 view MoveButton(choice: Action, tip: Str, children: view(), ...button) {
   <button disabled={not is_possible(choice)} data-tip={tip} on.click={perform(choice)} ...>
     children()
-    {commands.first_where(command => command.id == choice)?.label else ""}
+    {
+      commands.first_where(command => command.id == choice)?.label
+        else panic("a move has no command")
+    }
   </button>
 }

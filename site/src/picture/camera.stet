@@ -92,7 +92,9 @@ pub fn middle_of(hollow: Cavity) -> Vector {
   }
 }
 
-fn halfway(numbers: [Int]) -> F64 { F64((numbers.min() else 0) + (numbers.max() else 0)) / 2.0 }
+fn halfway(numbers: [Int]) -> F64 {
+  F64((numbers.min() else never) + (numbers.max() else never)) / 2.0
+}
 
 // How far the cavity's corners stick out sideways from a point.
 pub fn reach(hollow: Cavity, from: Vector) -> F64 {

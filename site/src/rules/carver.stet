@@ -52,8 +52,8 @@ fn stack_floors(extent: Extent, edit rng: random.Rng) -> List<Cell> {
 
 // Returns a route that goes from the mouth, down a throat, and as far through the hollow as it can.
 fn wind_through(hollow: [Cell], edit rng: random.Rng) -> List<Cell> {
-  top = hollow.last()?.z else 0
-  entry = rng.choice(hollow.filter(cell => cell.z == top)) else Cell { x: 0, y: 0, z: 0 }
+  top = hollow.last()?.z else panic("the hollow has no cells")
+  entry = rng.choice(hollow.filter(cell => cell.z == top)) else never
   throat = entry.step(:up)
   var route: List<Cell> = [throat.step(:up), throat, entry]
   var best = copy route
