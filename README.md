@@ -9,6 +9,15 @@ It's a web page, written in Stet and drawn on a 2D canvas. Stet's pages are expe
     stet prove
     stet release        # writes the site to site/dist
 
+## Questions for the owner
+
+The brief doesn't settle these. Each says what the page does today.
+
+- **Should a rewind undo the wrong twist too?** It loosens the cubes, but leaves the wrong run pointing the same way, and green. So pressing Settle repeats the mistake. It could point that run along the solution, which would give away a hint.
+- **Should the page ask before it drops a game?** Start over acts at once, and carving a wild cleft replaces the last one, even if that's unfinished or open in another tab. It could ask first, or keep several.
+- **Should Start over clear the help?** It does, so a player can follow hints to the end, start over, and repeat the moves for a star. Help could count against a level for good.
+- **Must the loose head stay in sight?** On a long snake it swings out of the picture or behind a panel, in about one twist in eight over the twelve levels. The miniature could shrink to fit, and be harder to read.
+
 ## How to play
 
 - **Twist** (← →) swings everything beyond the current elbow. The next run is green where it fits, and red where it doesn't.
@@ -56,7 +65,7 @@ The scenery and the snake's face were only looked at. The sounds run in the test
 - The loose part of the snake swings through rock and through itself, so only a settled run has to fit. Beyond the next run it's drawn in miniature, to keep the cavity in view.
 - The cell above the snow, where the head ends up, counts as a cell of the cavity. So it can be sealed off too.
 - A pocket brings a warning, and the player may go on regardless. There's no hint while a warning shows.
-- Pressing Hint or Rewind costs the star even if nothing moves, since that tells you something. Start over gives a fresh chance, and never takes a star away.
+- A hint or a rewind costs the star even if nothing moves, since that tells you something. Start over gives a fresh chance, and never takes a star away.
 - The browser keeps the settled runs of each level. It keeps the wild cleft that was played last too, until another is carved, and the list of clefts leads back to it. Two tabs that have one cleft open share its settled runs, and any help.
 
 ## The code

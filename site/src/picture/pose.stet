@@ -41,8 +41,8 @@ fn Pose.catch_twist(edit self, wanted: Snake, elbow: Int) {
   @lags[elbow] += quarter_turn * F64(if turns == 3 { -1 } else { turns })
 }
 
-// Beyond the run that's being twisted, the snake is a miniature. That keeps it in sight as it
-// swings, and it hides little of the cavity.
+// Beyond the run that's being twisted, the snake is a miniature. That keeps most of it in
+// sight as it swings, and it hides little of the cavity.
 fn size_of(board: Board, cube: Int) -> F64 {
   if board.is_won() { return 0.88 }
   if cube == 0 { return 0.5 }
