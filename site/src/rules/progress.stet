@@ -36,6 +36,7 @@ pub fn Progress.kept(self, cleft: Cleft) -> Attempt? {
 
 pub fn Progress.attempt_at(self, cleft: Cleft) -> Attempt {
   claim result.cleft == cleft
+  claim if @kept(cleft) is some(attempt) { result == attempt } else { result == Attempt { cleft } }
 
   @kept(cleft) else Attempt { cleft }
 }
@@ -64,14 +65,20 @@ pub fn Progress.record(edit self, attempt: Attempt, is_won: Bool) {
   }
 
   // This attempt is the one to resume. No other is lost, unless one wild cleft replaces another.
-  claim @latest() == attempt and @attempt_at(attempt.cleft) == attempt
+  claim @latest() == attempt and @kept(attempt.cleft) == attempt
   claim every cleft: Cleft {
     cleft == attempt.cleft
       or (cleft is :wild(_, _) and attempt.cleft is :wild(_, _))
-      or @attempt_at(cleft) == (old self).attempt_at(cleft)
+      or @kept(cleft) == (old self).kept(cleft)
   }
 
   @attempts.retain(other => other.cleft != attempt.cleft)
+
+  // Without this step, the proof takes over a minute.
+  prove every cleft: Cleft {
+    cleft == attempt.cleft or @kept(cleft) == (old self).kept(cleft)
+  }
+
   if attempt.cleft is :wild(_, _) { @attempts.retain(other => other.cleft is :level(_)) }
   @attempts.push(attempt)
   if is_won and attempt.cleft is :level(level) and @medal(level) != :unaided {
