@@ -50,6 +50,26 @@ test "a rewind goes back to the wrong twist, and a second one goes no further" {
   expect message(tab) == "Nothing to rewind: every settled cube is on a solution."
 }
 
+test "a rewind offers a run that's on a solution, and not the same mistake" {
+  set_time_limit(120s)
+  tab = open_game()
+  press_all(tab, "{to_the_fork} {fork_to_a_pocket}")
+  expect tally(tab) == "7 of 10 cells"
+  tab.press("r")
+  expect tally(tab) == "5 of 10 cells"
+  press_all(tab, fork_to_the_win)
+  expect message(tab).starts_with("Snug until spring!")
+  expect tab.is_visible("Win without a hint or a rewind to earn a star.")
+}
+
+test "a rewind that loosens nothing twists nothing" {
+  tab = open_game()
+  press_all(tab, "{to_the_fork} right r")
+  expect message(tab) == "Nothing to rewind: every settled cube is on a solution."
+  press_all(tab, "up up")
+  expect message(tab) == "The body has sealed off 2 empty cells. Step back, or rewind."
+}
+
 test "a hint says when the snake has gone astray, and otherwise leads to a win" {
   tab = open_game()
   press_all(tab, "{to_the_fork} right up")
