@@ -34,11 +34,13 @@ pub fn Game.play(edit self, move: Move) {
   spec before = old @board
   claim is_same_puzzle(@board, before) and identical(@solutions, old @solutions)
 
-  // A move swings the loose cubes or changes which are settled, but never both.
+  // A move swings the loose cubes or changes which are settled. Only a rewind does both.
   claim if move is :twist | :twist_back | :point(_) | :hint {
     @board.settled == before.settled and any count in 0..=4 {
       is_twisted_by(before.snake, before.pivot(), count, @board.snake)
     }
+  } else if move is :rewind and @board.pivot() < before.pivot() {
+    any count in 0..=4 { is_twisted_by(before.snake, @board.pivot(), count, @board.snake) }
   } else {
     @board.snake == before.snake
   }
@@ -60,6 +62,10 @@ pub fn Game.play(edit self, move: Move) {
   }
 
   claim if move is :rewind { is_rewind(before, @board) }
+  claim if move is :rewind and @board.pivot() < before.pivot() {
+    @board.heading() is some(way) and leads_to_a_win(@board, way)
+  }
+
   claim if move is :hint {
     if can_be_finished(before) and not before.is_won() {
       @board.heading() is some(way) and leads_to_a_win(@board, way)

@@ -69,10 +69,15 @@ fn check_from(game: Game, wins: [List<Cell>]) -> Int {
   if game.board.is_won() { return 1 }
 
   expect (game.hint() is none) == (kept < settled.size)
-  rewound.play(:hint)
-  rewound.play(:settle)
-  hinted = rewound.board.settled
-  expect hinted.size > kept and wins.any(win => win[..hinted.size] == hinted)
+  var hinted = copy rewound
+  hinted.play(:hint)
+
+  // A rewind that loosens cubes twists as a hint then would, and any other twists nothing.
+  expect rewound.board.snake
+    == if kept < settled.size { hinted.board.snake } else { game.board.snake }
+  hinted.play(:settle)
+  laid = hinted.board.settled
+  expect laid.size > kept and wins.any(win => win[..laid.size] == laid)
 
   var won = 0
   for way in Direction.all {
