@@ -13,7 +13,6 @@ It's a web page, written in Stet and drawn on a 2D canvas. Stet's pages are expe
 
 The brief doesn't settle these. Each says what the page does today.
 
-- **Should a rewind undo the wrong twist too?** It loosens the cubes, but leaves the wrong run pointing the same way, and green. So pressing Settle repeats the mistake. It could point that run along the solution, which would give away a hint.
 - **Should the page ask before it drops a game?** Start over acts at once, and carving a wild cleft replaces the last one, even if that's unfinished or open in another tab. It could ask first, or keep several.
 - **Should Start over clear the help?** It does, so a player can follow hints to the end, start over, and repeat the moves for a star. Help could count against a level for good.
 - **Must the loose head stay in sight?** On a long snake it swings out of the picture or behind a panel, in about one twist in eight over the twelve levels. The miniature could shrink to fit, and be harder to read.
@@ -23,7 +22,7 @@ The brief doesn't settle these. Each says what the page does today.
 - **Twist** (← →) swings everything beyond the current elbow. The next run is green where it fits, and red where it doesn't.
 - **Settle** (↑) lays that run in the cleft, and **Step back** (↓) loosens it. A click or a tap on a golden ring twists and settles at once.
 - **Drag** the rock (or press W, A, S and D) to look round. A panel shows the same cleft floor by floor.
-- Pink crosses mark a pocket that the body has sealed off. **Rewind** (R) goes back to the last twist on a solution, and **Hint** (H) makes the next one.
+- Pink crosses mark a pocket that the body has sealed off. **Rewind** (R) goes back to the last twist on a solution, and points the next run along it. **Hint** (H) just points the run. Neither settles it.
 
 There are twelve levels, and wild clefts that are carved on request. A win without a hint or a rewind earns a star.
 
@@ -36,7 +35,7 @@ These are proved for every board, in site/src/rules. A *solution* is any way to 
 | No move changes the order of the straight sections and elbows, the cavity, or where the tail is. | `Game.play` |
 | A twist swings everything beyond its elbow by a true quarter turn, and nothing before it. Twisting back is the opposite turn. An elbow can be pointed at any right angle, and in no other way. | `Game.play` |
 | A run settles just when each of its cubes would be in an empty cell of the cavity, and just those ways are offered. | `Game.play`, `Board.openings` |
-| Going back to an elbow loosens just the cubes beyond it. | `Game.play` |
+| Going back to an elbow loosens just the cubes beyond it, and twists nothing. | `Game.play` |
 | The settled cubes follow the snake's shape. None is in the rock, no two share a cell, and the last is an elbow or the head. | `Board` |
 | A board is won just when the whole snake is in, with exactly one cube in every cell and its head above all the others. | `a_win_fills_the_cavity` |
 | A cell is called sealed just when it's empty and no path of empty cells, going from face to face, joins it to the last settled cube. | `sealed_cells` |
@@ -44,6 +43,7 @@ These are proved for every board, in site/src/rules. A *solution* is any way to 
 | A game has at least one solution, and knows them all. | `Game` |
 | Until the win, there's a hint just when a solution goes on from the settled cubes, and it twists the next run along one. | `Game.hint`, `Game.play` |
 | A rewind leaves the settled cubes on a solution, and keeps as many of them as any solution allows. | `Game.play` |
+| After a rewind that loosens cubes, the settled cubes and the run that's offered are on one solution. A rewind that loosens nothing twists nothing. | `Game.play` |
 | A level gains a medal just when it's recorded as won, and a star just when that win is recorded as unaided. No medal is lost or made worse. | `Progress.record` |
 | The attempt that was recorded last is the one to resume, and no other is lost, unless one wild cleft replaces another. | `Progress.record` |
 

@@ -45,7 +45,7 @@ test "a rewind goes back to the wrong twist, and a second one goes no further" {
   tab = open_game()
   press_all(tab, "{to_the_fork} {fork_to_a_pocket}")
   tab.click("Rewind")
-  expect message(tab) == "Rewound 2 cubes, to the last twist on a solution."
+  expect message(tab) == "Rewound 2 cubes, to the last twist on a solution. Settle it."
   tab.click("Rewind")
   expect message(tab) == "Nothing to rewind: every settled cube is on a solution."
 }
@@ -57,6 +57,7 @@ test "a rewind offers a run that's on a solution, and not the same mistake" {
   expect tally(tab) == "7 of 10 cells"
   tab.press("r")
   expect tally(tab) == "5 of 10 cells"
+  expect message(tab) == "Rewound 2 cubes, to the last twist on a solution. Settle it."
   press_all(tab, fork_to_the_win)
   expect message(tab).starts_with("Snug until spring!")
   expect tab.is_visible("Win without a hint or a rewind to earn a star.")
@@ -87,7 +88,7 @@ test "with two solutions, a rewind and hints keep to the one that the player was
   tab.click("Hint")
   expect message(tab) == "No solution goes on from here. Step back, or rewind."
   tab.click("Rewind")
-  expect message(tab) == "Rewound 1 cube, to the last twist on a solution."
+  expect message(tab) == "Rewound 1 cube, to the last twist on a solution. Settle it."
   expect tally(tab) == "5 of 14 cells"
   for _ in 0..8 {
     tab.click("Hint")

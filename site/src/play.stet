@@ -93,7 +93,7 @@ pub fn step_back() {
 fn remark_on(move: Move, loosened: Int) -> Text? {
   match move {
     :rewind if loosened == 0 => "Nothing to rewind: every settled cube is on a solution."
-    :rewind => "Rewound {loosened.with_noun("cube", "cubes")}, to the last twist on a solution."
+    :rewind => "Rewound {loosened.with_noun("cube", "cubes")}, to the last twist on a solution. Settle it."
     :hint if @game.hint() is none => "No solution goes on from here. Step back, or rewind."
     :hint => "This twist is on a solution. Settle it."
     else => none

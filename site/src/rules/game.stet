@@ -40,7 +40,9 @@ pub fn Game.play(edit self, move: Move) {
       is_twisted_by(before.snake, before.pivot(), count, @board.snake)
     }
   } else if move is :rewind and @board.pivot() < before.pivot() {
-    any count in 0..=4 { is_twisted_by(before.snake, @board.pivot(), count, @board.snake) }
+    any count in 0..=4 {
+      is_twisted_by(before.snake, @board.pivot(), count, @board.snake)
+    }
   } else {
     @board.snake == before.snake
   }
@@ -80,9 +82,17 @@ pub fn Game.play(edit self, move: Move) {
     :point(direction) => @board.point(direction)
     :settle => _ = @board.settle()
     :loosen_to(elbow) => @board.loosen_to(elbow)
-    :rewind => @rewind()
-    :hint => if @hint() is some(direction) { @board.point(direction) }
+    :rewind => {
+      elbow = @board.pivot()
+      @loosen_to_a_solution()
+      if @board.pivot() < elbow { @follow_hint() }
+    }
+    :hint => @follow_hint()
   }
+}
+
+fn Game.follow_hint(edit self) {
+  if @hint() is some(direction) { @board.point(direction) }
 }
 
 // The way that a solution points the next run, if one goes on from the settled cubes.
@@ -97,7 +107,7 @@ pub fn Game.hint(self) -> Direction? {
 }
 
 // Loosens the snake back to the last twist that's on a solution.
-fn Game.rewind(edit self) {
+fn Game.loosen_to_a_solution(edit self) {
   claim @board.snake == old @board.snake and is_same_puzzle(@board, old @board)
   claim identical(@solutions, old @solutions)
   claim is_rewind(old @board, @board)
