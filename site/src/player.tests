@@ -42,3 +42,6 @@ pub fn choose(tab: BrowserTab, level: Str) {
   tab.click("Clefts")
   tab.click(css(".level strong", text: level))
 }
+
+// What the page is asking. It's empty if nothing is asked.
+pub fn question(tab: BrowserTab) -> Text { tab.texts(css("dialog.confirm")).join("") }
