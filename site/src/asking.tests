@@ -1,8 +1,11 @@
 // The page asks before it drops a game that's under way, and at no other time.
-import test_tabs { css }
+import json
+import test_tabs { BrowserTab, css }
 import ./player {
   choose, fork_to_the_win, open_game, press_all, question, tally, title, to_the_fork,
 }
+import ./rules/clefts { Cleft }
+import ./rules/progress { Attempt, Progress }
 
 with test_tabs
 
@@ -55,4 +58,62 @@ test "carving asks first, if the wild cleft that's kept is under way" {
   tab.click("Yes, carve")
   expect title(tab) == "A roomy wild cleft" and tab.is_disabled("Step back")
   expect tab.count(css("dialog")) == 0
+}
+
+type Standing = untouched | under_way | won
+type Choice = start_over | carve | next_cleft
+
+fn attempt_at(cleft: Cleft, standing: Standing) -> Attempt {
+  winning = cleft.new_game().solutions[0].moves()
+  count = match standing {
+    :untouched => 0
+    :under_way => 1
+    :won => winning.size
+  }
+
+  Attempt { cleft, moves: winning[..count] }
+}
+
+// Saves an attempt, as a move in another tab would.
+fn save_elsewhere(tab: BrowserTab, attempt: Attempt) {
+  var progress = json.try_decode<Progress>(tab.stored(:local, "progress") else "") else Progress()
+  progress.record(attempt, is_won: false)
+  tab.store(:local, "progress", json.encode(progress))
+}
+
+fn make_choice(tab: BrowserTab, choice: Choice) {
+  match choice {
+    :start_over => tab.click("Start over")
+    :next_cleft => tab.click("Next cleft")
+    :carve => for label in ["Clefts", "Snug"] { tab.click(label) }
+  }
+}
+
+test "the question names just the games under way that would be lost, and a no changes nothing" {
+  set_time_limit(240s)
+  (cleft, standing) = (each(Cleft.level(:nook), Cleft.wild(:snug, 8)), each(Standing.all))
+  tab = open_game()
+  for elsewhere in Standing.all {
+    for choice in Choice.all.filter(it => it != :next_cleft or standing == :won) {
+      save_elsewhere(tab, attempt_at(cleft, standing))
+      tab.reload()
+      save_elsewhere(tab, attempt_at(:wild(:tall, 1), elsewhere))
+      (saved, name, filled) = (tab.stored(:local, "progress"), title(tab), tally(tab))
+      is_wild = cleft is :wild(_, _)
+      loses_this = standing == :under_way and (is_wild or choice == :start_over)
+      loses_other = elsewhere == :under_way and (is_wild or choice == :carve)
+
+      make_choice(tab, choice)
+      asked = question(tab)
+      expect asked.contains("{name} has {filled} filled.") == loses_this
+      expect asked.contains("A tall wild cleft") == loses_other
+      if loses_this or loses_other {
+        tab.press("escape")
+        expect tab.stored(:local, "progress") == saved
+          and (title(tab), tally(tab)) == (name, filled)
+      } else {
+        expect asked == "" and tab.is_disabled("Step back")
+      }
+    }
+  }
 }
