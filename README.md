@@ -13,8 +13,6 @@ It's a web page, written in Stet and drawn on a 2D canvas. Stet's pages are expe
 
 The brief doesn't settle these. Each says what the page does today.
 
-- **Should the page ask before it drops a game?** Start over acts at once, and carving a wild cleft replaces the last one, even if that's unfinished or open in another tab. It could ask first, or keep several.
-- **Should Start over clear the help?** It does, so a player can follow hints to the end, start over, and repeat the moves for a star. Help could count against a level for good.
 - **Must the loose head stay in sight?** On a long snake it swings out of the picture or behind a panel, in about one twist in eight over the twelve levels. The miniature could shrink to fit, and be harder to read.
 
 ## How to play
@@ -24,7 +22,9 @@ The brief doesn't settle these. Each says what the page does today.
 - **Drag** the rock (or press W, A, S and D) to look round. A panel shows the same cleft floor by floor.
 - Pink crosses mark a pocket that the body has sealed off. **Rewind** (R) goes back to the last twist on a solution, and points the next run along it. **Hint** (H) just points the run. Neither settles it.
 
-There are twelve levels, and wild clefts that are carved on request. A win without a hint or a rewind earns a star.
+There are twelve levels, and wild clefts that are carved on request. A win without a hint or a rewind earns a star. **Start over** clears the help, so someone who repeats a solution from memory earns the star.
+
+A game is *under way* once a run is settled beyond the tail's, until it's won. The page asks before Start over or a new carving drops such a game, and says which cleft it is and how many of its cells are filled. Keeping it is the default, and Escape keeps it too. Otherwise nothing is asked.
 
 ## The rules, and what's proved
 
@@ -46,12 +46,15 @@ These are proved for every board, in site/src/rules. A *solution* is any way to 
 | After a rewind that loosens cubes, the settled cubes and the run that's offered are on one solution. A rewind that loosens nothing twists nothing. | `Game.play` |
 | A level gains a medal just when it's recorded as won, and a star just when that win is recorded as unaided. No medal is lost or made worse. | `Progress.record` |
 | The attempt that was recorded last is the one to resume, and no other is lost, unless one wild cleft replaces another. | `Progress.record` |
+| A board counts as under way just when a run is settled beyond the tail's, and it isn't won. | `Board.is_under_way` |
+| The list of what a fresh start would lose has the game on the screen, if that has a move in it and is in the same cleft. When the fresh cleft is wild, it has every wild game with a move in it too. | `Progress.lost_by` |
 
 The proofs cover calls that return, and don't show that a call ends or never panics. They stop at the edge of the rules, so these are only tested:
 
 - **Making a puzzle:** its cavity and its first board. Each level has one solution, a wild cleft can be won, and a seed keeps its cleft. That a cleft has a solution is also checked each time it's opened, and one that had none would panic.
 - **What the page records:** whether the attempt was won, and whether a hint or a rewind helped it. The stars rest on both.
 - **Saving and resuming:** turning a board into moves, keeping those in the browser, sharing them between tabs, finding the wild cleft that's kept, and playing them again.
+- **Asking before a game is dropped:** that the page asks about just the games on that list that are under way, and waits for a yes.
 - **Whether the rock or the body is named,** when a run would hit both.
 - **The buttons, keys and gestures, and what the page shows,** including the words for a hint or a warning, and where the rings are drawn. Page tests read back its messages and counts, and some of the canvas's pixels.
 
@@ -67,6 +70,8 @@ The scenery and the snake's face were only looked at. The sounds run in the test
 - A pocket brings a warning, and the player may go on regardless. There's no hint while a warning shows.
 - A hint or a rewind costs the star even if nothing moves, since that tells you something. Start over gives a fresh chance, and never takes a star away.
 - The browser keeps the settled runs of each level. It keeps the wild cleft that was played last too, until another is carved, and the list of clefts leads back to it. Two tabs that have one cleft open share its settled runs, and any help.
+- **There's one saved place for all wild clefts.** If two tabs are in different ones, a move in either replaces the other's saved game without asking. Start over, a carving and Next cleft do ask about the other tab's game.
+- A yes covers just the games that the question named. If another tab changes one while it shows, the page asks again.
 
 ## The code
 

@@ -56,6 +56,7 @@ canvas { position: absolute; inset: 0; width: 100%; height: 100% }
 .panel header { flex-wrap: nowrap }
 
 h2 { margin: 0; font: 600 1.3rem var(--font-heading) }
+dialog.confirm h2 { margin-bottom: 16px }
 
 .nudge {
   position: relative;

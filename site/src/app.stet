@@ -1,4 +1,5 @@
 import icons { Icon }
+import widgets/dialog
 import widgets/shortcuts
 import widgets/tooltips
 import ./chain { Chain }
@@ -51,7 +52,7 @@ view Page() {
     <div class="panel left">
       <header class="row">
         <h2>{play.cleft.title()}</h2>
-        <button class="ghost small end" on.click={play.start_over()}>"Start over"</button>
+        <button class="ghost small end" on.click={await play.start_over()}>"Start over"</button>
       </header>
       <Controls/>
       <Chain/>
@@ -62,6 +63,7 @@ view Page() {
     if play.outlook != :won {
       <p class="nudge">"Click a golden ring to settle there. Drag to look round."</p>
     }
+    <dialog.ConfirmDialog/>
     <tooltips.Tooltips delay={700ms}/>
   </main>
 }

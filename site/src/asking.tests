@@ -1,8 +1,10 @@
 // The page asks before it drops a game that's under way, and at no other time.
 import json
 import test_tabs { BrowserTab, css }
+import ./controls
 import ./player {
-  choose, fork_to_the_win, open_game, press_all, question, tally, title, to_the_fork,
+  choose, fork_to_the_win, message, open_game, press_all, question, resume_game, tally, title,
+  to_the_fork,
 }
 import ./rules/clefts { Cleft }
 import ./rules/progress { Attempt, Progress }
@@ -116,4 +118,70 @@ test "the question names just the games under way that would be lost, and a no c
       }
     }
   }
+}
+
+test "no key reaches the game while the question shows, and Enter keeps it" {
+  set_time_limit(120s)
+  tab = open_game()
+  press_all(tab, to_the_fork)
+  (saved, said) = (tab.stored(:local, "progress"), message(tab))
+  tab.click("Start over")
+  for command in controls.commands {
+    tab.press(command.keys)
+    expect tab.stored(:local, "progress") == saved and message(tab) == said
+  }
+
+  tab.press("enter")
+  expect question(tab) == "" and tab.stored(:local, "progress") == saved
+
+  // A click on the words, or outside the dialog, takes the focus off its buttons.
+  tab.click("Start over")
+  for (x, y) in [(8.0, 8.0), (-200.0, -200.0)] {
+    tab.point_at(css("dialog.confirm"), x, y)
+    tab.pointer_down()
+    tab.pointer_up()
+    tab.press("down")
+    expect question(tab) != "" and tally(tab) == "5 of 10 cells"
+  }
+
+  press_all(tab, "escape down")
+  expect tally(tab) == "4 of 10 cells"
+}
+
+test "a yes doesn't cover a game that another tab has begun since the question" {
+  set_time_limit(120s)
+  tab = resume_game(`{"wild":["snug",8]}`, `["east","south","up"]`)
+  choose(tab, "The Nook")
+  make_choice(tab, :carve)
+  expect question(tab).contains("A snug wild cleft has 5 of 14 cells filled.")
+  save_elsewhere(tab, attempt_at(:wild(:tall, 1), :under_way))
+  tab.click("Yes, carve")
+  expect question(tab).contains("A tall wild cleft")
+  tab.press("escape")
+  tab.click("Back to your wild cleft")
+  expect title(tab) == "A tall wild cleft" and tab.is_enabled("Step back")
+}
+
+test "a tab that slept through another's moves still asks" {
+  tab = open_game()
+  var progress = Progress()
+  progress.record(attempt_at(:level(:nook), :under_way), is_won: false)
+  tab.store(:local, "progress", json.encode(progress), is_heard: false)
+  tab.click("Start over")
+  expect question(tab).contains("The Nook has 3 of 10 cells filled.")
+}
+
+test "with nowhere to save, a level outlasts a carving, and dropping a game still takes a yes" {
+  set_time_limit(120s)
+  tab = open_game()
+  tab.set_storage_full(true)
+  press_all(tab, to_the_fork)
+  make_choice(tab, :carve)
+  press_all(tab, "h up")
+  choose(tab, "The Nook")
+  tab.click("Start over")
+  expect question(tab).contains("The Nook has 5 of 10 cells filled.")
+  tab.press("escape")
+  make_choice(tab, :carve)
+  expect question(tab).contains("A snug wild cleft")
 }

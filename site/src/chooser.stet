@@ -29,7 +29,7 @@ pub view Chooser(on.close) {
     <div class="row wild">
       <span>"Or carve a new wild cleft:"</span>
       for roominess in Roominess.all {
-        <button on.click={choose(play.random_cleft(roominess))}>
+        <button on.click={if await play.carve(roominess) { await on.close() }}>
           <Icon name={icons.pickaxe}/>{roominess.title}
         </button>
       }

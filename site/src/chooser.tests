@@ -34,6 +34,7 @@ test "starting over leaves just the tail" {
   tab = open_game()
   press_all(tab, to_the_fork)
   tab.click("Start over")
+  tab.click("Yes, start over")
   expect tally(tab) == "2 of 10 cells"
 }
 

@@ -89,7 +89,7 @@ view Victory() {
     } else {
       <p class="star">"★ No hints, no rewinds"</p>
     }
-    <button class="primary" autofocus on.click={play.open_next()}>
+    <button class="primary" autofocus on.click={await play.open_next()}>
       "Next cleft"<Icon name={icons.arrow_right}/>
     </button>
   </div>

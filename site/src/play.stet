@@ -1,5 +1,6 @@
 // The game that's on the screen, and the progress that's saved.
 import storage
+import widgets/dialog
 import ./rules/clefts { Cleft, Level, Roominess }
 import ./rules/game { Move }
 import ./rules/outlook { Outlook }
@@ -28,7 +29,46 @@ pub fn open(chosen: Cleft) {
   if chosen != @cleft { resume(@saved.value.attempt_at(chosen)) }
 }
 
-pub fn start_over() { resume(Attempt { cleft: @cleft }) }
+pub fn start_over() {
+  _ = await begin(@cleft, "Start over?", accept: "Yes, start over")
+}
+
+// Returns false if the player would rather keep a game.
+pub fn carve(roominess: Roominess) -> Bool {
+  fresh = Cleft.wild(roominess, u32(Random.below(1 << 32)))
+  await begin(fresh, "Carve a new wild cleft?", accept: "Yes, carve")
+}
+
+// Opens a cleft with just its tail in, unless the player says no to losing a game that's under way.
+fn begin(fresh: Cleft, question: Str, accept: Str) -> Bool {
+  var agreed = List<Attempt>()
+
+  // Another tab can play while the question shows, and a yes covers only the games that it named.
+  loop {
+    at_stake = games_at_stake(fresh)
+    if at_stake.all(attempt => agreed.has(attempt)) { break }
+    detail = at_stake.map(describe_loss).join(" ")
+    is_yes =
+      await dialog.confirm(question, detail, accept, decline: "Keep it", is_destructive: true)
+    if not is_yes { return false }
+    agreed = at_stake
+  }
+
+  resume(Attempt { cleft: fresh })
+  true
+}
+
+fn games_at_stake(fresh: Cleft) -> List<Attempt> {
+  // A tab that was frozen may have missed another's save.
+  @saved.read_again()
+  @saved.value.lost_by(fresh, shown_attempt()).filter(it => it.resume().board.is_under_way())
+}
+
+fn describe_loss(attempt: Attempt) -> Text {
+  lost = attempt.resume().board
+  filled = "{lost.settled.size} of {lost.cavity.cells.size} cells"
+  "{attempt.cleft.title()} has {filled} filled. That game would be lost."
+}
 
 fn resume(attempt: Attempt) {
   show(attempt)
@@ -59,14 +99,13 @@ fn save() {
 
 // After the last level, the clefts are wild. The one that's kept comes first, or it would be lost.
 pub fn open_next() {
-  open(match @cleft {
-    :level(level) if Level.all.get(Int(level) + 1) is some(next) => :level(next)
-    :level(_) => @kept_wild_cleft else random_cleft(:roomy)
-    :wild(roominess, _) => random_cleft(roominess)
-  })
+  match @cleft {
+    :level(level) if Level.all.get(Int(level) + 1) is some(next) => open(:level(next))
+    :level(_) if @kept_wild_cleft is some(kept) => open(kept)
+    :level(_) => _ = await carve(:roomy)
+    :wild(roominess, _) => _ = await carve(roominess)
+  }
 }
-
-pub fn random_cleft(roominess: Roominess) -> Cleft { :wild(roominess, u32(Random.below(1 << 32))) }
 
 pub fn make(move: Move) {
   settled_before = @board.settled.size
@@ -93,7 +132,8 @@ pub fn step_back() {
 fn remark_on(move: Move, loosened: Int) -> Text? {
   match move {
     :rewind if loosened == 0 => "Nothing to rewind: every settled cube is on a solution."
-    :rewind => "Rewound {loosened.with_noun("cube", "cubes")}, to the last twist on a solution. Settle it."
+    :rewind =>
+      "Rewound {loosened.with_noun("cube", "cubes")}, to the last twist on a solution. Settle it."
     :hint if @game.hint() is none => "No solution goes on from here. Step back, or rewind."
     :hint => "This twist is on a solution. Settle it."
     else => none

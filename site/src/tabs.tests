@@ -42,7 +42,11 @@ test "both tabs show the same game, and only starting over forgets help" {
       :step_back => tab.press("down")
       :hint => tab.press("h")
       :rewind => tab.press("r")
-      :start_over => tab.click("Start over")
+      :start_over => {
+        is_under_way = tab.is_enabled("Step back")
+        tab.click("Start over")
+        if is_under_way { tab.click("Yes, start over") }
+      }
       :reload => tab.reload()
     }
 

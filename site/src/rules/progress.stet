@@ -85,3 +85,26 @@ pub fn Progress.record(edit self, attempt: Attempt, is_won: Bool) {
     @medals[level] = if attempt.was_helped { :finished } else { :unaided }
   }
 }
+
+// The attempts that would be gone if `fresh` were begun in place of the one that's shown. That one
+// may not be kept here, since another tab may have played a different wild cleft.
+pub fn Progress.lost_by(self, fresh: Cleft, shown: Attempt) -> List<Attempt> {
+  // No attempt that has a move in it is left out, whether it's shown or kept.
+  claim if shares_a_place(shown.cleft, fresh) and not shown.moves.is_empty() { result.has(shown) }
+  claim every other in @attempts {
+    if other.cleft != shown.cleft
+        and shares_a_place(other.cleft, fresh)
+        and not other.moves.is_empty() {
+      result.has(other)
+    }
+  }
+
+  var after = copy self
+  after.record(Attempt { cleft: fresh }, is_won: false)
+  others = @attempts.filter(attempt => attempt.cleft != shown.cleft)
+  ([shown] + others).filter(attempt => after.kept(attempt.cleft) != attempt)
+}
+
+spec fn shares_a_place(a: Cleft, b: Cleft) -> Bool {
+  a == b or (a is :wild(_, _) and b is :wild(_, _))
+}
