@@ -1,5 +1,9 @@
 // Steps and questions that the page tests share.
+import json
 import test_tabs { BrowserTab, css, open_tab }
+import ./picture/camera { Camera, first_angle }
+import ./rules/cavity { Cavity }
+import ./rules/progress { Progress }
 
 // The Nook has two floors of four cells, a throat and a mouth. After its tail, the runs go south,
 // east and up to a fork. Going east from there wins, and going north and then east seals the
@@ -45,3 +49,14 @@ pub fn choose(tab: BrowserTab, level: Str) {
 
 // What the page is asking. It's empty if nothing is asked.
 pub fn question(tab: BrowserTab) -> Text { tab.texts(css("dialog.confirm")).join("") }
+
+// How a cavity is drawn on the stage, before the view is turned.
+pub fn opening_camera(tab: BrowserTab, hollow: Cavity) -> Camera {
+  stage = tab.bounding_box(css(".stage"))
+  Camera.fit(hollow, first_angle(hollow), stage.width, stage.height)
+}
+
+pub fn saved_progress(tab: BrowserTab) -> Progress {
+  text = tab.stored(:local, "progress") else panic("nothing is saved")
+  json.try_decode<Progress>(text) else panic("the progress can't be read")
+}

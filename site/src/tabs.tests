@@ -1,9 +1,7 @@
 // However two tabs take turns in a cleft, they're playing one game.
-import json
 import random
-import test_tabs { BrowserTab }
-import ./player { open_game, press_all, tally, to_the_fork }
-import ./rules/progress { Progress }
+import test_tabs
+import ./player { open_game, press_all, saved_progress, tally, to_the_fork }
 
 with test_tabs
 
@@ -20,12 +18,6 @@ fn shuffled_turns(seed: Int) -> List<Turn> {
   var rng = random.new(seed)
   rng.shuffle(edit turns)
   turns
-}
-
-fn is_saved_as_helped(tab: BrowserTab) -> Bool {
-  text = tab.stored(:local, "progress") else panic("nothing is saved")
-  progress = json.try_decode<Progress>(text) else panic("the progress can't be read")
-  progress.latest().was_helped
 }
 
 test "both tabs show the same game, and only starting over forgets help" {
@@ -53,6 +45,6 @@ test "both tabs show the same game, and only starting over forgets help" {
     if turn.step == :start_over { was_helped = false }
     if turn.step == :hint and not tab.is_disabled("Hint") { was_helped = true }
     if turn.step == :rewind and not tab.is_disabled("Rewind") { was_helped = true }
-    expect tally(second) == tally(first) and is_saved_as_helped(tab) == was_helped
+    expect tally(second) == tally(first) and saved_progress(tab).latest().was_helped == was_helped
   }
 }

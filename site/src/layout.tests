@@ -1,0 +1,68 @@
+// What's in sight without scrolling, in a window of at least 640 by 360.
+import test_tabs { BoundingBox, BrowserTab, css, wait }
+import ./picture/camera { Camera }
+import ./picture/space { center_of, face_of }
+import ./player { choose, open_game, opening_camera, saved_progress, tally }
+import ./rules/cavity { Cavity }
+import ./rules/clefts { Cleft, Level }
+import ./rules/grid { Cell }
+
+with test_tabs
+
+fn box_around(cell: Cell, view: Camera) -> BoundingBox {
+  corners =
+    (face_of(cell, :up).corners() + face_of(cell, :down).corners()).map(it => view.project(it))
+  (xs, ys) = (corners.map(it => it.x).sorted(), corners.map(it => it.y).sorted())
+  BoundingBox { x: xs[0], y: ys[0], width: xs[7] - xs[0], height: ys[7] - ys[0] }
+}
+
+fn is_within(box: BoundingBox, width: Int, height: Int) -> Bool {
+  0.0 <= box.x
+    and box.x + box.width <= F64(width)
+    and 0.0 <= box.y
+    and box.y + box.height <= F64(height)
+}
+
+fn expect_in_sight(tab: BrowserTab, hollows: [Cavity], width: Int, height: Int) {
+  stage = tab.bounding_box(css(".stage"))
+  expect (stage.x, stage.y) == (0.0, 0.0) and not tab.overflows_horizontally(css("html"))
+  controls = tab.bounding_boxes(css(".message, .moves button"))
+  expect controls.size == 7
+  for box in controls { expect is_within(box, width, height) }
+
+  covers = tab.bounding_boxes(css(".panel, .nudge, .masthead hgroup, .masthead nav"))
+  for hollow in hollows {
+    view = opening_camera(tab, hollow)
+    for box in hollow.cells.keys().map(cell => box_around(cell, view)) {
+      expect is_within(box, width, height)
+        and is_within(box, width, stage.height.to_int_clamped(0, height))
+      expect covers.filter(cover => cover.overlaps(box)) == []
+    }
+  }
+}
+
+test "in a short window, the cavity and the moves are in sight, and a ring can be clicked" {
+  set_time_limit(240s)
+  (width, height) = each((640, 360), (844, 390), (990, 700), (1024, 600), (1280, 800))
+  tab = open_game()
+  tab.resize(width, height)
+  expect tab.count(css(".nudge")) == 1
+  for level in [Level.chimney, Level.cellar] {
+    choose(tab, level.title)
+    board = Cleft.level(level).new_game().board
+    expect_in_sight(tab, [board.cavity], width, height)
+
+    way = board.openings().last() else never
+    ring =
+      opening_camera(tab, board.cavity).project(center_of(board.run_toward(way).last() else never))
+    wait(1s)
+    expect tab.color_at(css(".snake"), ring.x, ring.y).b == 130
+    tab.point_at(css(".stage"), ring.x, ring.y)
+    tab.pointer_down()
+    tab.pointer_up()
+    expect tally(tab)
+      == "{board.settled.size + board.run_size()} of {board.cavity.cells.size} cells"
+    expect saved_progress(tab).latest().moves == [way]
+    expect tab.count(css(".nudge")) == 0
+  }
+}
