@@ -4,8 +4,9 @@ import ./picture/camera { Camera }
 import ./picture/space { center_of, face_of }
 import ./player { choose, open_game, opening_camera, saved_progress, tally }
 import ./rules/cavity { Cavity }
-import ./rules/clefts { Cleft, Level }
+import ./rules/clefts { Cleft, Level, Roominess }
 import ./rules/grid { Cell }
+import ./rules/puzzle
 
 with test_tabs
 
@@ -64,5 +65,26 @@ test "in a short window, the cavity and the moves are in sight, and a ring can b
       == "{board.settled.size + board.run_size()} of {board.cavity.cells.size} cells"
     expect saved_progress(tab).latest().moves == [way]
     expect tab.count(css(".nudge")) == 0
+  }
+}
+
+// These go from the smallest window up, and are close together where the layout changes.
+const widths = [640, 800, 959, 960, 1000, 1280, 2560]
+const heights = [360, 480, 599, 600, 750, 853, 854, 1278, 1279]
+
+test "in any window that's large enough, no cavity is cut off or covered, and the moves are in sight" {
+  set_time_limit(240s)
+  clefts = Level.all.map(level => Cleft.level(level)) + Roominess.all.flat_map(
+    roominess => List.filled_by(5, seed => Cleft.wild(roominess, u32(seed)))
+  )
+  hollows = clefts.map(cleft => puzzle.cavity_of(cleft.solved()) else never)
+  width = each(widths)
+  tab = open_game()
+
+  // This cleft has the tallest panels.
+  choose(tab, "The Great Chimney")
+  for height in heights {
+    tab.resize(width, height)
+    expect_in_sight(tab, hollows, width, height)
   }
 }
