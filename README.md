@@ -9,12 +9,6 @@ It's a web page, written in Stet and drawn on a 2D canvas. Stet's pages are expe
     stet prove
     stet release        # writes the site to site/dist
 
-## Questions for the owner
-
-The brief doesn't settle these. Each says what the page does today.
-
-- **Must the loose head stay in sight?** On a long snake it swings out of the picture or behind a panel, in about one twist in eight over the twelve levels. The miniature could shrink to fit, and be harder to read.
-
 ## How to play
 
 - **Twist** (← →) swings everything beyond the current elbow. The next run is green where it fits, and red where it doesn't.
@@ -25,6 +19,8 @@ The brief doesn't settle these. Each says what the page does today.
 There are twelve levels, and wild clefts that are carved on request. A win without a hint or a rewind earns a star. **Start over** clears the help, so someone who repeats a solution from memory earns the star.
 
 A game is *under way* once a run is settled beyond the tail's, until it's won. The page asks before Start over or a new carving drops such a game, and says which cleft it is and how many of its cells are filled. Keeping it is the default, and Escape keeps it too. Otherwise nothing is asked.
+
+In any window of at least 640 by 360, the whole cavity at its opening angle, the message and the six move buttons are in sight together, and no panel or text covers the cavity. The sky gives way first. The strip of runs and the floors may need scrolling. An upright phone or tablet has its panels under the cleft.
 
 ## The rules, and what's proved
 
@@ -57,6 +53,7 @@ The proofs cover calls that return, and don't show that a call ends or never pan
 - **Asking before a game is dropped:** that the page asks about just the games on that list that are under way, and waits for a yes.
 - **Whether the rock or the body is named,** when a run would hit both.
 - **The buttons, keys and gestures, and what the page shows,** including the words for a hint or a warning, and where the rings are drawn. Page tests read back its messages and counts, and some of the canvas's pixels.
+- **What's in sight:** every level and 15 wild clefts are measured in 63 windows.
 
 In case a claim is itself wrong, rules/model.tests compares the solver with a separate model, on every level and on generated wild clefts. In three puzzles that have several solutions, it tries a hint and a rewind on every unfinished board that can be reached.
 
@@ -65,8 +62,9 @@ The scenery and the snake's face were only looked at. The sounds run in the test
 ## Where the brief was silent
 
 - The tail's run starts wedged in place.
-- The loose part of the snake swings through rock and through itself, so only a settled run has to fit. Beyond the next run it's drawn in miniature, to keep the cavity in view.
+- The loose part of the snake swings through rock and through itself, so only a settled run has to fit. Beyond the next run it's drawn in miniature, to keep the cavity in view. The loose head may swing out of sight.
 - The cell above the snow, where the head ends up, counts as a cell of the cavity. So it can be sealed off too.
+- The line about rings is under the move buttons, except in an upright window. It goes once a run is settled, and stays away until the page is next opened on a game that has none.
 - A pocket brings a warning, and the player may go on regardless. There's no hint while a warning shows.
 - A hint or a rewind costs the star even if nothing moves, since that tells you something. Start over gives a fresh chance, and never takes a star away.
 - The browser keeps the settled runs of each level. It keeps the wild cleft that was played last too, until another is carved, and the list of clefts leads back to it. Two tabs that have one cleft open share its settled runs, and any help.
@@ -80,7 +78,7 @@ The scenery and the snake's face were only looked at. The sounds run in the test
 | rules/ | The snake, the board, pockets, the solver, the levels and saved progress, with no vars or views. wins.stet has what the proofs mean by a solution |
 | picture/ | The camera, the swing, and all the drawing |
 | play.stet | The game that's on the screen |
-| stage.stet | The canvases and the pointer |
+| stage.stet | The canvases and the pointer. It fits the cavity to a box that style.css lays out |
 | The rest | The panels, the dialogs and the sound |
 
 It uses Stet's look, icons, dialog, shortcuts, tooltips and extra/gestures. It leaves out extra/zoomable, which pans a flat picture where this view turns in 3D; extra/undo, since the settled runs are already the history; and toasts, since a warning has to stay for just as long as it's true.

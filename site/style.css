@@ -14,12 +14,23 @@
 
 canvas { position: absolute; inset: 0; width: 100%; height: 100% }
 
-/* The first row is the sky and the snow, and the stage lies behind both rows. */
+/* The first row is the sky and the snow, and the stage lies behind every row. In a window under
+   800px high, the sky gives way first, until it's a fifth of the height. */
 .game {
+  --sky: min(max(100dvh - 600px, 20dvh), 200px);
+  --snow: 36px;
+  --foot: 30px;
   position: relative;
   display: grid;
-  grid-template: 236px 1fr / 1fr 330px minmax(0, 780px) 250px 1fr;
-  min-height: max(100dvh, 620px);
+  grid-template: calc(var(--sky) + var(--snow)) 1fr / 1fr 330px minmax(0, 780px) 250px 1fr;
+  min-height: 100dvh;
+}
+
+/* The cavity is drawn in this box. It ends with the window, even if a panel makes the page longer. */
+#room {
+  grid-area: 1 / 3 / -1 / 4;
+  height: calc(100dvh - var(--sky) - var(--foot));
+  margin: var(--sky) 15px var(--foot);
 }
 .stage { position: relative; grid-area: 1 / 1 / -1 / -1; cursor: grab; touch-action: pan-y; user-select: none }
 .stage.on-ring { cursor: pointer }
@@ -58,14 +69,7 @@ canvas { position: absolute; inset: 0; width: 100%; height: 100% }
 h2 { margin: 0; font: 600 1.3rem var(--font-heading) }
 dialog.confirm h2 { margin-bottom: 16px }
 
-.nudge {
-  position: relative;
-  grid-area: 2 / 3;
-  place-self: end center;
-  margin: 0 0 8px;
-  color: var(--muted-foreground);
-  pointer-events: none;
-}
+.nudge { margin: 0; color: var(--muted-foreground); font-size: 0.82rem; line-height: 1.3 }
 
 .caption {
   display: flex;
@@ -76,14 +80,36 @@ dialog.confirm h2 { margin-bottom: 16px }
   font-weight: 500;
 }
 
-@media (max-width: 1000px) {
-  .game { grid-template: clamp(480px, 100dvh - 250px, 800px) auto 1fr / minmax(0, 1fr) }
-  .stage, .masthead { grid-area: 1 / 1 }
-  .stage { mask-image: linear-gradient(to top, transparent, black 28px) }
+@media (width < 960px), (height < 600px) {
   .masthead { padding: 12px }
   .masthead h1 { font-size: 1.15rem }
-  .masthead p, .nudge { display: none }
-  .panel.left, .panel.right { grid-area: auto / 1; width: min(100% - 16px, 560px); margin: 0 auto 8px; padding: 12px }
+  .masthead p { display: none }
+  .panel { padding: 12px }
+  .panel.left { margin-left: 12px }
+  .panel.right { margin-right: 12px }
+}
+
+@media (width >= 640px) and (height < 600px) {
+  .game { --snow: 22px; --foot: 12px }
+  .panel { gap: 6px; padding-block: 8px }
+}
+
+/* With no room on the right, the floors go under the moves, and the masthead keeps off the mouth. */
+@media (640px <= width < 960px) and (aspect-ratio > 3 / 4) {
+  .game { grid-template: calc(var(--sky) + var(--snow)) auto 1fr / 0 330px minmax(0, 1fr) }
+  .masthead { grid-area: 1 / 2; align-items: center; padding-right: 0 }
+  .masthead h1 { font-size: 1rem }
+  .panel.right { grid-area: 3 / 2; margin: 0 0 16px 12px }
+}
+
+/* An upright window has the panels under the cleft. */
+@media (width < 640px), (width < 960px) and (aspect-ratio <= 3 / 4) {
+  .game { --sky: 200px; grid-template: clamp(480px, 100dvh - 250px, 800px) auto 1fr / minmax(0, 1fr) }
+  .stage, .masthead, #room { grid-area: 1 / 1 }
+  .stage { mask-image: linear-gradient(to top, transparent, black 28px) }
+  #room { height: auto }
+  .nudge { display: none }
+  .panel.left, .panel.right { grid-area: auto / 1; width: min(100% - 16px, 560px); margin: 0 auto 8px }
 }
 
 /* A phone's snake is small, so it needs less sky. */

@@ -55,14 +55,14 @@ view Page() {
         <button class="ghost small end" on.click={await play.start_over()}>"Start over"</button>
       </header>
       <Controls/>
+      if not play.has_settled_a_run {
+        <p class="nudge">"Click a golden ring to settle there. Drag to look round."</p>
+      }
       <Chain/>
     </div>
     <div class="panel right"><Floors/></div>
     if @is_choosing { <Chooser on.close={@is_choosing = false}/> }
     if @shows_help { <Help on.close={@shows_help = false}/> }
-    if play.outlook != :won {
-      <p class="nudge">"Click a golden ring to settle there. Drag to look round."</p>
-    }
     <dialog.ConfirmDialog/>
     <tooltips.Tooltips delay={700ms}/>
   </main>

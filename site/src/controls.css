@@ -22,3 +22,8 @@
 .victory button { height: 52px; font-size: 1.05rem }
 .victory p { margin: 0 }
 .star { color: var(--gold); font: 600 1.25rem/2 var(--font-heading) }
+
+@media (width >= 640px) and (height < 400px) {
+  .moves button { height: 50px }
+  .victory { height: 106px }
+}

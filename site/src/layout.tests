@@ -2,7 +2,7 @@
 import test_tabs { BoundingBox, BrowserTab, css, wait }
 import ./picture/camera { Camera }
 import ./picture/space { center_of, face_of }
-import ./player { choose, open_game, opening_camera, saved_progress, tally }
+import ./player { choose, open_game, opening_camera, press_all, saved_progress, tally }
 import ./rules/cavity { Cavity }
 import ./rules/clefts { Cleft, Level, Roominess }
 import ./rules/grid { Cell }
@@ -87,4 +87,16 @@ test "in any window that's large enough, no cavity is cut off or covered, and th
     tab.resize(width, height)
     expect_in_sight(tab, hollows, width, height)
   }
+}
+
+test "the line about rings stays until a run is settled, and doesn't come back after a step back" {
+  tab = open_game()
+  line = "Click a golden ring to settle there. Drag to look round."
+  press_all(tab, "right left")
+  expect tab.is_visible(line)
+  press_all(tab, "up down")
+  expect not tab.is_visible(line)
+  tab.press("up")
+  tab.reload()
+  expect not tab.is_visible(line)
 }

@@ -23,6 +23,9 @@ pub live kept_wild_cleft = @saved.value.wild_cleft()
 // An answer to the last move, such as what a rewind did. The next move clears it.
 pub var remark: Text? = none
 
+// Whether any game that's been on the screen, since the page opened, has had a run settled.
+pub var has_settled_a_run = not @saved.value.latest().moves.is_empty()
+
 pub fn medal(level: Level) -> Medal? { @saved.value.medal(level) }
 
 pub fn open(chosen: Cleft) {
@@ -84,6 +87,7 @@ fn show(attempt: Attempt) {
   @cleft = attempt.cleft
   @game = attempt.resume()
   @was_helped = attempt.was_helped
+  if not attempt.moves.is_empty() { @has_settled_a_run = true }
   @remark = none
 }
 
@@ -112,6 +116,7 @@ pub fn make(move: Move) {
   @game.play(move)
   loosened = settled_before - @board.settled.size
   @remark = remark_on(move, loosened)
+  if loosened < 0 { @has_settled_a_run = true }
   is_help = move is :hint | :rewind
   if is_help { @was_helped = true }
   if is_help or loosened != 0 { save() }

@@ -1,7 +1,7 @@
 // Steps and questions that the page tests share.
 import json
 import test_tabs { BrowserTab, css, open_tab }
-import ./picture/camera { Camera, first_angle }
+import ./picture/camera { Camera, Room, first_angle }
 import ./rules/cavity { Cavity }
 import ./rules/progress { Progress }
 
@@ -52,8 +52,15 @@ pub fn question(tab: BrowserTab) -> Text { tab.texts(css("dialog.confirm")).join
 
 // How a cavity is drawn on the stage, before the view is turned.
 pub fn opening_camera(tab: BrowserTab, hollow: Cavity) -> Camera {
-  stage = tab.bounding_box(css(".stage"))
-  Camera.fit(hollow, first_angle(hollow), stage.width, stage.height)
+  (stage, box) = (tab.bounding_box(css(".stage")), tab.bounding_box(css("#room")))
+  room = Room {
+    left: box.x - stage.x,
+    ground: box.y - stage.y,
+    width: box.width,
+    depth: box.height,
+  }
+
+  Camera.fit(hollow, first_angle(hollow), room)
 }
 
 pub fn saved_progress(tab: BrowserTab) -> Progress {

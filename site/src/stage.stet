@@ -3,7 +3,7 @@
 import browser
 import extra/gestures
 import ./picture/backdrop
-import ./picture/camera { Angle, Camera, first_angle }
+import ./picture/camera { Angle, Camera, Room, first_angle }
 import ./picture/ink
 import ./picture/marks
 import ./picture/pose { Pose }
@@ -31,27 +31,40 @@ fn size_of(canvas: HTMLCanvasElement) -> (F64, F64) {
   (F64(canvas.client_width), F64(canvas.client_height))
 }
 
-fn camera_for(size: (F64, F64)) -> Camera { Camera.fit(play.board.cavity, @angle, size.0, size.1) }
+// style.css lays out an empty element where no panel is, and the cavity is drawn to fit that.
+fn free_room() -> Room {
+  room = document.element("div#room")
+  Room {
+    left: F64(room.offset_left),
+    ground: F64(room.offset_top),
+    width: F64(room.offset_width),
+    depth: F64(room.offset_height),
+  }
+}
+
+fn current_camera() -> Camera { Camera.fit(play.board.cavity, @angle, free_room()) }
 
 // The page's height also changes with what's on it, so this can't just wait for a resize.
 fn paint_backdrop(canvas: HTMLCanvasElement) {
   loop {
-    (width, height) = size_of(canvas)
-    backdrop.draw(ink.fresh_pen(canvas) else return, width, height, play.cleft.hue())
-    while size_of(canvas) == (width, height) { _ = await Window.next_frame() }
+    ((width, height), room) = (size_of(canvas), free_room())
+    backdrop.draw(ink.fresh_pen(canvas) else return, width, height, room.ground, play.cleft.hue())
+    while size_of(canvas) == (width, height) and free_room() == room {
+      _ = await Window.next_frame()
+    }
   }
 }
 
 fn paint_walls(canvas: HTMLCanvasElement) {
   loop {
-    (size, seen_from) = (size_of(canvas), @angle)
+    painted = (size_of(canvas), free_room(), @angle)
     walls.draw(
       ink.fresh_pen(canvas) else return,
-      camera_for(size),
+      current_camera(),
       play.board.cavity,
       play.cleft.hue(),
     )
-    while size_of(canvas) == size and @angle == seen_from { _ = await Window.next_frame() }
+    while (size_of(canvas), free_room(), @angle) == painted { _ = await Window.next_frame() }
   }
 }
 
@@ -68,13 +81,13 @@ fn paint_snake(canvas: HTMLCanvasElement) {
     last_frame = now
     time = if is_still { 0.0 } else { now / 1000.0 }
     pen = ink.fresh_pen(canvas) else return
-    scene.draw_snowfall(pen, size_of(canvas).0, time)
-    scene.draw(pen, camera_for(size_of(canvas)), play.board, play.sealed, pose, time)
+    scene.draw_snowfall(pen, size_of(canvas).0, free_room().ground, time)
+    scene.draw(pen, current_camera(), play.board, play.sealed, pose, time)
   }
 }
 
 fn ring_under(event: PointerEvent) -> Direction? {
-  marks.ring_near(ink.at(event.x, event.y), play.board, camera_for((event.width, event.height)))
+  marks.ring_near(ink.at(event.x, event.y), play.board, current_camera())
 }
 
 // Give this a key, so that it starts afresh for each cleft.
@@ -100,6 +113,7 @@ pub view Stage() {
     }
   }
 
+  <div id="room"></div>
   <canvas class="backdrop" aria-hidden="true" on.mount={await paint_backdrop(element)}></canvas>
   <div
     class="stage"

@@ -1,14 +1,17 @@
 import test_tabs { BrowserTab, TestColor, css, wait }
 import ./picture/space { Vector, center_of }
-import ./player { fork_to_a_pocket, message, open_game, press_all, resume_game, tally, to_the_fork }
+import ./player {
+  fork_to_a_pocket, message, open_game, opening_camera, press_all, resume_game, tally, to_the_fork,
+}
 import ./rules/clefts { Cleft }
 
 with test_tabs
 
-// Where a point of The Nook is drawn at first. Its tail is at (0, 0, 0).
+// Where a point of The Nook is drawn at first, at 1280 by 800. Its tail is at (0, 0, 0).
 fn spot(x: F64, y: F64, z: F64) -> camera.Point {
   hollow = Cleft.level(:nook).new_game().board.cavity
-  Camera.fit(hollow, first_angle(hollow), 1280.0, 800.0).project(Vector { x, y, z })
+  room = Room { left: 345.0, ground: 200.0, width: 670.0, depth: 570.0 }
+  Camera.fit(hollow, first_angle(hollow), room).project(Vector { x, y, z })
 }
 
 fn color_at(tab: BrowserTab, layer: Str, point: camera.Point) -> TestColor {
@@ -69,9 +72,7 @@ test "on a phone, a double tap on a ring settles just that run" {
   tab.resize(360, 740)
   expect tally(tab) == "6 of 32 cells"
   game = Cleft.level(:flue).new_game()
-  (hollow, box) = (game.board.cavity, tab.bounding_box(css(".stage")))
-  ring = Camera.fit(hollow, first_angle(hollow), box.width, box.height)
-    .project(center_of(game.solutions[0].settled[6]))
+  ring = opening_camera(tab, game.board.cavity).project(center_of(game.solutions[0].settled[6]))
   for _ in 0..2 {
     tab.finger_down(css(".stage"), ring.x, ring.y)
     tab.finger_up()

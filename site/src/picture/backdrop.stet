@@ -1,9 +1,23 @@
 // Draws what never moves: a winter dusk, and the layers of rock under the snow.
 import browser
-import ./camera { Point, ground }
+import ./camera { Point }
 import ./ink { Pen, at, noise }
 
-pub fn draw(pen: Pen, width: F64, height: F64, hue: F64) {
+// The landscape is drawn for a sky of this height, and then scaled to the one that there is.
+const horizon = 200.0
+
+pub fn draw(pen: Pen, width: F64, height: F64, ground: F64, hue: F64) {
+  zoom = ground / horizon
+  pen.save()
+  pen.scale(zoom, zoom)
+  draw_landscape(pen, width / zoom)
+  pen.restore()
+  fill_below(pen, wavy_line(width, ground - 14.0 * zoom, 4.0 * zoom, 5), height, "#f1f5ff")
+  fill_below(pen, wavy_line(width, ground + 5.0, 2.0, 6), height, "#c3d0ee")
+  draw_strata(pen, width, height, ground, hue)
+}
+
+fn draw_landscape(pen: Pen, width: F64) {
   draw_sky(pen, width)
   draw_ridge(pen, width, rise: 78.0, salt: 1, color: "#5d5f93")
   draw_ridge(pen, width, rise: 44.0, salt: 2, color: "#444d7e")
@@ -11,21 +25,17 @@ pub fn draw(pen: Pen, width: F64, height: F64, hue: F64) {
     x = noise(i, 3) * width
     if (x - width / 2.0).abs() > 150.0 { draw_pine(pen, x, 30.0 + 36.0 * noise(i, 4)) }
   }
-
-  fill_below(pen, wavy_line(width, ground - 14.0, 4.0, 5), height, "#f1f5ff")
-  fill_below(pen, wavy_line(width, ground + 5.0, 2.0, 6), height, "#c3d0ee")
-  draw_strata(pen, width, height, hue)
 }
 
 fn draw_sky(pen: Pen, width: F64) {
-  dusk = pen.create_linear_gradient(0, 0, 0, ground)
+  dusk = pen.create_linear_gradient(0, 0, 0, horizon)
   dusk.add_color_stop(0, "#141a3c")
   dusk.add_color_stop(0.5, "#43437c")
   dusk.add_color_stop(0.9, "#e59f92")
   pen.fill_style = dusk
-  pen.fill_rect(0, 0, width, ground)
+  pen.fill_rect(0, 0, width, horizon)
   for i in 0..count_across(width, 14.0) {
-    star = at(noise(i, 7) * width, noise(i, 8) * ground * 0.55)
+    star = at(noise(i, 7) * width, noise(i, 8) * horizon * 0.55)
     ink.disc(pen, star, 0.4 + 0.7 * noise(i, 9), "rgb(255 255 255 / {0.7 * noise(i, 10)})")
   }
 
@@ -37,15 +47,15 @@ fn draw_sky(pen: Pen, width: F64) {
 fn draw_ridge(pen: Pen, width: F64, rise: F64, salt: Int, color: Str) {
   peaks = List.filled_by(count_across(width, 48.0), i => {
     swell = 0.5 + 0.5 * (F64(i) * 0.8 + F64(salt) * 2.0).sin()
-    at(F64(i) * 48.0, ground - 14.0 - rise * (0.6 * swell + 0.4 * noise(i, salt)))
+    at(F64(i) * 48.0, horizon - 14.0 - rise * (0.6 * swell + 0.4 * noise(i, salt)))
   })
 
-  fill_below(pen, peaks, ground, color)
+  fill_below(pen, peaks, horizon, color)
 }
 
 fn draw_pine(pen: Pen, x: F64, height: F64) {
   for tier in 0..3 {
-    base = ground - 10.0 - height * 0.26 * F64(tier)
+    base = horizon - 10.0 - height * 0.26 * F64(tier)
     spread = height * (0.28 - 0.065 * F64(tier))
     top = at(x, base - height * 0.46)
     ink.polygon(pen, [at(x - spread, base), top, at(x + spread, base)], "#1d2c48")
@@ -53,7 +63,7 @@ fn draw_pine(pen: Pen, x: F64, height: F64) {
   }
 }
 
-fn draw_strata(pen: Pen, width: F64, height: F64, hue: F64) {
+fn draw_strata(pen: Pen, width: F64, height: F64, ground: F64, hue: F64) {
   for layer in 0..count_across(height - ground, 64.0) {
     top = ground + 17.0 + F64(layer) * 64.0
     lightness = max(17.0 - F64(layer) * 0.7, 9.0) + F64(layer % 2) * 1.8

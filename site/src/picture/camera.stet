@@ -1,17 +1,17 @@
 // Projects the cavity onto the canvas. There's no perspective, so all cells look the same size.
 import math { pi }
 import ../rules/cavity { Cavity }
+import ../rules/grid { Cell }
 import ./space { Vector, center_of }
 
-// The surface of the snow is this many pixels from the top of the page.
-pub const ground = 200.0
-
-const margin = 30.0
 const largest_cell = 130.0
 
-// On a wide page, style.css puts a panel over each side of the canvas.
-const wide_page = 980.0
-const panel_widths = (330.0, 250.0)
+// This many pixels of sky are left clear above the cavity.
+const headroom = 10.0
+
+// The part of the canvas that the cavity may fill, in CSS pixels. Its top is the surface of the
+// snow, and the mouth sticks out above that.
+pub data Room { left: F64, ground: F64, width: F64, depth: F64 }
 
 // A place on the canvas, in CSS pixels.
 pub data Point { x: F64, y: F64 }
@@ -38,21 +38,26 @@ pub fn first_angle(hollow: Cavity) -> Angle {
 // `scale` is a cell's size in pixels, and `origin` is where the point (0, 0, 0) is drawn.
 pub data Camera { right: Vector, up: Vector, toward_viewer: Vector, scale: F64, origin: Point }
 
-// Puts the mouth on the snow, at a scale that fits the canvas however the view is turned.
-pub fn Camera.fit(hollow: Cavity, angle: Angle, width: F64, height: F64) -> Camera {
+// Puts the mouth on the snow, at a scale that fits the room however the view is turned.
+pub fn Camera.fit(hollow: Cavity, angle: Angle, room: Room) -> Camera {
   (rise, level) = (angle.pitch.sin(), angle.pitch.cos())
   (right, up) = (angle.right(), angle.up())
   middle = middle_of(hollow)
   opening = center_of(hollow.mouth) - Vector { z: 0.5 }
   lowest = hollow.cells.map(cell => cell.z).min() else never
   drop = F64(hollow.mouth.z - lowest) * level + reach(hollow, opening) * rise
-  (left_panel, right_panel) = if width > wide_page { panel_widths } else { (0.0, 0.0) }
-  half_room = (width - left_panel - right_panel) / 2.0
-  widest = (half_room - margin / 2.0) / max(reach(hollow, middle), 2.3)
-  scale = min(widest, (height - ground - margin) / drop).clamp(1.0, largest_cell)
+
+  // Seen from high up, a far floor can stand taller than the mouth.
+  climbs = hollow.cells.map(
+    cell => F64(cell.z + 1 - hollow.mouth.z) * level + reach_of(cell, opening) * rise
+  )
+  climb = climbs.max() else never
+  widest = room.width / 2.0 / max(reach(hollow, middle), 2.3)
+  tallest = min(room.depth / drop, (room.ground - headroom) / climb)
+  scale = min(widest, tallest).clamp(1.0, largest_cell)
   origin = Point {
-    x: left_panel + half_room - middle.dot(right) * scale,
-    y: ground + opening.dot(up) * scale,
+    x: room.left + room.width / 2.0 - middle.dot(right) * scale,
+    y: room.ground + opening.dot(up) * scale,
   }
 
   Camera { right, up, toward_viewer: right.cross(up), scale, origin }
@@ -98,10 +103,10 @@ fn halfway(numbers: [Int]) -> F64 {
 
 // How far the cavity's corners stick out sideways from a point.
 pub fn reach(hollow: Cavity, from: Vector) -> F64 {
-  distances = hollow.cells.map(cell => {
-    away = center_of(cell) - from
-    (away.x.abs() + 0.5).hypot(away.y.abs() + 0.5)
-  })
+  hollow.cells.map(cell => reach_of(cell, from)).max() else never
+}
 
-  distances.max() else never
+fn reach_of(cell: Cell, from: Vector) -> F64 {
+  away = center_of(cell) - from
+  (away.x.abs() + 0.5).hypot(away.y.abs() + 0.5)
 }

@@ -1,6 +1,6 @@
 import ../rules/clefts { Cleft, Level }
 import ../rules/samples { wandered }
-import ./camera { Angle }
+import ./camera { Angle, Room }
 
 test "from any side, a tap on a ring picks it, and a tap on the last settled cube picks none" (
   level: Level,
@@ -9,9 +9,9 @@ test "from any side, a tap on a ring picks it, and a tap on the last settled cub
   is_phone: Bool,
 ) {
   board = wandered(samples.board_for(level.route), choices)
-  (width, height) = if is_phone { (320.0, 480.0) } else { (1280.0, 800.0) }
+  (width, depth) = if is_phone { (290.0, 250.0) } else { (670.0, 570.0) }
   angle = Angle { yaw: F64(turn) * tau / 256.0, pitch: each(0.25, 0.42, 0.65) }
-  view = Camera.fit(board.cavity, angle, width, height)
+  view = Camera.fit(board.cavity, angle, Room { left: 15.0, ground: 200.0, width, depth })
   expect ring_near(view.project(center_of(board.tip())), board, view) is none
   for way in board.openings() {
     ring = view.project(center_of(board.run_toward(way).last() else never))

@@ -2,7 +2,7 @@
 import browser
 import ../rules/board { Board }
 import ../rules/grid { Cell }
-import ./camera { Camera, ground, middle_of }
+import ./camera { Camera, middle_of }
 import ./head { Mood }
 import ./ink { Pen, at, noise }
 import ./marks
@@ -46,7 +46,7 @@ fn draw_warmth(pen: Pen, camera: Camera, board: Board, time: F64) {
   )
 }
 
-pub fn draw_snowfall(pen: Pen, width: F64, time: F64) {
+pub fn draw_snowfall(pen: Pen, width: F64, ground: F64, time: F64) {
   for i in 0..(width / 18.0).to_int_clamped(0, 200) {
     weight = noise(i, 31)
     x = noise(i, 32) * width + time * 5.0 + 9.0 * (time * 0.7 + F64(i)).sin()

@@ -4,7 +4,7 @@ import math { tau }
 import ../rules/cavity { Cavity }
 import ../rules/grid { Cell, Direction, opposite }
 import ../rules/snake { joint_between }
-import ./camera { Camera, ground }
+import ./camera { Camera }
 import ./ink { Pen, at, noise }
 import ./space { center_of, face_of, unit }
 
@@ -13,8 +13,9 @@ data Wall { cell: Cell, side: Direction }
 
 pub fn draw(pen: Pen, camera: Camera, hollow: Cavity, hue: F64) {
   buried = hollow.cells.keys().filter(cell => cell != hollow.mouth)
-  draw_drift(pen, camera, hollow.mouth)
-  draw_broken_edge(pen, camera, buried, hue)
+  ground = camera.project(face_of(hollow.mouth, :down).center).y
+  draw_drift(pen, camera, hollow.mouth, ground)
+  draw_broken_edge(pen, camera, buried, ground, hue)
   walls = buried
     .flat_map(cell => Direction.all.map(side => Wall { cell, side }))
     .filter(wall => not hollow.cells.has(wall.cell.step(wall.side)) and is_far(camera, wall.side))
@@ -59,7 +60,7 @@ fn side_beyond(hollow: Cavity, wall: Wall, edge: Direction) -> Direction {
 }
 
 // Snow is heaped behind the mouth.
-fn draw_drift(pen: Pen, camera: Camera, mouth: Cell) {
+fn draw_drift(pen: Pen, camera: Camera, mouth: Cell, ground: F64) {
   x = camera.project(center_of(mouth)).x
   heap = List.filled_by(41, i => {
     across = F64(i - 20) / 20.0
@@ -94,7 +95,7 @@ fn draw_wall(pen: Pen, camera: Camera, wall: Wall, hue: F64) {
 }
 
 // The rock is chipped away round the cavity, in steps that get darker as they go deeper.
-fn draw_broken_edge(pen: Pen, camera: Camera, cells: [Cell], hue: F64) {
+fn draw_broken_edge(pen: Pen, camera: Camera, cells: [Cell], ground: F64, hue: F64) {
   for step, (radius, lightness) in [(1.32, 21), (1.14, 12), (0.97, 7)] {
     for cell in cells {
       center = camera.project(center_of(cell))
