@@ -1,5 +1,5 @@
-import test_tabs { css }
-import ./player { fork_to_a_pocket, open_game, press_all, to_the_fork }
+import test_tabs { BrowserTab, css }
+import ./player { fork_to_a_pocket, message, open_game, press_all, to_the_fork }
 
 with test_tabs
 
@@ -13,4 +13,20 @@ test "the chain shows how far the snake is in, and a settled run can be gone bac
   tab.click("Run 3, of 1 cube")
   expect tab.texts(css(".tally")) == ["3 of 10 cells"]
   expect tab.attribute("Run 3, of 1 cube", "aria-current") == "step"
+}
+
+fn is_red(tab: BrowserTab) -> Bool {
+  expect tab.count(css(".run[aria-current=step]")) == 1
+  tab.count(css(".run.blocked[aria-current=step]")) == 1
+}
+
+test "the current run is red when it hits the rock or the body" {
+  tab = open_game()
+  expect not is_red(tab)
+  tab.press("right")
+  expect message(tab).starts_with("This run hits the rock.") and is_red(tab)
+  tab.press("left")
+  expect not is_red(tab)
+  press_all(tab, "up left up right")
+  expect message(tab).starts_with("This run hits the snake's own body.") and is_red(tab)
 }

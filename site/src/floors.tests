@@ -1,5 +1,5 @@
 import test_tabs { css }
-import ./player { fork_to_a_pocket, open_game, press_all, to_the_fork }
+import ./player { choose, fork_to_a_pocket, message, open_game, press_all, tally, to_the_fork }
 
 with test_tabs
 
@@ -23,4 +23,14 @@ test "the floors are seen from the same side as the cleft" {
   press_all(tab, "a a a a a a a a a")
   (new_tip, new_run) = (tab.bounding_box(css("li circle")), tab.bounding_box(css("polygon.trying")))
   expect new_run.x + new_run.width / 2.0 > new_tip.x + new_tip.width
+}
+
+test "a run that starts in an empty cell and then hits the rock has no green cell" {
+  set_time_limit(120s)
+  tab = open_game()
+  choose(tab, "Troll's Cellar")
+  for _ in 0..7 { press_all(tab, "h up") }
+  press_all(tab, "right right")
+  expect tally(tab) == "12 of 36 cells" and message(tab).starts_with("This run hits the rock.")
+  expect tab.count(css("polygon.trying")) == 0
 }
