@@ -1,5 +1,5 @@
 import test_tabs { BrowserTab, css }
-import ./player { fork_to_a_pocket, message, open_game, press_all, to_the_fork }
+import ./player { fork_to_a_pocket, message, open_game, press_all, resume_game, to_the_fork }
 
 with test_tabs
 
@@ -29,4 +29,26 @@ test "the current run is red when it hits the rock or the body" {
   expect not is_red(tab)
   press_all(tab, "up left up right")
   expect message(tab).starts_with("This run hits the snake's own body.") and is_red(tab)
+}
+
+// The first has runs that are partly blocked, the second a pocket, and the third a dead end.
+test "at every twist, the strip and the floors are green just when the run can be settled" {
+  set_time_limit(240s)
+  (cleft, moves, elbows) = each(
+    (`{"level":"cellar"}`, `[]`, 9),
+    (`{"level":"nook"}`, `["south","east","up","north","east"]`, 1),
+    (`{"level":"dip"}`, `["west","north","east"]`, 1),
+  )
+  tab = resume_game(cleft, moves)
+  for _ in 0..elbows {
+    for _ in 0..4 {
+      fits = tab.is_enabled("Settle")
+      size = tab.count(css(".run[aria-current=step] i"))
+      expect is_red(tab) == not fits
+      expect tab.count(css("polygon.trying")) == if fits { size } else { 0 }
+      tab.press("right")
+    }
+
+    press_all(tab, "h up")
+  }
 }
