@@ -11,7 +11,7 @@ It's a web page, written in Stet and drawn on a 2D canvas. Stet's pages are expe
 
 ## How to play
 
-- **Twist** (← →) swings everything beyond the current elbow. The next run is green where it fits, and red where it doesn't.
+- **Twist** (← →) swings everything beyond the current elbow. The next run is green where it fits, and red where it doesn't. In the strip of runs it's green just when all of it fits, and otherwise red. The floors show it only when it fits.
 - **Settle** (↑) lays that run in the cleft, and **Step back** (↓) loosens it. A click or a tap on a golden ring twists and settles at once.
 - **Drag** the rock (or press W, A, S and D) to look round. A panel shows the same cleft floor by floor.
 - Pink crosses mark a pocket that the body has sealed off. **Rewind** (R) goes back to the last twist on a solution, and points the next run along it. **Hint** (H) just points the run. Neither settles it.
@@ -30,7 +30,7 @@ These are proved for every board, in site/src/rules. A *solution* is any way to 
 |-|-|
 | No move changes the order of the straight sections and elbows, the cavity, or where the tail is. | `Game.play` |
 | A twist swings everything beyond its elbow by a true quarter turn, and nothing before it. Twisting back is the opposite turn. An elbow can be pointed at any right angle, and in no other way. | `Game.play` |
-| A run settles just when each of its cubes would be in an empty cell of the cavity, and just those ways are offered. | `Game.play`, `Board.openings` |
+| A run settles just when each of its cubes would be in an empty cell of the cavity, and just those ways are offered. | `Game.play`, `Board.openings`, `Board.can_settle` |
 | Going back to an elbow loosens just the cubes beyond it, and twists nothing. | `Game.play` |
 | The settled cubes follow the snake's shape. None is in the rock, no two share a cell, and the last is an elbow or the head. | `Board` |
 | A board is won just when the whole snake is in, with exactly one cube in every cell and its head above all the others. | `a_win_fills_the_cavity` |

@@ -8,6 +8,7 @@
   --maple: #e0bd8a;
   --walnut: #a86a40;
   --fitting: #8fca68;
+  --blocked: #e15147;
   --sealed: #ff5fb8;
   --gold: #ffe282;
 }

@@ -3,5 +3,6 @@
 .run:enabled:hover { background: #ffffff24 }
 .run i { width: 14px; height: 14px; border-radius: 2px; background: #66708a }
 .run.settled i { background: var(--maple) }
-.run[aria-current="step"] { box-shadow: inset 0 0 0 1px var(--fitting) }
-.run[aria-current="step"] i { background: var(--fitting) }
+.run[aria-current="step"] { color: var(--fitting); box-shadow: inset 0 0 0 1px }
+.run[aria-current="step"].blocked { color: var(--blocked) }
+.run[aria-current="step"] i { background: currentcolor }

@@ -10,11 +10,13 @@ pub view Chain() {
     <div class="runs" tabindex="-1">
       for number, run in play.board.snake.runs() key number {
         is_settled = run.from < play.board.pivot()
+        is_current = run.from == play.board.pivot()
         can_loosen = is_settled and number > 0 and play.outlook != :won
         <button
           class="plain run"
           class.settled={is_settled}
-          aria-current={if run.from == play.board.pivot() { "step" } else { "false" }}
+          class.blocked={is_current and not play.can_settle}
+          aria-current={if is_current { "step" } else { "false" }}
           aria-label="Run {number + 1}, of {run.size.with_noun("cube", "cubes")}"
           data-tip={if can_loosen { "Go back and twist this run again" } else { none }}
           disabled={not can_loosen}

@@ -35,7 +35,7 @@ fn is_possible(choice: Action) -> Bool {
     :twist_left | :twist_right => play.outlook != :won
     // A warning already says all that a hint could, and the hint's answer would hide it.
     :hint => play.outlook != :won and not play.outlook.is_stuck()
-    :settle => play.board.heading() is some(heading) and play.board.openings().has(heading)
+    :settle => play.can_settle
     :step_back | :rewind => play.outlook != :won and play.board.previous_elbow() is not none
     :look_left | :look_right | :look_higher | :look_lower => true
   }

@@ -22,7 +22,9 @@ live heights = Set.of(play.board.cavity.cells.map(cell => cell.z)).keys().sorted
 fn content_of(cell: Cell) -> Content {
   if play.board.settled.has(cell) { return :filled }
   if play.sealed.has(cell) { return :sealed }
-  if play.board.heading() is some(heading) and play.board.run_toward(heading).has(cell) {
+  if play.can_settle
+      and play.board.heading() is some(heading)
+      and play.board.run_toward(heading).has(cell) {
     :trying
   } else {
     :empty

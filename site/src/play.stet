@@ -17,6 +17,7 @@ pub var was_helped = @saved.value.latest().was_helped
 
 pub live board = @game.board
 pub live outlook = Outlook.of(@board)
+pub live can_settle = @board.can_settle()
 pub live sealed = pockets.sealed_cells(@board)
 pub live kept_wild_cleft = @saved.value.wild_cleft()
 

@@ -166,6 +166,13 @@ pub fn Board.openings(self) -> List<Direction> {
   Direction.all.filter(way => @can_point(way) and @obstacle_toward(way) is none)
 }
 
+// Whether the next run fits where it points.
+pub fn Board.can_settle(self) -> Bool {
+  claim result == (@heading() is some(way) and fits(self, way))
+
+  @heading() is some(way) and @openings().has(way)
+}
+
 // Swings the loose cubes by a quarter turn.
 pub fn Board.twist(edit self) {
   claim is_same_puzzle(self, old self)
