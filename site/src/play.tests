@@ -1,5 +1,7 @@
 import test_tabs { BrowserTab, css }
-import ./player { choose, fork_to_the_win, open_game, press_all, tally, title, to_the_fork }
+import ./player {
+  choose, fork_to_the_win, message, open_game, press_all, tally, title, to_the_fork,
+}
 
 with test_tabs
 
@@ -32,6 +34,18 @@ test "a win with help earns no star, even after a reload, but a fresh one withou
   tab.click("Start over")
   press_all(tab, "{to_the_fork} {fork_to_the_win}")
   expect captions(tab) == ["★ Filled unaided", "13 cubes"]
+}
+
+test "a hint costs the star even when it only says that no solution goes on" {
+  set_time_limit(120s)
+  tab = open_game()
+  press_all(tab, "{to_the_fork} right up")
+  expect tally(tab) == "6 of 10 cells" and tab.count(css(".message.stuck")) == 0
+  tab.press("h")
+  expect message(tab) == "No solution goes on from here. Step back, or rewind."
+  press_all(tab, "down left {fork_to_the_win}")
+  expect tab.is_visible("Win without a hint or a rewind to earn a star.")
+  expect captions(tab) == ["Filled", "13 cubes"]
 }
 
 test "help counts against its own cleft, even after a visit to another, and no other" {
