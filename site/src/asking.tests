@@ -3,8 +3,8 @@ import json
 import test_tabs { BrowserTab, css }
 import ./controls
 import ./player {
-  choose, fork_to_the_win, message, open_game, press_all, question, resume_game, tally, title,
-  to_the_fork,
+  choose, fork_to_the_win, message, open_game, press_all, question, resume_game, save_elsewhere,
+  tally, title, to_the_fork,
 }
 import ./rules/clefts { Cleft }
 import ./rules/progress { Attempt, Progress }
@@ -74,13 +74,6 @@ fn attempt_at(cleft: Cleft, standing: Standing) -> Attempt {
   }
 
   Attempt { cleft, moves: winning[..count] }
-}
-
-// Saves an attempt, as a move in another tab would.
-fn save_elsewhere(tab: BrowserTab, attempt: Attempt) {
-  var progress = json.try_decode<Progress>(tab.stored(:local, "progress") else "") else Progress()
-  progress.record(attempt, is_won: false)
-  tab.store(:local, "progress", json.encode(progress))
 }
 
 fn make_choice(tab: BrowserTab, choice: Choice) {

@@ -1,7 +1,10 @@
 import test_tabs { css, wait }
 import ./player {
-  choose, fork_to_the_win, message, open_game, press_all, resume_game, tally, title, to_the_fork,
+  choose, fork_to_the_win, message, open_game, press_all, resume_game, save_elsewhere,
+  saved_progress, tally, title, to_the_fork,
 }
+import ./rules/clefts { Cleft, Roominess }
+import ./rules/progress { Attempt }
 
 with test_tabs
 
@@ -46,6 +49,21 @@ test "a wild cleft can be won, and leads to another" {
   for _ in 0..12 { press_all(tab, "h up") }
   tab.click("Next cleft")
   expect title(tab) == "A snug wild cleft" and tab.is_disabled("Step back")
+}
+
+test "after a wild cleft, Next cleft carves a new one of the same size, and asks nothing" {
+  set_time_limit(120s)
+  roominess = each(Roominess.all)
+  won = Cleft.wild(roominess, 1)
+  moves = won.new_game().solutions[0].moves()
+  tab = open_game()
+  save_elsewhere(tab, Attempt { cleft: won, moves: moves[..moves.size - 1] })
+  tab.reload()
+  press_all(tab, "h up")
+  tab.click("Next cleft")
+  expect tab.count(css("dialog")) == 0
+  expect title(tab) == "A {roominess.name} wild cleft" and tab.is_disabled("Step back")
+  expect saved_progress(tab).latest().cleft != won
 }
 
 test "the list leads back to a wild cleft, even after a move in another tab and a reload" {

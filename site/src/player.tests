@@ -3,7 +3,7 @@ import json
 import test_tabs { BrowserTab, css, open_tab }
 import ./picture/camera { Camera, Room, first_angle }
 import ./rules/cavity { Cavity }
-import ./rules/progress { Progress }
+import ./rules/progress { Attempt, Progress }
 
 // The Nook has two floors of four cells, a throat and a mouth. After its tail, the runs go south,
 // east and up to a fork. Going east from there wins, and going north and then east seals the
@@ -66,4 +66,11 @@ pub fn opening_camera(tab: BrowserTab, hollow: Cavity) -> Camera {
 pub fn saved_progress(tab: BrowserTab) -> Progress {
   text = tab.stored(:local, "progress") else panic("nothing is saved")
   json.try_decode<Progress>(text) else panic("the progress can't be read")
+}
+
+// Saves an attempt, as a move in another tab would.
+pub fn save_elsewhere(tab: BrowserTab, attempt: Attempt) {
+  var progress = json.try_decode<Progress>(tab.stored(:local, "progress") else "") else Progress()
+  progress.record(attempt, is_won: false)
+  tab.store(:local, "progress", json.encode(progress))
 }
