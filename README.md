@@ -43,16 +43,17 @@ These are proved for every board, in site/src/rules. A *solution* is any way to 
 | A level gains a medal just when it's recorded as won, and a star just when that win is recorded as unaided. No medal is lost or made worse. | `Progress.record` |
 | The attempt that was recorded last is the one to resume, and no other is lost, unless one wild cleft replaces another. | `Progress.record` |
 | A board counts as under way just when a run is settled beyond the tail's, and it isn't won. | `Board.is_under_way` |
-| The list of what a fresh start would lose has the game on the screen, if that has a move in it and is in the same cleft. When the fresh cleft is wild, it has every wild game with a move in it too. | `Progress.lost_by` |
+| Among the attempts that have a move in them, the list of what a fresh start would lose has the one in the same cleft, and every wild one if the fresh cleft is wild. | `Progress.lost_by` |
 
 The proofs cover calls that return, and don't show that a call ends or never panics. They stop at the edge of the rules, so these are only tested:
 
 - **Making a puzzle:** its cavity and its first board. Each level has one solution, a wild cleft can be won, and a seed keeps its cleft. That a cleft has a solution is also checked each time it's opened, and one that had none would panic.
 - **What the page records:** whether the attempt was won, and whether a hint or a rewind helped it. The stars rest on both.
 - **Saving and resuming:** turning a board into moves, keeping those in the browser, sharing them between tabs, finding the wild cleft that's kept, and playing them again.
-- **Asking before a game is dropped:** that the page asks about just the games on that list that are under way, and waits for a yes.
+- **Asking before a game is dropped:** that the list of losses has nothing extra, and that the page asks about those that are under way, and waits for a yes.
 - **Whether the rock or the body is named,** when a run would hit both.
 - **The buttons, keys and gestures, and what the page shows,** including the words for a hint or a warning, and where the rings are drawn. Page tests read back its messages and counts, and some of the canvas's pixels.
+- **The colors in the strip and the floors:** tests read their classes, and the colors themselves were looked at.
 - **What's in sight:** every level and 15 wild clefts are measured in 63 windows.
 
 In case a claim is itself wrong, rules/model.tests compares the solver with a separate model, on every level and on generated wild clefts. In three puzzles that have several solutions, it tries a hint and a rewind on every unfinished board that can be reached.
@@ -67,8 +68,8 @@ The scenery and the snake's face were only looked at. The sounds run in the test
 - The line about rings is under the move buttons, except in an upright window. It goes once a run is settled, and stays away until the page is next opened on a game that has none.
 - A pocket brings a warning, and the player may go on regardless. There's no hint while a warning shows.
 - A hint or a rewind costs the star even if nothing moves, since that tells you something. Start over gives a fresh chance, and never takes a star away.
-- The browser keeps the settled runs of each level. It keeps the wild cleft that was played last too, until another is carved, and the list of clefts leads back to it. Two tabs that have one cleft open share its settled runs, and any help.
-- **There's one saved place for all wild clefts.** If two tabs are in different ones, a move in either replaces the other's saved game without asking. Start over, a carving and Next cleft do ask about the other tab's game.
+- The browser keeps the settled runs of each level. It keeps the wild cleft that was played last too, until another is carved, and the list of clefts leads back to it. Two tabs that have one cleft open share its settled runs, and any help. A twist isn't kept or shared, even one that a hint or a rewind made.
+- **There's one saved place for all wild clefts.** If two tabs are in different ones, a move in either replaces the other's saved game without asking, and "Back to your wild cleft" opens whichever was saved last. Start over, a carving and Next cleft do ask about the other tab's game.
 - A yes covers just the games that the question named. If another tab changes one while it shows, the page asks again.
 
 ## The code
