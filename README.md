@@ -15,12 +15,34 @@ It's a web page, written in Stet and drawn on a 2D canvas. Stet's pages are expe
 - **Settle** (↑) lays that run in the cleft, and **Step back** (↓) loosens it. A click or a tap on a golden ring twists and settles at once.
 - **Drag** the rock (or press W, A, S and D) to look round. A panel shows the same cleft floor by floor.
 - Pink crosses mark a pocket that the body has sealed off. **Rewind** (R) goes back to the last twist on a solution, and points the next run along it. **Hint** (H) just points the run. Neither settles it.
+- **Chalk** marks the runs that have failed, and **Back to fork** (F) goes back to a twist that's still open. Both are free.
+- The last settled cube has bright blue edges. Until the win, any cube is see-through where it hides that cube, the offered run or a ring's cell.
 
 There are twelve levels, and wild clefts that are carved on request. A win without a hint or a rewind earns a star. **Start over** clears the help, so someone who repeats a solution from memory earns the star.
 
-A game is *under way* once a run is settled beyond the tail's, until it's won. The page asks before Start over or a new carving drops such a game, and says which cleft it is and how many of its cells are filled. Keeping it is the default, and Escape keeps it too. Otherwise nothing is asked.
+A game is *under way* while it has chalk or a settled run beyond the tail's, until it's won. The page asks before Start over or a new carving drops such a game. It says which cleft it is, how many of its cells are filled, and whether chalk would go too. Keeping it is the default, and Escape keeps it too. Otherwise nothing is asked.
 
-In any window of at least 640 by 360, the whole cavity at its opening angle, the message and the six move buttons are in sight together, and no panel or text covers the cavity. The sky gives way first. The strip of runs and the floors may need scrolling. An upright phone or tablet has its panels under the cleft.
+In any window of at least 640 by 360, the whole cavity at its opening angle, the message and the seven move buttons are in sight together, and no panel or text covers the cavity. The sky gives way first. The strip of runs and the floors may need scrolling. An upright phone or tablet has its panels under the cleft.
+
+### Chalk
+
+A *run* here is one direction at one elbow, with exactly the same runs settled before it. It's *chalked* in just two cases:
+
+- The player has settled it, and that brought a pocket or dead-end warning.
+- Runs fit right after it, but all are chalked. This can reach back several elbows at once.
+
+Hint, Rewind and Step back neither add chalk nor remove it. A chalked run can still be settled. Its ring is white with a cross, and when it's offered it's white in the picture, the strip and the floors. The message says when the offered run is chalked, or when every way on is. A warning outranks both, and so does the answer to a hint or a rewind.
+
+In the strip, a settled run has a cross if it's chalked, and otherwise a dot if its elbow has another run that fits and isn't chalked. Each run's label tells a screen reader the same.
+
+**Back to fork** is on, and is the highlighted button, just when a settled run is chalked. It loosens the earliest such run and all beyond it, and twists right until the run fits and isn't chalked. It doesn't settle it.
+
+Each cleft's chalk is saved with its game, and two tabs in one cleft share it. A game that was saved before there was chalk opens as if its settled runs had just been played. Start over wipes the cleft's chalk, and a carving drops that of the wild cleft it replaces.
+
+Two rules must always hold:
+
+- No run that's on a solution is ever chalked, whatever the browser has saved.
+- Back to fork always ends with no warning, no settled run chalked, and an offered run that fits and isn't chalked.
 
 ## The rules, and what's proved
 
@@ -67,6 +89,7 @@ The scenery and the snake's face were only looked at. The sounds run in the test
 - The cell above the snow, where the head ends up, counts as a cell of the cavity. So it can be sealed off too.
 - The line about rings is under the move buttons, except in an upright window. It goes once a run is settled, and stays away until the page is next opened on a game that has none.
 - A pocket brings a warning, and the player may go on regardless. There's no hint while a warning shows.
+- A run that's settled while a warning shows brings the warning again, so it's chalked too.
 - A hint or a rewind costs the star even if nothing moves, since that tells you something. Start over gives a fresh chance, and never takes a star away.
 - The browser keeps the settled runs of each level. It keeps the wild cleft that was played last too, until another is carved, and the list of clefts leads back to it. Two tabs that have one cleft open share its settled runs, and any help. A twist isn't kept or shared, even one that a hint or a rewind made.
 - **There's one saved place for all wild clefts.** If two tabs are in different ones, a move in either replaces the other's saved game without asking, and "Back to your wild cleft" opens whichever was saved last. Start over, a carving and Next cleft do ask about the other tab's game.
