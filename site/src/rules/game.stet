@@ -1,14 +1,21 @@
-// A board together with its solutions, which is what rewinding and hints need.
+// A board together with its solutions, which rewinding and hints need, and the player's chalk.
 import ./board { Board, can_bend, fits, is_same_puzzle }
+import ./chalk { Chalk, has_each_warning, is_true_of, keeps }
 import ./grid { Cell, Direction }
+import ./outlook { is_warned }
 import ./snake { is_twist, is_twisted_by }
 import ./solver
 import ./wins { a_solution_takes_an_opening, can_be_finished, finishes, leads_to_a_win }
 
-pub type Game { pub readonly board: Board, pub readonly solutions: List<Board> }
+pub type Game {
+  pub readonly board: Board,
+  pub readonly solutions: List<Board>,
+  pub readonly chalk: Chalk,
+}
   claim @solutions.size > 0
   claim every solution in @solutions { solution.is_won() and is_same_puzzle(solution, @board) }
   claim solver.has_every_win(@solutions, @board)
+  claim is_true_of(@chalk, @board) and has_each_warning(@chalk, @board)
 
 pub type Move =
   | twist
@@ -26,7 +33,7 @@ pub fn Game.of(take board: Board) -> Game? {
 
   solutions = solver.solutions(board)
   if solutions.is_empty() { return none }
-  Game { board, solutions }
+  Game { board, solutions, chalk: Chalk.of(board) }
 }
 
 // Every change to a game goes through here. A move that isn't allowed does nothing.
@@ -76,11 +83,15 @@ pub fn Game.play(edit self, move: Move) {
     }
   }
 
+  // No move removes chalk, and only settling a run that brings a warning adds any.
+  claim keeps(old @chalk, @chalk)
+  claim (move is :settle and is_warned(@board)) or identical(@chalk, old @chalk)
+
   match move {
     :twist => @board.twist()
     :twist_back => @board.twist_back()
     :point(direction) => @board.point(direction)
-    :settle => _ = @board.settle()
+    :settle => if @board.settle() { @chalk.note(@board) }
     :loosen_to(elbow) => @board.loosen_to(elbow)
     :rewind => {
       elbow = @board.pivot()

@@ -70,3 +70,10 @@ test "a game that's made partway knows the solutions that it has already left" {
   game = Game.of(played(board_for(three_floors), "nwueuw")) else panic("no solution")
   expect game.solutions.map(it => it.snake.letters()) == [three_floors]
 }
+
+test "a game that's made partway is chalked as if its runs had just been played" {
+  (route, moves) = each((two_floors, "uwn"), (two_floors, "nw"), ("uedswwnuneeuu", "wne"))
+  game = Game.of(played(board_for(route), moves)) else panic("no solution")
+  expect game.chalk == game_after(route, moves).chalk
+  expect game.chalk.crosses(game.board, game.board.previous_elbow() else never) == (moves != "nw")
+}

@@ -1,7 +1,8 @@
 // Compares the game with a plain model, which lays one cube at a time. The model knows nothing of
 // twists or runs, and calls none of the rules.
+import random
 import ./clefts { Cleft, Level, Roominess }
-import ./game { Game }
+import ./game { Game, Move }
 import ./grid { Cell, Direction }
 import ./outlook { Outlook }
 import ./puzzle
@@ -98,4 +99,108 @@ test "with several solutions, hints and rewinds are right on every board that ca
   solved = Snake.parse(letters) else panic("not a snake")
   game = puzzle.set_up(solved) else panic("no solution")
   expect check_from(game, wins_for(solved)) == count
+}
+
+// The model's chalk is just a list of the warnings that were met, each as the cubes that were laid.
+// All else is worked out from the ticket's words, whenever it's asked for.
+
+// Every way to lay the cubes from the end of `laid` to the next bend, or to the head.
+fn runs_after(route: [Cell], laid: [Cell]) -> List<List<Cell>> {
+  cube = laid.size
+  if cube == route.size { return [] }
+  is_straight = are_in_line(route[cube - 2], route[cube])
+  goes_on = cube + 1 < route.size and are_in_line(route[cube - 1], route[cube + 1])
+  Direction.all
+    .map(way => next_to(laid[cube - 1], way))
+    .filter(cell => are_in_line(laid[cube - 2], cell) == is_straight)
+    .filter(cell => route.has(cell) and not laid.has(cell))
+    .flat_map(cell => if goes_on { runs_after(route, laid + [cell]) } else { [laid + [cell]] })
+}
+
+fn brings_a_warning(route: [Cell], laid: [Cell]) -> Bool {
+  if laid.size == route.size { return laid.last() != route.last() }
+  var joined: List<Cell> = laid[laid.size - 1..], done = 0
+  while done < joined.size {
+    for way in Direction.all {
+      cell = next_to(joined[done], way)
+      if route.has(cell) and not laid.has(cell) and not joined.has(cell) { joined.push(cell) }
+    }
+
+    done += 1
+  }
+
+  laid.size + joined.size - 1 < route.size or runs_after(route, laid).is_empty()
+}
+
+fn is_chalked(route: [Cell], warnings: [List<Cell>], laid: [Cell]) -> Bool {
+  if warnings.any(warned => warned[..] == laid) { return true }
+  next = runs_after(route, laid)
+  not next.is_empty() and next.all(longer => is_chalked(route, warnings, longer))
+}
+
+// Compares each settled run, and each run that fits at any settled elbow.
+fn expect_the_models_chalk(game: Game, route: [Cell], warnings: [List<Cell>]) {
+  settled = game.board.settled
+  for elbow in 1..min(settled.size, route.size - 1) {
+    if are_in_line(route[elbow - 1], route[elbow + 1]) { continue }
+    for laid in runs_after(route, settled[..elbow + 1]) {
+      way = Direction.all.first_where(it => next_to(laid[elbow], it) == laid[elbow + 1]) else never
+      chalked = is_chalked(route, warnings, laid)
+      expect game.chalk.has(settled[..elbow + 1], way) == chalked
+      if settled.starts_with(laid) { expect game.chalk.crosses(game.board, elbow) == chalked }
+    }
+  }
+
+  next = runs_after(route, settled)
+  expect game.chalk.bars_every_way(game.board)
+    == (not next.is_empty() and next.all(laid => is_chalked(route, warnings, laid)))
+}
+
+// Most moves are settles, so that the player gets far enough to fail.
+fn random_move(game: Game, edit rng: random.Rng) -> Move {
+  moves: List<Move> = [
+    :settle,
+    :settle,
+    :settle,
+    :settle,
+    :settle,
+    :settle,
+    :settle,
+    :settle,
+    :twist,
+    :twist,
+    :twist,
+    :twist,
+    :twist_back,
+    :twist_back,
+    :loosen_to(game.board.previous_elbow() else 0),
+  ]
+  rare: List<Move> = [:hint, :rewind, :loosen_to(rng.below(game.board.settled.size))]
+  rng.choice(if rng.chance(0.04) { rare } else { moves }) else never
+}
+
+test "through a long game, the chalk is the model's, and none of it is on a solution" {
+  set_time_limit(120s)
+  cleft = each(
+    Cleft.level(:nook),
+    Cleft.level(:dip),
+    Cleft.level(:dogleg),
+    Cleft.level(:kettle),
+    Cleft.level(:letterbox),
+    Cleft.wild(:snug, 8),
+  )
+  route = route_of(cleft.solved())
+  var game = cleft.new_game(), rng = random.new(each(1, 2)), warnings = List<List<Cell>>()
+  for _ in 0..600 {
+    before = game.board.settled.size
+    game.play(random_move(game, edit rng))
+    settled = game.board.settled
+    if settled.size > before and brings_a_warning(route, settled) { warnings.push(settled) }
+    expect_the_models_chalk(game, route, warnings)
+  }
+
+  expect not warnings.is_empty()
+  for win in game.solutions {
+    for elbow in 0..win.settled.size { expect not game.chalk.crosses(win, elbow) }
+  }
 }

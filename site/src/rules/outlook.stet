@@ -19,6 +19,8 @@ pub fn Outlook.of(board: Board) -> Outlook {
     board.heading() is some(way) and board.obstacle_toward(way) == obstacle
   }
 
+  claim result.is_stuck() == is_warned(board)
+
   // A player who could still win from here is never told to go back.
   claim if can_be_finished(board) {
     result is :won | :blocked(_) | :fits and not result.is_stuck()
@@ -41,3 +43,9 @@ pub fn Outlook.of(board: Board) -> Outlook {
 
 // Whether the player can see that the only way on is to go back.
 pub fn Outlook.is_stuck(self) -> Bool { self is :sealed(_) | :dead_end }
+
+// Whether the settled cubes bring a pocket or dead-end warning.
+pub spec fn is_warned(board: Board) -> Bool {
+  has_a_pocket = any cell in board.cavity.cells { is_sealed(board, cell) }
+  not board.is_won() and (has_a_pocket or every way: Direction { not fits(board, way) })
+}
