@@ -246,6 +246,19 @@ pub fn Board.moves(self) -> List<Direction> {
   @snake.runs().filter(run => 0 < run.from < @pivot()).map(run => @snake.links[run.from])
 }
 
+// Makes these the settled runs, as far as they fit. Those that are in place already stay there.
+pub fn Board.retrace(edit self, wanted: [Direction]) {
+  claim is_same_puzzle(self, old self)
+
+  made = @moves()
+  kept = made.common_prefix(wanted).size
+  for _ in kept..made.size { @loosen_to(@previous_elbow() else never) }
+  for way in wanted[kept..] {
+    @point(way)
+    if @heading() != way or not @settle() { return }
+  }
+}
+
 // The elbow that was settled last. It's none while only the tail's run is in place.
 pub fn Board.previous_elbow(self) -> Int? {
   claim if result is some(elbow) { @snake.is_elbow(elbow) and elbow < @pivot() }

@@ -1,7 +1,7 @@
 // Makes new puzzles. It stacks floors into a crooked hollow and winds a snake through it. The cells
 // that the snake visits become the cavity, so there's always a solution.
 import random
-import ./grid { Cell, Direction }
+import ./grid { Cell }
 import ./snake { Snake }
 
 type Side = Int where 2 <= it <= 4
@@ -29,7 +29,7 @@ pub fn carve(extent: Extent, seed: Int) -> Snake {
     if missed == 0 { break }
   }
 
-  snake_along(best.reversed())
+  Snake.along(best.reversed())
 }
 
 // Each floor is shifted from the one below it, and may have lost some of its corners.
@@ -71,13 +71,4 @@ fn wriggle(edit route: List<Cell>, hollow: [Cell], edit rng: random.Rng) {
   choices = route[route.size - 1].neighbors().filter(cell => hollow.has(cell))
   next = rng.choice(choices) else return
   if route.find(next) is some(at) { route[at + 1..].reverse() } else { route.push(next) }
-}
-
-fn snake_along(route: [Cell]) -> Snake {
-  links = List.filled_by(route.size - 1, i => {
-    Direction.all.first_where(way => route[i].step(way) == route[i + 1])
-      else panic("a gap in the route")
-  })
-
-  Snake { links }
 }

@@ -2,6 +2,7 @@
 import ./board { Board, fits, is_same_puzzle }
 import ./grid { Cell, Direction }
 import ./outlook { Outlook, is_warned }
+import ./snake { Snake }
 
 // One direction at one elbow. `before` has the cells of the settled cubes, up to that elbow.
 data Turning { before: List<Cell>, way: Direction }
@@ -19,6 +20,8 @@ pub fn Chalk.of(board: Board) -> Chalk {
   }
 }
 
+pub fn Chalk.is_empty(self) -> Bool { @turnings.is_empty() }
+
 // Whether the run that would go this way, after exactly these settled cubes, is chalked.
 pub fn Chalk.has(self, before: [Cell], way: Direction) -> Bool {
   @turnings.has(Turning { before, way })
@@ -29,6 +32,25 @@ pub fn Chalk.crosses(self, board: Board, elbow: Int) -> Bool {
   board.snake.is_elbow(elbow)
     and elbow < board.pivot()
     and @has(board.settled[..elbow + 1], board.snake.links[elbow])
+}
+
+// The elbow of the earliest settled run that's chalked.
+pub fn Chalk.fork(self, board: Board) -> Int? {
+  claim if result is some(elbow) { @crosses(board, elbow) }
+  claim every elbow in 0..(result else board.pivot()) { not @crosses(board, elbow) }
+
+  for elbow in 0..board.pivot() {
+    if @crosses(board, elbow) { return elbow }
+  }
+
+  none
+}
+
+// The ways in which the next run fits and isn't chalked.
+pub fn Chalk.open_ways(self, board: Board) -> List<Direction> {
+  claim every way: Direction { result.has(way) == is_open(self, board, way) }
+
+  board.openings().filter(way => not @has(board.settled, way))
 }
 
 // Whether runs fit after the settled cubes, but all are chalked.
@@ -58,6 +80,28 @@ pub fn Chalk.note(edit self, board: Board) {
   }
 }
 
+// The chalk as it's saved. A trail spells the moves that lead to a chalked run and settle it, as in
+// "seune". They're sorted, so the same chalk always gives the same list.
+pub fn Chalk.trails(self) -> List<Text> { @turnings.map(trail_to).sorted() }
+
+fn trail_to(turning: Turning) -> Text {
+  laid = Snake.along(turning.before)
+  Snake { links: laid.runs()[1..].map(run => laid.links[run.from]) + [turning.way] }.letters()
+}
+
+// Plays saved trails in this board's puzzle, and notes the warnings that they bring. So a trail
+// that has been tampered with can only chalk a run that does fail.
+pub fn Chalk.recall(edit self, board: Board, trails: [Text]) {
+  proved require is_true_of(self, board)
+  claim is_true_of(self, board) and keeps(old self, self)
+
+  var scout = copy board
+  for trail in trails {
+    scout.retrace((Snake.parse(trail) else continue).links)
+    @note(scout)
+  }
+}
+
 // What holds of the chalk on every board of this one's puzzle.
 pub spec fn is_true_of(chalk: Chalk, board: Board) -> Bool {
   every other: Board {
@@ -84,6 +128,10 @@ pub spec fn has_each_warning(chalk: Chalk, board: Board) -> Bool {
       not is_warned(earlier) or ends_in_chalk(chalk, earlier) or earlier.previous_elbow() is none
     }
   }
+}
+
+pub spec fn is_open(chalk: Chalk, board: Board, way: Direction) -> Bool {
+  fits(board, way) and not chalk.has(board.settled, way)
 }
 
 pub spec fn is_spent(chalk: Chalk, board: Board) -> Bool {

@@ -1,6 +1,6 @@
 // A board together with its solutions, which rewinding and hints need, and the player's chalk.
 import ./board { Board, can_bend, fits, is_same_puzzle }
-import ./chalk { Chalk, has_each_warning, is_true_of, keeps }
+import ./chalk { Chalk, has_each_warning, is_open, is_true_of, keeps }
 import ./grid { Cell, Direction }
 import ./outlook { is_warned }
 import ./snake { is_twist, is_twisted_by }
@@ -25,6 +25,7 @@ pub type Move =
   | loosen_to(elbow: Int)
   | rewind
   | hint
+  | back_to_fork
 
 // Returns none if the board's puzzle can't be won.
 pub fn Game.of(take board: Board) -> Game? {
@@ -36,17 +37,18 @@ pub fn Game.of(take board: Board) -> Game? {
   Game { board, solutions, chalk: Chalk.of(board) }
 }
 
-// Every change to a game goes through here. A move that isn't allowed does nothing.
+// Every move goes through here. A move that isn't allowed does nothing.
 pub fn Game.play(edit self, move: Move) {
   spec before = old @board
   claim is_same_puzzle(@board, before) and identical(@solutions, old @solutions)
 
-  // A move swings the loose cubes or changes which are settled. Only a rewind does both.
+  // A move swings the loose cubes or changes which are settled. Only a rewind and going back to
+  // the fork do both.
   claim if move is :twist | :twist_back | :point(_) | :hint {
     @board.settled == before.settled and any count in 0..=4 {
       is_twisted_by(before.snake, before.pivot(), count, @board.snake)
     }
-  } else if move is :rewind and @board.pivot() < before.pivot() {
+  } else if move is :rewind | :back_to_fork and @board.pivot() < before.pivot() {
     any count in 0..=4 {
       is_twisted_by(before.snake, @board.pivot(), count, @board.snake)
     }
@@ -83,6 +85,21 @@ pub fn Game.play(edit self, move: Move) {
     }
   }
 
+  // Going back to the fork loosens just the earliest chalked run and all beyond it.
+  claim if move is :back_to_fork {
+    @board.settled.is_prefix_of(before.settled)
+      and @board.pivot() == (@chalk.fork(before) else before.pivot())
+  }
+
+  // It ends with no warning, no settled run chalked, and an offered run that fits and isn't
+  // chalked.
+  claim if move is :back_to_fork and @chalk.fork(before) is not none {
+    not is_warned(@board)
+      and (every elbow: Int { not @chalk.crosses(@board, elbow) })
+      and @board.heading() is some(way)
+      and is_open(@chalk, @board, way)
+  }
+
   // No move removes chalk, and only settling a run that brings a warning adds any.
   claim keeps(old @chalk, @chalk)
   claim (move is :settle and is_warned(@board)) or identical(@chalk, old @chalk)
@@ -99,11 +116,36 @@ pub fn Game.play(edit self, move: Move) {
       if @board.pivot() < elbow { @follow_hint() }
     }
     :hint => @follow_hint()
+    :back_to_fork => if @chalk.fork(@board) is some(elbow) {
+      @board.loosen_to(elbow)
+      @board.point(@next_open_way())
+    }
   }
+}
+
+// The first way that twisting right comes to, in which the next run fits and isn't chalked.
+fn Game.next_open_way(self) -> Direction {
+  proved require any way: Direction { is_open(@chalk, @board, way) }
+  claim is_open(@chalk, @board, result)
+
+  open = @chalk.open_ways(@board)
+  var way = @board.snake.links[@board.pivot()]
+  while not open.has(way) {
+    way = grid.turned(way, @board.snake.links[@board.pivot() - 1])
+  }
+
+  way
 }
 
 fn Game.follow_hint(edit self) {
   if @hint() is some(direction) { @board.point(direction) }
+}
+
+// Takes up chalk that was saved.
+pub fn Game.recall(edit self, trails: [Text]) {
+  claim identical(@board, old @board) and keeps(old @chalk, @chalk)
+
+  @chalk.recall(@board, trails)
 }
 
 // The way that a solution points the next run, if one goes on from the settled cubes.

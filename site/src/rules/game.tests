@@ -1,3 +1,4 @@
+import ./clefts { Cleft }
 import ./pockets
 import ./samples { board_for, played, three_floors, two_floors }
 import ./snake { Snake }
@@ -76,4 +77,21 @@ test "a game that's made partway is chalked as if its runs had just been played"
   game = Game.of(played(board_for(route), moves)) else panic("no solution")
   expect game.chalk == game_after(route, moves).chalk
   expect game.chalk.crosses(game.board, game.board.previous_elbow() else never) == (moves != "nw")
+}
+
+test "a player who follows the chalk wins The Great Chimney in 108 settles, going back 39 times" {
+  var game = Cleft.level(:chimney).new_game(), settles = 0, returns = 0
+  while not game.board.is_won() {
+    if game.chalk.fork(game.board) is not none {
+      game.play(:back_to_fork)
+      returns += 1
+    } else if game.chalk.open_ways(game.board).has(game.board.heading() else never) {
+      game.play(:settle)
+      settles += 1
+    } else {
+      game.play(:twist)
+    }
+  }
+
+  expect (settles, returns) == (108, 39)
 }

@@ -156,27 +156,47 @@ fn expect_the_models_chalk(game: Game, route: [Cell], warnings: [List<Cell>]) {
     == (not next.is_empty() and next.all(laid => is_chalked(route, warnings, laid)))
 }
 
-// Most moves are settles, so that the player gets far enough to fail.
+// Going back to the fork should be the same as going back by hand, and twisting right.
+fn expect_the_models_fork(game: Game, route: [Cell], warnings: [List<Cell>]) {
+  settled = game.board.settled
+  var by_hand = copy game, gone_back = copy game
+  gone_back.play(:back_to_fork)
+  for elbow in 1..settled.size - 1 {
+    if are_in_line(route[elbow - 1], route[elbow + 1]) { continue }
+    runs = runs_after(route, settled[..elbow + 1])
+    open = runs.filter(laid => not is_chalked(route, warnings, laid))
+    if open.any(laid => settled.starts_with(laid)) { continue }
+    by_hand.play(:loosen_to(elbow))
+    for _ in 0..4 {
+      first = next_to(settled[elbow], by_hand.board.snake.links[elbow])
+      if not open.any(laid => laid[elbow + 1] == first) { by_hand.play(:twist) }
+    }
+
+    expect not open.is_empty() and not brings_a_warning(route, by_hand.board.settled)
+    break
+  }
+
+  expect gone_back.board == by_hand.board and gone_back.chalk == game.chalk
+}
+
+// Most moves settle a run or point it somewhere that it fits, so the player gets far enough to
+// fail.
 fn random_move(game: Game, edit rng: random.Rng) -> Move {
-  moves: List<Move> = [
-    :settle,
-    :settle,
-    :settle,
-    :settle,
-    :settle,
-    :settle,
-    :settle,
-    :settle,
-    :twist,
-    :twist,
-    :twist,
+  if rng.chance(0.75) and rng.choice(game.board.openings()) is some(way) {
+    return if game.board.heading() == way { :settle } else { :point(way) }
+  }
+
+  others: List<Move> = [
     :twist,
     :twist_back,
-    :twist_back,
+    :settle,
+    :hint,
+    :rewind,
+    :back_to_fork,
     :loosen_to(game.board.previous_elbow() else 0),
+    :loosen_to(rng.below(game.board.settled.size)),
   ]
-  rare: List<Move> = [:hint, :rewind, :loosen_to(rng.below(game.board.settled.size))]
-  rng.choice(if rng.chance(0.04) { rare } else { moves }) else never
+  rng.choice(others) else never
 }
 
 test "through a long game, the chalk is the model's, and none of it is on a solution" {
@@ -191,15 +211,16 @@ test "through a long game, the chalk is the model's, and none of it is on a solu
   )
   route = route_of(cleft.solved())
   var game = cleft.new_game(), rng = random.new(each(1, 2)), warnings = List<List<Cell>>()
-  for _ in 0..600 {
+  for _ in 0..1000 {
     before = game.board.settled.size
     game.play(random_move(game, edit rng))
     settled = game.board.settled
     if settled.size > before and brings_a_warning(route, settled) { warnings.push(settled) }
     expect_the_models_chalk(game, route, warnings)
+    expect_the_models_fork(game, route, warnings)
   }
 
-  expect not warnings.is_empty()
+  expect warnings.size >= 10
   for win in game.solutions {
     for elbow in 0..win.settled.size { expect not game.chalk.crosses(win, elbow) }
   }

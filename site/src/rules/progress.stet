@@ -4,16 +4,25 @@ import ./clefts { Cleft, Level }
 import ./game { Game }
 import ./grid { Direction }
 
-// `moves` has the direction of each run that the player has settled. Only moves are saved, and they
-// are played again to resume, so nothing in storage can put a game in a state that breaks its
-// rules.
-pub data Attempt { cleft: Cleft, moves: List<Direction> = [], was_helped: Bool = false }
+// `moves` has the direction of each run that the player has settled, and `chalk` has the moves that
+// lead to each chalked run. Only moves are saved, and they are played again to resume, so nothing
+// in storage can put a game in a state that breaks its rules.
+pub data Attempt {
+  cleft: Cleft,
+  moves: List<Direction> = [],
+  was_helped: Bool = false,
+  chalk: List<Text> = [],
+}
 
 pub type Medal = finished | unaided
 
 // The attempt that was played last is at the end of `attempts`.
 pub type Progress { attempts: List<Attempt> = [], medals: Map<Level, Medal> = Map() }
 pub Progress is Json
+
+pub fn Attempt.of(cleft: Cleft, game: Game, was_helped: Bool) -> Attempt {
+  Attempt { cleft, moves: game.board.moves(), was_helped, chalk: game.chalk.trails() }
+}
 
 pub fn Attempt.resume(self) -> Game {
   var resumed = @cleft.new_game()
@@ -23,6 +32,7 @@ pub fn Attempt.resume(self) -> Game {
     resumed.play(:settle)
   }
 
+  resumed.recall(@chalk)
   resumed
 }
 

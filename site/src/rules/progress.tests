@@ -1,14 +1,71 @@
 import ./game { Move }
+import ./snake { Snake }
 
-test "resuming brings back the same settled cubes" (cleft: Cleft, moves: List<Move>) {
+test "resuming brings back the same settled cubes and the same chalk" (
+  cleft: Cleft,
+  moves: List<Move>,
+) {
   var played = cleft.new_game()
   for move in moves {
     played.play(move)
     played.play(:settle)
   }
 
-  attempt = Attempt { cleft, moves: played.board.moves() }
-  expect attempt.resume().board.settled == played.board.settled
+  attempt = Attempt.of(cleft, played, was_helped: false)
+  resumed = attempt.resume()
+  expect resumed.board.settled == played.board.settled and resumed.chalk == played.chalk
+  expect Attempt.of(cleft, resumed, was_helped: false) == attempt
+
+  // Chalk twists nothing.
+  expect resumed.board == Attempt { cleft, moves: attempt.moves }.resume().board
+}
+
+test "a game that was saved before there was chalk is chalked as if it had just been played" {
+  saved = `{"attempts":[{"cleft":{"level":"dip"},"moves":["west","north","east"]}],"medals":[]}`
+  progress = json.try_decode<Progress>(saved) else panic("the progress can't be read")
+  expect progress.latest().resume().chalk.trails() == ["wn", "wne"]
+}
+
+test "whatever is saved as chalk, no run of a solution is chalked" (
+  cleft: Cleft,
+  nonsense: List<Text>,
+  detour: List<Direction>,
+) {
+  var chalk = copy nonsense
+  for moves in cleft.new_game().solutions.map(win => win.moves()) {
+    for count in 0..=moves.size {
+      chalk.push(Snake { links: moves[..count] }.letters())
+      chalk.push(Snake { links: moves[..count] + detour }.letters())
+    }
+  }
+
+  game = Attempt { cleft, chalk }.resume()
+  for win in game.solutions { expect game.chalk.fork(win) is none }
+}
+
+test "a saved trail that brings no warning chalks nothing, even if it's on no solution" {
+  expect Attempt { cleft: :level(:nook), chalk: ["seun", "s?", "", "dd"] }.resume().chalk.is_empty()
+}
+
+// Settles every run that fits, even past a warning.
+fn try_everything(edit game: Game) {
+  elbow = game.board.pivot()
+  for way in game.board.openings() {
+    game.play(:point(way))
+    game.play(:settle)
+    try_everything(edit game)
+    game.play(:loosen_to(elbow))
+  }
+}
+
+test "once everything has been tried, just the solution is left open, and that's kept" {
+  set_time_limit(120s)
+  (level, run_count) = each((Level.nook, 11), (Level.kettle, 91), (Level.chimney, 13845))
+  var game = Cleft.level(level).new_game()
+  try_everything(edit game)
+  attempt = Attempt.of(:level(level), game, was_helped: false)
+  expect attempt.chalk.size == run_count - game.solutions[0].moves().size
+  expect attempt.resume().chalk == game.chalk
 }
 
 test "resuming stops at a saved move that doesn't fit" {

@@ -101,6 +101,16 @@ pub fn Snake.cells(self, tail: Cell) -> List<Cell> {
   cells
 }
 
+// The snake whose cubes are in these cells.
+pub fn Snake.along(route: [Cell]) -> Snake {
+  links = List.filled_by(route.size - 1, i => {
+    Direction.all.first_where(way => route[i].step(way) == route[i + 1])
+      else panic("a gap in the route")
+  })
+
+  Snake { links }
+}
+
 // Swings everything beyond the cube `pivot` by a quarter turn, about the run that leads to it.
 pub fn Snake.twist(edit self, pivot: Int) {
   require 0 < pivot < @links.size
