@@ -32,7 +32,7 @@ test "sealing a pocket brings a warning, and stepping back lifts it" {
   press_all(tab, "{to_the_fork} {fork_to_a_pocket}")
   expect message(tab) == "The body has sealed off 2 empty cells. Step back, or rewind."
   tab.click("Step back")
-  expect message(tab).starts_with("This run fits.")
+  expect message(tab) == "This run is chalked: you've tried it. Twist to try another way."
 }
 
 test "asking for a hint doesn't take away the pocket warning" {
@@ -108,7 +108,8 @@ test "a dead end brings a warning, and no twist lets the run settle" {
   }
 
   tab.click("Step back")
-  expect message(tab).starts_with("This run fits.") and tab.count(css(".message.stuck")) == 0
+  expect message(tab) == "Every way on from here is chalked. Go back to the fork."
+  expect tab.count(css(".message.stuck")) == 0
 }
 
 test "whatever key is pressed, a warning stays just until the snake is loosened" {
@@ -127,10 +128,12 @@ test "whatever key is pressed, a warning stays just until the snake is loosened"
   }
 }
 
-test "the help lists every key" {
+test "the help lists every key, and explains chalk" {
   tab = open_game()
   tab.click("How to play")
-  expect tab.count(css("dl.shortcuts dt")) == 10
+  expect tab.count(css("dl.shortcuts dt")) == 11
+  expect tab.has_text(css(".help ul"), "A run is chalked once")
+  expect tab.has_text(css(".help ul"), "Back to fork loosens the chalked runs")
   tab.click("Close")
   expect tab.count(css("dialog")) == 0
 }

@@ -14,8 +14,12 @@
 .message.stuck { background: #5c1f45; color: #ffdcf0 }
 .message.won { background: #4d3a14; color: #ffe9b8 }
 
-.moves { display: grid; grid-template-columns: repeat(3, 1fr); gap: 6px }
-.moves button { flex-direction: column; gap: 3px; height: 56px; padding: 0; font-size: 0.82rem; touch-action: manipulation }
+.moves { display: grid; gap: 6px }
+.moves div { display: flex; gap: 6px }
+.moves button { flex: 1; flex-direction: column; gap: 3px; height: 56px; padding: 0; font-size: 0.82rem; touch-action: manipulation }
+
+/* A short window has no room for a third row, so these four share one by the length of their labels. */
+.by-label button { flex: auto; min-width: 44px }
 .moves :global(svg) { width: 20px; height: 20px }
 
 .victory { display: grid; align-content: end; gap: 12px; height: 118px; text-align: center }

@@ -10,6 +10,7 @@ pub type Action =
   | twist_right
   | settle
   | step_back
+  | back_to_fork
   | rewind
   | hint
   | look_left
@@ -22,6 +23,7 @@ pub const commands: List<Command<Action>> = [
   Command { id: :twist_right, label: "Twist right", keys: "right" },
   Command { id: :settle, label: "Settle", keys: "up" },
   Command { id: :step_back, label: "Step back", keys: "down" },
+  Command { id: :back_to_fork, label: "Back to fork", keys: "f" },
   Command { id: :rewind, label: "Rewind", keys: "r" },
   Command { id: :hint, label: "Hint", keys: "h" },
   Command { id: :look_left, label: "Look from the left", keys: "a" },
@@ -37,6 +39,7 @@ fn is_possible(choice: Action) -> Bool {
     :hint => play.outlook != :won and not play.outlook.is_stuck()
     :settle => play.can_settle
     :step_back | :rewind => play.outlook != :won and play.board.previous_elbow() is not none
+    :back_to_fork => play.can_go_to_fork
     :look_left | :look_right | :look_higher | :look_lower => true
   }
 }
@@ -48,6 +51,7 @@ pub fn perform(choice: Action) {
     :twist_right => play.make(:twist)
     :settle => play.make(:settle)
     :step_back => play.step_back()
+    :back_to_fork => play.make(:back_to_fork)
     :rewind => play.make(:rewind)
     :hint => play.make(:hint)
     :look_left => stage.turn(-0.13, 0.0)
@@ -62,8 +66,10 @@ fn describe(outlook: Outlook) -> Text {
     :won => "Snug until spring! There's a cube in every cell."
     :sealed(cells) => "The body has sealed off {cells.with_noun("empty cell", "empty cells")}. Step back, or rewind."
     :dead_end => "Dead end: the next run fits nowhere. Step back, or rewind."
+    :blocked(_) | :fits if play.is_every_way_chalked => "Every way on from here is chalked. Go back to the fork."
     :blocked(:rock) => "This run hits the rock. Twist the elbow, or pick a golden ring."
     :blocked(:body) => "This run hits the snake's own body. Twist the elbow, or pick a golden ring."
+    :fits if play.is_run_chalked => "This run is chalked: you've tried it. Twist to try another way."
     :fits => "This run fits. Settle it, or twist to try another way."
   }
 }
@@ -97,32 +103,39 @@ view Victory() {
 
 view Moves() {
   <div class="moves">
-    <MoveButton choice={:twist_left} tip="Swing the loose cubes a quarter turn (←)">
-      <Icon name={icons.rotate_ccw}/>
-    </MoveButton>
-    <MoveButton
-      choice={:settle}
-      tip="Lay this run in the cleft (↑)"
-      class.primary={not play.outlook.is_stuck()}
-    >
-      <Icon name={icons.check}/>
-    </MoveButton>
-    <MoveButton choice={:twist_right} tip="Swing the loose cubes a quarter turn (→)">
-      <Icon name={icons.rotate_cw}/>
-    </MoveButton>
-    <MoveButton choice={:step_back} tip="Loosen the last run (↓)">
-      <Icon name={icons.undo_2}/>
-    </MoveButton>
-    <MoveButton
-      choice={:rewind}
-      tip="Go back to the last twist on a solution (R)"
-      class.primary={play.outlook.is_stuck()}
-    >
-      <Icon name={icons.rewind}/>
-    </MoveButton>
-    <MoveButton choice={:hint} tip="Twist this elbow the right way (H)">
-      <Icon name={icons.lightbulb}/>
-    </MoveButton>
+    <div>
+      <MoveButton choice={:twist_left} tip="Swing the loose cubes a quarter turn (←)">
+        <Icon name={icons.rotate_ccw}/>
+      </MoveButton>
+      <MoveButton
+        choice={:settle}
+        tip="Lay this run in the cleft (↑)"
+        class.primary={not play.can_go_to_fork}
+      >
+        <Icon name={icons.check}/>
+      </MoveButton>
+      <MoveButton choice={:twist_right} tip="Swing the loose cubes a quarter turn (→)">
+        <Icon name={icons.rotate_cw}/>
+      </MoveButton>
+    </div>
+    <div class="by-label">
+      <MoveButton choice={:step_back} tip="Loosen the last run (↓)">
+        <Icon name={icons.undo_2}/>
+      </MoveButton>
+      <MoveButton
+        choice={:back_to_fork}
+        tip="Loosen the chalked runs, and twist to a way that's still open (F)"
+        class.primary={play.can_go_to_fork}
+      >
+        <Icon name={icons.split}/>
+      </MoveButton>
+      <MoveButton choice={:rewind} tip="Go back to the last twist on a solution (R)">
+        <Icon name={icons.rewind}/>
+      </MoveButton>
+      <MoveButton choice={:hint} tip="Twist this elbow the right way (H)">
+        <Icon name={icons.lightbulb}/>
+      </MoveButton>
+    </div>
   </div>
 }
 

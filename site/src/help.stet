@@ -37,8 +37,18 @@ pub view Help(on.close) {
           "twist that was on a solution."
         </li>
         <li>
+          <strong>"Read the chalk. "</strong>
+          "A run is chalked once you've settled it and met a warning, or once every way on from it is "
+          "chalked. Its ring turns white, with a cross. In the strip, a cross marks a chalked run, "
+          "and a dot marks an elbow that has another way still open."
+        </li>
+        <li>
+          <strong>"Back to fork "</strong>
+          "loosens the chalked runs, and twists to a way that's still open."
+        </li>
+        <li>
           <strong>"Earn a star "</strong>
-          "by winning without a hint or a rewind. Stepping back is free."
+          "by winning without a hint or a rewind. Stepping back, chalk and Back to fork are free."
         </li>
       </ul>
       <shortcuts.Sheet commands={controls.commands}/>

@@ -28,8 +28,9 @@ fn expect_in_sight(tab: BrowserTab, hollows: [Cavity], width: Int, height: Int) 
   stage = tab.bounding_box(css(".stage"))
   expect (stage.x, stage.y) == (0.0, 0.0) and not tab.overflows_horizontally(css("html"))
   controls = tab.bounding_boxes(css(".message, .moves button"))
-  expect controls.size == 7
+  expect controls.size == 8
   for box in controls { expect is_within(box, width, height) }
+  expect not tab.overflows_horizontally(css(".moves"))
 
   covers = tab.bounding_boxes(css(".panel, .nudge, .masthead hgroup, .masthead nav"))
   for hollow in hollows {

@@ -19,6 +19,11 @@ pub live board = @game.board
 pub live outlook = Outlook.of(@board)
 pub live can_settle = @board.can_settle()
 pub live sealed = pockets.sealed_cells(@board)
+pub live can_go_to_fork = @game.chalk.fork(@board) is not none
+pub live is_every_way_chalked = @game.chalk.bars_every_way(@board)
+
+// Whether the offered run fits, but is chalked.
+pub live is_run_chalked = @can_settle and @board.heading() is some(way) and @game.chalk.has(@board.settled, way)
 pub live kept_wild_cleft = @saved.value.wild_cleft()
 
 // An answer to the last move, such as what a rewind did. The next move clears it.
@@ -142,6 +147,7 @@ fn remark_on(move: Move, loosened: Int) -> Text? {
       "Rewound {loosened.with_noun("cube", "cubes")}, to the last twist on a solution. Settle it."
     :hint if @game.hint() is none => "No solution goes on from here. Step back, or rewind."
     :hint => "This twist is on a solution. Settle it."
+    :back_to_fork => "Back {loosened.with_noun("cube", "cubes")}, to a twist that's still open."
     else => none
   }
 }

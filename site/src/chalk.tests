@@ -1,0 +1,97 @@
+// What the page says and shows about chalk, and going back to the fork.
+import test_tabs { BrowserTab, css }
+import ./player { choose, fork_to_a_pocket, message, open_game, press_all, tally, to_the_fork }
+
+with test_tabs
+
+const two_sealed = "The body has sealed off 2 empty cells. Step back, or rewind."
+const run_is_chalked = "This run is chalked: you've tried it. Twist to try another way."
+const all_are_chalked = "Every way on from here is chalked. Go back to the fork."
+
+fn highlighted(tab: BrowserTab) -> List<Text> { tab.texts(css(".moves .primary")) }
+
+test "a run is chalked only once it has brought a warning, and can still be settled" {
+  set_time_limit(120s)
+  tab = open_game()
+  press_all(tab, "{to_the_fork} right up")
+  for key in ["f", "h", "f"] {
+    tab.press(key)
+    expect tally(tab) == "6 of 10 cells"
+    expect tab.is_disabled("Back to fork") and highlighted(tab) == ["Settle"]
+  }
+
+  tab.press("up")
+  expect tally(tab) == "7 of 10 cells" and message(tab) == two_sealed
+  expect tab.is_enabled("Back to fork") and highlighted(tab) == ["Back to fork"]
+  tab.press("down")
+  expect message(tab) == run_is_chalked
+  expect tab.is_disabled("Back to fork") and highlighted(tab) == ["Settle"]
+  tab.press("up")
+  expect tally(tab) == "7 of 10 cells" and message(tab) == two_sealed
+}
+
+test "Back to fork goes further once both ways have failed, and doesn't cost the star" {
+  set_time_limit(120s)
+  tab = open_game()
+  press_all(tab, "{to_the_fork} {fork_to_a_pocket}")
+  tab.click("Back to fork")
+  expect tally(tab) == "6 of 10 cells"
+  expect message(tab) == "Back 1 cube, to a twist that's still open."
+  tab.press("up")
+  expect message(tab) == two_sealed
+  tab.press("f")
+  expect tally(tab) == "5 of 10 cells"
+  expect message(tab) == "Back 2 cubes, to a twist that's still open."
+  press_all(tab, "up left up right right up up")
+  expect tab.is_visible("★ No hints, no rewinds")
+}
+
+test "when every way on is chalked, the message says so at any twist, unless a hint answers" {
+  set_time_limit(120s)
+  tab = open_game()
+  choose(tab, "The Dogleg")
+  press_all(tab, "left up right up")
+  expect tally(tab) == "5 of 18 cells" and message(tab) == two_sealed
+  tab.press("down")
+  for _ in 0..4 {
+    expect tally(tab) == "3 of 18 cells" and message(tab) == all_are_chalked
+    expect highlighted(tab) == ["Back to fork"]
+    tab.press("right")
+  }
+
+  tab.press("h")
+  expect message(tab) == "No solution goes on from here. Step back, or rewind."
+}
+
+test "a warning outranks chalk, and Back to fork undoes all that was settled past it" {
+  set_time_limit(120s)
+  tab = open_game()
+  choose(tab, "The Dogleg")
+  press_all(tab, "left up right up right up down")
+  expect tab.is_enabled("Settle") and message(tab) == two_sealed
+  tab.press("up")
+  expect tally(tab) == "6 of 18 cells"
+  tab.press("f")
+  expect tally(tab) == "2 of 18 cells"
+  expect message(tab) == "Back 4 cubes, to a twist that's still open."
+}
+
+test "following the chalk wins The Great Chimney with a star" {
+  set_time_limit(600s)
+  tab = open_game()
+  choose(tab, "The Great Chimney")
+  var settles = 0, returns = 0
+  while tab.count(css(".victory")) == 0 {
+    if tab.is_enabled("Back to fork") {
+      tab.press("f")
+      returns += 1
+    } else if tab.is_enabled("Settle") and message(tab) != run_is_chalked {
+      tab.press("up")
+      settles += 1
+    } else {
+      tab.press("right")
+    }
+  }
+
+  expect (settles, returns) == (108, 39) and tab.is_visible("★ No hints, no rewinds")
+}
