@@ -10,6 +10,7 @@
   --fitting: #8fca68;
   --blocked: #e15147;
   --sealed: #ff5fb8;
+  --chalk: #f4f7fb;
   --gold: #ffe282;
 }
 

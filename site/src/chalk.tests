@@ -1,6 +1,8 @@
 // What the page says and shows about chalk, and going back to the fork.
 import test_tabs { BrowserTab, css }
-import ./player { choose, fork_to_a_pocket, message, open_game, press_all, tally, to_the_fork }
+import ./player {
+  choose, fork_to_a_pocket, marks, message, open_game, press_all, tally, to_the_fork,
+}
 
 with test_tabs
 
@@ -23,8 +25,9 @@ test "a run is chalked only once it has brought a warning, and can still be sett
   tab.press("up")
   expect tally(tab) == "7 of 10 cells" and message(tab) == two_sealed
   expect tab.is_enabled("Back to fork") and highlighted(tab) == ["Back to fork"]
+  expect marks(tab) == ([6], [5])
   tab.press("down")
-  expect message(tab) == run_is_chalked
+  expect message(tab) == run_is_chalked and marks(tab) == ([], [5])
   expect tab.is_disabled("Back to fork") and highlighted(tab) == ["Settle"]
   tab.press("up")
   expect tally(tab) == "7 of 10 cells" and message(tab) == two_sealed
@@ -38,7 +41,7 @@ test "Back to fork goes further once both ways have failed, and doesn't cost the
   expect tally(tab) == "6 of 10 cells"
   expect message(tab) == "Back 1 cube, to a twist that's still open."
   tab.press("up")
-  expect message(tab) == two_sealed
+  expect message(tab) == two_sealed and marks(tab) == ([5, 6], [])
   tab.press("f")
   expect tally(tab) == "5 of 10 cells"
   expect message(tab) == "Back 2 cubes, to a twist that's still open."
@@ -52,6 +55,7 @@ test "when every way on is chalked, the message says so at any twist, unless a h
   choose(tab, "The Dogleg")
   press_all(tab, "left up right up")
   expect tally(tab) == "5 of 18 cells" and message(tab) == two_sealed
+  expect marks(tab) == ([2, 3], [])
   tab.press("down")
   for _ in 0..4 {
     expect tally(tab) == "3 of 18 cells" and message(tab) == all_are_chalked
@@ -70,10 +74,31 @@ test "a warning outranks chalk, and Back to fork undoes all that was settled pas
   press_all(tab, "left up right up right up down")
   expect tab.is_enabled("Settle") and message(tab) == two_sealed
   tab.press("up")
-  expect tally(tab) == "6 of 18 cells"
+  expect tally(tab) == "6 of 18 cells" and marks(tab) == ([2, 3, 4], [])
   tab.press("f")
   expect tally(tab) == "2 of 18 cells"
   expect message(tab) == "Back 4 cubes, to a twist that's still open."
+}
+
+test "the offered run is white in the strip and the floors just when it fits and is chalked" {
+  set_time_limit(120s)
+  tab = open_game()
+  press_all(tab, "{to_the_fork} {fork_to_a_pocket} down")
+  var seen = List<(Int, Int, Int)>()
+  for _ in 0..4 {
+    expect tab.texts(css(".count")) == ["1 open", "1 open", "2 open", "full"]
+    expect (message(tab) == run_is_chalked) == (tab.count(css(".run.chalked")) == 1)
+    seen.push(
+      (
+        tab.count(css(".run.chalked")),
+        tab.count(css("polygon.chalked")),
+        tab.count(css("polygon.trying")),
+      )
+    )
+    tab.press("right")
+  }
+
+  expect seen.sorted() == [(0, 0, 0), (0, 0, 0), (0, 0, 1), (1, 1, 0)]
 }
 
 test "following the chalk wins The Great Chimney with a star" {

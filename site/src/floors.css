@@ -6,6 +6,7 @@ polygon { stroke: #12151f; stroke-width: 0.06; stroke-linejoin: round }
 .vacant { fill: #505c75 }
 .filled { fill: var(--maple) }
 .trying { fill: var(--fitting) }
+.chalked { fill: var(--chalk) }
 .sealed { fill: var(--sealed) }
 polyline { stroke: var(--walnut); stroke-width: 0.14; stroke-linecap: round }
 circle { fill: #4a2710 }

@@ -12,6 +12,7 @@ table Content | class: Literal {
   empty       | "vacant"
   sealed      | "sealed"
   trying      | "trying"
+  chalked     | "chalked"
   filled      | "filled"
 }
 
@@ -25,7 +26,7 @@ fn content_of(cell: Cell) -> Content {
   if play.can_settle
       and play.board.heading() is some(heading)
       and play.board.run_toward(heading).has(cell) {
-    :trying
+    if play.is_run_chalked { :chalked } else { :trying }
   } else {
     :empty
   }
@@ -51,7 +52,7 @@ pub view Floors() {
 
 view Floor(z: Int) {
   live cells = play.board.cavity.cells.keys().filter(cell => cell.z == z)
-  live open_count = @cells.count(cell => content_of(cell) is :empty | :trying)
+  live open_count = @cells.count(cell => content_of(cell) is :empty | :trying | :chalked)
   live sealed_count = play.sealed.count(cell => cell.z == z)
 
   // The picture is high enough for this floor at any angle, so the list keeps still as it turns.

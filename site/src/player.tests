@@ -42,6 +42,20 @@ pub fn title(tab: BrowserTab) -> Text { tab.texts(css(".panel h2")).join("") }
 
 pub fn tally(tab: BrowserTab) -> Text { tab.texts(css(".tally")).join("") }
 
+// The numbers of the runs that have a cross in the strip, and of those that have a dot. Their labels
+// have to say the same.
+pub fn marks(tab: BrowserTab) -> (List<Int>, List<Int>) {
+  (numbers_with(tab, "cross", ", chalked"), numbers_with(tab, "dot", ", with another way still open"))
+}
+
+fn numbers_with(tab: BrowserTab, class: Str, words: Str) -> List<Int> {
+  numbers = List.filled_by(tab.count(css(".run")), i => i + 1)
+    .filter(number => tab.count(css(".run.{class}:nth-child({number})")) == 1)
+  expect tab.count(css(".run[aria-label$='{words}']")) == numbers.size
+  expect tab.count(css(".run.{class}[aria-label$='{words}']")) == numbers.size
+  numbers
+}
+
 pub fn choose(tab: BrowserTab, level: Str) {
   tab.click("Clefts")
   tab.click(css(".level strong", text: level))

@@ -53,6 +53,14 @@ pub fn Chalk.open_ways(self, board: Board) -> List<Direction> {
   board.openings().filter(way => not @has(board.settled, way))
 }
 
+// Whether a settled run swings on this cube, and another that isn't chalked would fit there.
+pub fn Chalk.leaves_another_way(self, board: Board, elbow: Int) -> Bool {
+  if not board.snake.is_elbow(elbow) or elbow >= board.pivot() { return false }
+  var earlier = copy board
+  earlier.loosen_to(elbow)
+  @open_ways(earlier).any(way => way != board.snake.links[elbow])
+}
+
 // Whether runs fit after the settled cubes, but all are chalked.
 pub fn Chalk.bars_every_way(self, board: Board) -> Bool {
   claim result == is_spent(self, board)

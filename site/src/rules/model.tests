@@ -143,7 +143,11 @@ fn expect_the_models_chalk(game: Game, route: [Cell], warnings: [List<Cell>]) {
   settled = game.board.settled
   for elbow in 1..min(settled.size, route.size - 1) {
     if are_in_line(route[elbow - 1], route[elbow + 1]) { continue }
-    for laid in runs_after(route, settled[..elbow + 1]) {
+    runs = runs_after(route, settled[..elbow + 1])
+    others = runs.filter(laid => not settled.starts_with(laid))
+    expect game.chalk.leaves_another_way(game.board, elbow)
+      == (others.size < runs.size and others.any(laid => not is_chalked(route, warnings, laid)))
+    for laid in runs {
       way = Direction.all.first_where(it => next_to(laid[elbow], it) == laid[elbow + 1]) else never
       chalked = is_chalked(route, warnings, laid)
       expect game.chalk.has(settled[..elbow + 1], way) == chalked
