@@ -1,7 +1,7 @@
 // What the page says and shows about chalk, and going back to the fork.
 import test_tabs { BrowserTab, css }
 import ./player {
-  choose, fork_to_a_pocket, marks, message, open_game, press_all, tally, to_the_fork,
+  choose, fork_to_a_pocket, marks, message, open_game, press_all, rings, tally, to_the_fork,
 }
 
 with test_tabs
@@ -15,10 +15,12 @@ fn highlighted(tab: BrowserTab) -> List<Text> { tab.texts(css(".moves .primary")
 test "a run is chalked only once it has brought a warning, and can still be settled" {
   set_time_limit(120s)
   tab = open_game()
-  press_all(tab, "{to_the_fork} right up")
+  press_all(tab, to_the_fork)
+  expect tally(tab) == "5 of 10 cells" and rings(tab) == (0, 2)
+  press_all(tab, "right up")
   for key in ["f", "h", "f"] {
     tab.press(key)
-    expect tally(tab) == "6 of 10 cells"
+    expect tally(tab) == "6 of 10 cells" and rings(tab) == (0, 2)
     expect tab.is_disabled("Back to fork") and highlighted(tab) == ["Settle"]
   }
 
@@ -27,7 +29,7 @@ test "a run is chalked only once it has brought a warning, and can still be sett
   expect tab.is_enabled("Back to fork") and highlighted(tab) == ["Back to fork"]
   expect marks(tab) == ([6], [5])
   tab.press("down")
-  expect message(tab) == run_is_chalked and marks(tab) == ([], [5])
+  expect message(tab) == run_is_chalked and marks(tab) == ([], [5]) and rings(tab) == (1, 1)
   expect tab.is_disabled("Back to fork") and highlighted(tab) == ["Settle"]
   tab.press("up")
   expect tally(tab) == "7 of 10 cells" and message(tab) == two_sealed
@@ -76,8 +78,17 @@ test "a warning outranks chalk, and Back to fork undoes all that was settled pas
   tab.press("up")
   expect tally(tab) == "6 of 18 cells" and marks(tab) == ([2, 3, 4], [])
   tab.press("f")
-  expect tally(tab) == "2 of 18 cells"
+  expect tally(tab) == "2 of 18 cells" and rings(tab) == (1, 1)
   expect message(tab) == "Back 4 cubes, to a twist that's still open."
+}
+
+test "a rewind adds no chalk, and removes none" {
+  set_time_limit(120s)
+  tab = open_game()
+  press_all(tab, "{to_the_fork} {fork_to_a_pocket} r")
+  expect tally(tab) == "5 of 10 cells" and rings(tab) == (0, 2)
+  press_all(tab, "right up")
+  expect tally(tab) == "6 of 10 cells" and rings(tab) == (1, 1)
 }
 
 test "the offered run is white in the strip and the floors just when it fits and is chalked" {

@@ -22,8 +22,10 @@ pub live sealed = pockets.sealed_cells(@board)
 pub live can_go_to_fork = @game.chalk.fork(@board) is not none
 pub live is_every_way_chalked = @game.chalk.bars_every_way(@board)
 
-// Whether the offered run fits, but is chalked.
-pub live is_run_chalked = @can_settle and @board.heading() is some(way) and @game.chalk.has(@board.settled, way)
+// The ways in which the next run fits but is chalked, and whether it points in one of them.
+pub live chalked_ways = @board.openings().filter(way => @game.chalk.has(@board.settled, way))
+pub live is_run_chalked = @board.heading() is some(way) and @chalked_ways.has(way)
+
 pub live kept_wild_cleft = @saved.value.wild_cleft()
 
 // An answer to the last move, such as what a rewind did. The next move clears it.

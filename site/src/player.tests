@@ -1,7 +1,8 @@
 // Steps and questions that the page tests share.
 import json
-import test_tabs { BrowserTab, css, open_tab }
-import ./picture/camera { Camera, Room, first_angle }
+import test_tabs { BrowserTab, TestColor, css, open_tab, wait }
+import ./picture/camera { Camera, Point, Room, first_angle }
+import ./picture/space { center_of }
 import ./rules/cavity { Cavity }
 import ./rules/progress { Attempt, Progress }
 
@@ -75,6 +76,23 @@ pub fn opening_camera(tab: BrowserTab, hollow: Cavity) -> Camera {
   }
 
   Camera.fit(hollow, first_angle(hollow), room)
+}
+
+pub const chalk_white = TestColor { r: 244, g: 247, b: 251, a: 255 }
+pub const gold = TestColor { r: 255, g: 226, b: 130, a: 255 }
+
+// Where the rings of the game that was saved last should be, before the view is turned.
+pub fn ring_spots(tab: BrowserTab) -> List<Point> {
+  board = saved_progress(tab).latest().resume().board
+  view = opening_camera(tab, board.cavity)
+  board.openings().map(way => view.project(center_of(board.run_toward(way).last() else never)))
+}
+
+// How many rings are drawn chalked, and how many golden.
+pub fn rings(tab: BrowserTab) -> (Int, Int) {
+  wait(1s)
+  colors = ring_spots(tab).map(spot => tab.color_at(css(".snake"), spot.x, spot.y))
+  (colors.count(color => color == chalk_white), colors.count(color => color == gold))
 }
 
 pub fn saved_progress(tab: BrowserTab) -> Progress {

@@ -82,7 +82,7 @@ fn paint_snake(canvas: HTMLCanvasElement) {
     time = if is_still { 0.0 } else { now / 1000.0 }
     pen = ink.fresh_pen(canvas) else return
     scene.draw_snowfall(pen, size_of(canvas).0, free_room().ground, time)
-    scene.draw(pen, current_camera(), play.board, play.sealed, pose, time)
+    scene.draw(pen, current_camera(), play.board, play.sealed, play.chalked_ways, pose, time)
   }
 }
 

@@ -1,7 +1,8 @@
 import test_tabs { BrowserTab, TestColor, css, wait }
 import ./picture/space { Vector, center_of }
 import ./player {
-  fork_to_a_pocket, message, open_game, opening_camera, press_all, resume_game, tally, to_the_fork,
+  chalk_white, fork_to_a_pocket, message, open_game, opening_camera, press_all, resume_game, tally,
+  to_the_fork,
 }
 import ./rules/clefts { Cleft }
 
@@ -65,6 +66,25 @@ test "clicking the rings wins, even if each is clicked twice" {
   }
 
   expect message(tab).starts_with("Snug until spring!")
+}
+
+test "a chalked run is white and its ring has a cross, and a click on the ring still settles it" {
+  set_time_limit(120s)
+  tab = open_game()
+  press_all(tab, "{to_the_fork} {fork_to_a_pocket} down")
+  ring = spot(1.0, 0.0, 1.0)
+  side = color_at(tab, ".snake", spot(1.0, 0.0, 1.3))
+  expect side.a == 255 and side.b >= side.g >= side.r > 200
+
+  // The cross has its arms on the slants, with slate between them.
+  for (x, y) in [(1.0, 1.0), (1.0, -1.0), (-1.0, 1.0), (-1.0, -1.0)] {
+    expect color_at(tab, ".snake", ring + ink.at(x, y) * 6.0) == chalk_white
+    expect color_at(tab, ".snake", ring + ink.at(x + y, x - y) * 5.0).r < 60
+  }
+
+  tab.press("right")
+  click_at(tab, ring)
+  expect tally(tab) == "7 of 10 cells"
 }
 
 test "on a phone, a double tap on a ring settles just that run" {

@@ -7,6 +7,8 @@ import ./camera { Camera, Point }
 import ./ink { Pen, at }
 import ./space { center_of, face_of, unit }
 
+const chalk_white = "244 247 251"
+
 // A ring marks where the next run would end, for one of the ways in which it fits.
 data Ring { direction: Direction, center: Point }
 
@@ -26,34 +28,56 @@ pub fn ring_near(point: Point, board: Board, camera: Camera) -> Direction? {
   close.min_by(ring => ring.center.distance_to(point))?.direction
 }
 
-pub fn draw_rings(pen: Pen, camera: Camera, board: Board, time: F64) {
+pub fn draw_rings(pen: Pen, camera: Camera, board: Board, chalked: [Direction], time: F64) {
   for ring in rings(board, camera) {
+    is_chalked = chalked.has(ring.direction)
     if ring.direction != board.heading() {
       for cell in board.run_toward(ring.direction) {
-        draw_ghost(pen, camera, cell, 0.5, "255 226 130")
+        draw_ghost(pen, camera, cell, 0.5, if is_chalked { chalk_white } else { "255 226 130" })
       }
     }
 
-    radius = camera.scale * (0.13 + 0.01 * (time * 4.0).sin())
-    ink.glow(pen, ring.center, radius * 2.4, "255 226 130", 0.35)
-    pen.begin_path()
-    pen.arc(ring.center.x, ring.center.y, radius, 0, tau)
-    ink.stroke(pen, "rgb(30 20 5 / 0.7)", 6.5)
-    ink.stroke(pen, "#ffe282", 3.5)
-    ink.disc(pen, ring.center, 3.0, "#ffe282")
+    if is_chalked {
+      draw_chalked_ring(pen, camera, ring.center)
+    } else {
+      draw_golden_ring(pen, camera, ring.center, time)
+    }
+  }
+}
+
+fn draw_golden_ring(pen: Pen, camera: Camera, center: Point, time: F64) {
+  radius = camera.scale * (0.13 + 0.01 * (time * 4.0).sin())
+  ink.glow(pen, center, radius * 2.4, "255 226 130", 0.35)
+  pen.begin_path()
+  pen.arc(center.x, center.y, radius, 0, tau)
+  ink.stroke(pen, "rgb(30 20 5 / 0.7)", 6.5)
+  ink.stroke(pen, "#ffe282", 3.5)
+  ink.disc(pen, center, 3.0, "#ffe282")
+}
+
+// It's drawn on slate, to show against a white run, and it's never too small for its cross.
+fn draw_chalked_ring(pen: Pen, camera: Camera, center: Point) {
+  radius = max(camera.scale * 0.15, 7.5)
+  (width, arm) = (radius * 0.26, radius * 0.42)
+  ink.disc(pen, center, radius + width + 0.5, "#1c2230")
+  pen.begin_path()
+  pen.arc(center.x, center.y, radius, 0, tau)
+  ink.stroke(pen, "rgb({chalk_white})", width)
+  draw_cross(pen, center, arm, "rgb({chalk_white})", width)
+}
+
+fn draw_cross(pen: Pen, center: Point, arm: F64, color: Str, width: F64) {
+  for slant in [at(arm, arm), at(arm, -arm)] {
+    ink.line(pen, [center - slant, center + slant], color, width)
   }
 }
 
 // Outlines the run that's being twisted, so that it shows even from behind the body or inside it.
-pub fn draw_run(pen: Pen, camera: Camera, board: Board) {
-  for cell in board.run_toward(board.heading() else return) {
-    draw_ghost(
-      pen,
-      camera,
-      cell,
-      0.54,
-      if board.obstacle_at(cell) is none { "170 240 120" } else { "255 80 70" },
-    )
+pub fn draw_run(pen: Pen, camera: Camera, board: Board, chalked: [Direction]) {
+  heading = board.heading() else return
+  fitting = if chalked.has(heading) { chalk_white } else { "170 240 120" }
+  for cell in board.run_toward(heading) {
+    draw_ghost(pen, camera, cell, 0.54, if board.obstacle_at(cell) is none { fitting } else { "255 80 70" })
   }
 }
 
@@ -91,8 +115,6 @@ pub fn draw_sealed(pen: Pen, camera: Camera, sealed: [Cell]) {
     center = camera.project(center_of(cell))
     ink.glow(pen, center, camera.scale * 0.5, "255 95 184", 0.55)
     ink.disc(pen, center, arm * 2.6, "#ff5fb8")
-    for slant in [at(arm, arm), at(arm, -arm)] {
-      ink.line(pen, [center - slant, center + slant], "#3d0a28", arm * 0.7)
-    }
+    draw_cross(pen, center, arm, "#3d0a28", arm * 0.7)
   }
 }

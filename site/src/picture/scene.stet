@@ -1,7 +1,7 @@
 // Puts one frame together, from the back to the front.
 import browser
 import ../rules/board { Board }
-import ../rules/grid { Cell }
+import ../rules/grid { Cell, Direction }
 import ./camera { Camera, middle_of }
 import ./head { Mood }
 import ./ink { Pen, at, noise }
@@ -10,8 +10,9 @@ import ./pose { Pose }
 import ./space { Vector }
 import ./wood
 
-// `time` is in seconds, and only moves the decorations.
-pub fn draw(pen: Pen, camera: Camera, board: Board, sealed: [Cell], pose: Pose, time: F64) {
+// `chalked` has the ways in which the next run fits but is chalked. `time` is in seconds, and only
+// moves the decorations.
+pub fn draw(pen: Pen, camera: Camera, board: Board, sealed: [Cell], chalked: [Direction], pose: Pose, time: F64) {
   mood: Mood = if board.is_won() {
     :asleep
   } else if board.openings().is_empty() or not sealed.is_empty() {
@@ -27,10 +28,10 @@ pub fn draw(pen: Pen, camera: Camera, board: Board, sealed: [Cell], pose: Pose, 
   }
 
   marks.draw_specks(pen, camera, board)
-  wood.draw(pen, camera, board, pose.blocks(board), mood, time)
-  marks.draw_run(pen, camera, board)
+  wood.draw(pen, camera, board, chalked, pose.blocks(board), mood, time)
+  marks.draw_run(pen, camera, board, chalked)
   marks.draw_sealed(pen, camera, sealed)
-  marks.draw_rings(pen, camera, board, time)
+  marks.draw_rings(pen, camera, board, chalked, time)
 }
 
 // The rock glows in time with the sleeping snake's breath.

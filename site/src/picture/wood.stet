@@ -2,6 +2,7 @@
 import browser
 import math { tau }
 import ../rules/board { Board }
+import ../rules/grid { Direction }
 import ./camera { Camera }
 import ./head { Mood }
 import ./ink { Pen, at }
@@ -14,12 +15,13 @@ table Wood | hue: F64 | saturation: F64 | lightness: F64 {
   birch    | 60.0     | 30.0            | 84.0
   willow   | 125.0    | 24.0            | 58.0
   fitting  | 96.0     | 48.0            | 60.0
+  chalked  | 215.0    | 25.0            | 97.0
   blocked  | 4.0      | 72.0            | 58.0
 }
 
 type Part = cube(Int) | string_after(Int)
 
-pub fn draw(pen: Pen, camera: Camera, board: Board, blocks: [Block], mood: Mood, time: F64) {
+pub fn draw(pen: Pen, camera: Camera, board: Board, chalked: [Direction], blocks: [Block], mood: Mood, time: F64) {
   var parts = List<(F64, Part)>()
   for i, block in blocks {
     parts.push((camera.nearness(block.center), :cube(i)))
@@ -32,7 +34,7 @@ pub fn draw(pen: Pen, camera: Camera, board: Board, blocks: [Block], mood: Mood,
     match part {
       :string_after(i) => draw_string(pen, camera, blocks[i], blocks[i + 1])
       :cube(i) => {
-        draw_cube(pen, camera, blocks[i], wood_of(board, i))
+        draw_cube(pen, camera, blocks[i], wood_of(board, chalked, i))
         if i == blocks.size - 1 { head.draw(pen, camera, blocks[i], mood, time) }
       }
     }
@@ -40,9 +42,10 @@ pub fn draw(pen: Pen, camera: Camera, board: Board, blocks: [Block], mood: Mood,
 }
 
 // Each cube of the run that's being twisted shows whether there's room for it.
-fn wood_of(board: Board, cube: Int) -> Wood {
+fn wood_of(board: Board, chalked: [Direction], cube: Int) -> Wood {
   if board.heading() is some(heading)
       and board.run_toward(heading).get(cube - board.settled.size) is some(cell) {
+    if chalked.has(heading) { return :chalked }
     return if board.obstacle_at(cell) is none { :fitting } else { :blocked }
   }
 
