@@ -2,7 +2,7 @@
 import storage
 import widgets/dialog
 import ./rules/clefts { Cleft, Level, Roominess }
-import ./rules/game { Move }
+import ./rules/game { Game, Move }
 import ./rules/outlook { Outlook }
 import ./rules/pockets
 import ./rules/progress { Attempt, Medal, Progress }
@@ -37,7 +37,10 @@ pub var has_settled_a_run = not @saved.value.latest().moves.is_empty()
 pub fn medal(level: Level) -> Medal? { @saved.value.medal(level) }
 
 pub fn open(chosen: Cleft) {
-  if chosen != @cleft { resume(@saved.value.attempt_at(chosen)) }
+  if chosen == @cleft { return }
+  attempt = @saved.value.attempt_at(chosen)
+  show(attempt, attempt.resume())
+  save()
 }
 
 pub fn start_over() {
@@ -65,7 +68,9 @@ fn begin(fresh: Cleft, question: Str, accept: Str) -> Bool {
     agreed = at_stake
   }
 
-  resume(Attempt { cleft: fresh })
+  untouched = Attempt { cleft: fresh }
+  show(untouched, untouched.resume())
+  @saved.change(it => it.record(untouched, is_won: false))
   true
 }
 
@@ -81,32 +86,33 @@ fn describe_loss(attempt: Attempt) -> Text {
   "{attempt.cleft.title()} has {filled} filled. That game would be lost."
 }
 
-fn resume(attempt: Attempt) {
-  show(attempt)
-  save()
-}
-
 // Takes up what another tab has done in this cleft, which the next save would otherwise undo.
 fn catch_up() {
-  if @saved.value.kept(@cleft) is some(attempt) and attempt != shown_attempt() { show(attempt) }
+  attempt = @saved.value.kept(@cleft) else return
+  if attempt == shown_attempt() { return }
+
+  // A save from before there was chalk has none, though it may be the very game that's shown.
+  resumed = attempt.resume()
+  if Attempt.of(@cleft, resumed, attempt.was_helped) != shown_attempt() { show(attempt, resumed) }
 }
 
-fn show(attempt: Attempt) {
+fn show(attempt: Attempt, take resumed: Game) {
   @cleft = attempt.cleft
-  @game = attempt.resume()
+  @game = resumed
   @was_helped = attempt.was_helped
   if not attempt.moves.is_empty() { @has_settled_a_run = true }
   @remark = none
 }
 
-fn shown_attempt() -> Attempt {
-  Attempt { cleft: @cleft, moves: @board.moves(), was_helped: @was_helped }
-}
+fn shown_attempt() -> Attempt { Attempt.of(@cleft, @game, @was_helped) }
 
 fn save() {
   attempt = shown_attempt()
   is_won = @board.is_won()
-  @saved.change(it => it.record(attempt, is_won))
+  @saved.change(it => it.carry_on(attempt, is_won))
+
+  // If this tab was frozen and missed another's chalk, what's saved now has both.
+  catch_up()
 }
 
 // After the last level, the clefts are wild. The one that's kept comes first, or it would be lost.

@@ -96,6 +96,13 @@ pub fn Progress.record(edit self, attempt: Attempt, is_won: Bool) {
   }
 }
 
+// Records an attempt that goes on from the one that's kept, so it mustn't wipe that one's chalk.
+pub fn Progress.carry_on(edit self, attempt: Attempt, is_won: Bool) {
+  known = Set.of(attempt.chalk)
+  missed = @attempt_at(attempt.cleft).chalk.filter(trail => not known.has(trail))
+  @record(Attempt { ..attempt, chalk: (attempt.chalk + missed).sorted() }, is_won)
+}
+
 // The attempts that would be gone if `fresh` were begun in place of the one that's shown. That one
 // may not be kept here, since another tab may have played a different wild cleft.
 pub fn Progress.lost_by(self, fresh: Cleft, shown: Attempt) -> List<Attempt> {

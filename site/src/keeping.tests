@@ -1,0 +1,94 @@
+// Chalk lasts as long as its game does.
+import json
+import test_tabs { BrowserTab }
+import ./player {
+  choose, fork_to_a_pocket, marks, message, open_game, press_all, resume_game, rings,
+  save_elsewhere, saved_progress, tally, to_the_fork,
+}
+import ./rules/progress { Attempt }
+
+with test_tabs
+
+const dead_end = "Dead end: the next run fits nowhere. Step back, or rewind."
+
+fn expect_dippers_fork(tab: BrowserTab) {
+  expect tally(tab) == "3 of 14 cells" and marks(tab) == ([], [2]) and rings(tab) == (1, 1)
+}
+
+test "chalk lasts through a reload and a visit to another cleft, and a second tab shares it" {
+  set_time_limit(240s)
+  tab = open_game()
+  choose(tab, "Dipper's Drop")
+  early = open_game()
+  press_all(tab, "right up left up up")
+  expect tally(tab) == "5 of 14 cells" and message(tab) == dead_end
+  expect marks(tab) == ([3, 4], [2]) and marks(early) == ([3, 4], [2])
+  tab.press("f")
+  expect_dippers_fork(tab)
+  expect_dippers_fork(early)
+  tab.reload()
+  expect_dippers_fork(tab)
+  choose(tab, "The Nook")
+  expect rings(tab) == (0, 1)
+  choose(tab, "Dipper's Drop")
+  expect_dippers_fork(tab)
+  expect_dippers_fork(open_game())
+}
+
+test "a game that was saved before there was chalk opens with it, and keeps it" {
+  set_time_limit(120s)
+  tab = resume_game(`{"level":"dip"}`, `["west","north","east"]`)
+  expect message(tab) == dead_end and marks(tab) == ([3, 4], [2])
+  tab.press("f")
+  tab.reload()
+  expect_dippers_fork(tab)
+}
+
+test "a move in another cleft doesn't undo a twist in a game from before there was chalk" {
+  set_time_limit(120s)
+  tab = resume_game(`{"level":"nook"}`, `["south","east","up","north","east"]`)
+  expect tab.is_disabled("Settle")
+  while tab.is_disabled("Settle") { tab.press("right") }
+  save_elsewhere(tab, Attempt { cleft: :level(:dip), moves: [:west] })
+  expect tab.is_enabled("Settle")
+}
+
+test "a tab that slept through another's chalk takes it up, and doesn't wipe it" {
+  set_time_limit(120s)
+  tab = open_game()
+  press_all(tab, "{to_the_fork} {fork_to_a_pocket}")
+  var progress = saved_progress(tab)
+  progress.record(Attempt { ..progress.latest(), chalk: ["seune", "seunu"] }, is_won: false)
+  tab.store(:local, "progress", json.encode(progress), is_heard: false)
+  tab.press("down")
+  expect message(tab) == "Every way on from here is chalked. Go back to the fork."
+  tab.reload()
+  expect tally(tab) == "6 of 10 cells" and rings(tab) == (2, 0)
+}
+
+test "chalk that was forged along the solution doesn't show" {
+  set_time_limit(120s)
+  tab = open_game()
+  forged = List.filled_by(8, count => Text("seuenwu".first_bytes(count)))
+  save_elsewhere(tab, Attempt { cleft: :level(:nook), moves: [:south, :east, :up], chalk: forged })
+  tab.reload()
+  expect tally(tab) == "5 of 10 cells" and rings(tab) == (0, 2) and tab.is_disabled("Back to fork")
+}
+
+test "with nowhere to save, chalk still lasts until Start over" {
+  set_time_limit(120s)
+  tab = open_game()
+  tab.set_storage_full(true)
+  press_all(tab, "{to_the_fork} {fork_to_a_pocket} down")
+  choose(tab, "Dipper's Drop")
+  choose(tab, "The Nook")
+  while tab.is_disabled("Settle") or message(tab).starts_with("This run fits.") {
+    tab.press("right")
+  }
+
+  expect message(tab).starts_with("This run is chalked")
+  tab.click("Start over")
+  tab.click("Yes, start over")
+  press_all(tab, "{to_the_fork} right up")
+  expect message(tab).starts_with("This run fits.")
+}
