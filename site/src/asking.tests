@@ -3,8 +3,8 @@ import json
 import test_tabs { BrowserTab, css }
 import ./controls
 import ./player {
-  choose, fork_to_the_win, message, open_game, press_all, question, resume_game, save_elsewhere,
-  tally, title, to_the_fork,
+  choose, fork_to_a_pocket, fork_to_the_win, message, open_game, press_all, question, resume_game,
+  save_elsewhere, saved_progress, tally, title, to_the_fork,
 }
 import ./rules/clefts { Cleft }
 import ./rules/progress { Attempt, Progress }
@@ -62,18 +62,31 @@ test "carving asks first, if the wild cleft that's kept is under way" {
   expect tab.count(css("dialog")) == 0
 }
 
-type Standing = untouched | under_way | won
+type Standing = untouched | under_way | only_chalk | won
 type Choice = start_over | carve | next_cleft
 
 fn attempt_at(cleft: Cleft, standing: Standing) -> Attempt {
   winning = cleft.new_game().solutions[0].moves()
   count = match standing {
-    :untouched => 0
+    :untouched | :only_chalk => 0
     :under_way => 1
     :won => winning.size
   }
 
-  Attempt { cleft, moves: winning[..count] }
+  chalk = if standing is :only_chalk | :won { a_mistake_in(cleft) } else { [] }
+  Attempt { cleft, moves: winning[..count], chalk }
+}
+
+// The chalk that a player has after going wrong at each chance, until there's a warning.
+fn a_mistake_in(cleft: Cleft) -> List<Text> {
+  var game = cleft.new_game()
+  while game.chalk.is_empty() {
+    wrong = game.board.openings().first_where(way => way != game.hint())
+    game.play(:point(wrong else game.hint() else panic("the cleft was won")))
+    game.play(:settle)
+  }
+
+  game.chalk.trails()
 }
 
 fn make_choice(tab: BrowserTab, choice: Choice) {
@@ -95,22 +108,38 @@ test "the question names just the games under way that would be lost, and a no c
       save_elsewhere(tab, attempt_at(:wild(:tall, 1), elsewhere))
       (saved, name, filled) = (tab.stored(:local, "progress"), title(tab), tally(tab))
       is_wild = cleft is :wild(_, _)
-      loses_this = standing == :under_way and (is_wild or choice == :start_over)
-      loses_other = elsewhere == :under_way and (is_wild or choice == :carve)
+      loses_this = standing is :under_way | :only_chalk and (is_wild or choice == :start_over)
+      loses_other = elsewhere is :under_way | :only_chalk and (is_wild or choice == :carve)
 
       make_choice(tab, choice)
       asked = question(tab)
       expect asked.contains("{name} has {filled} filled.") == loses_this
       expect asked.contains("A tall wild cleft") == loses_other
+      expect asked.contains("Its chalk would go too.")
+        == ((loses_this and standing == :only_chalk) or (loses_other and elsewhere == :only_chalk))
       if loses_this or loses_other {
         tab.press("escape")
         expect tab.stored(:local, "progress") == saved
           and (title(tab), tally(tab)) == (name, filled)
       } else {
         expect asked == "" and tab.is_disabled("Step back")
+        expect saved_progress(tab).latest().chalk.is_empty()
       }
     }
   }
+}
+
+test "a carving drops the chalk of the wild cleft that it replaces, and no level's" {
+  set_time_limit(120s)
+  tab = open_game()
+  press_all(tab, "{to_the_fork} {fork_to_a_pocket}")
+  wild = attempt_at(:wild(:snug, 8), :only_chalk)
+  save_elsewhere(tab, wild)
+  make_choice(tab, :carve)
+  tab.click("Yes, carve")
+  progress = saved_progress(tab)
+  expect progress.kept(wild.cleft) is none and progress.latest().chalk.is_empty()
+  expect progress.attempt_at(:level(:nook)).chalk == ["seune"]
 }
 
 test "no key reaches the game while the question shows, and Enter keeps it" {

@@ -1,9 +1,9 @@
 // Chalk lasts as long as its game does.
 import json
-import test_tabs { BrowserTab }
+import test_tabs { BrowserTab, css }
 import ./player {
-  choose, fork_to_a_pocket, marks, message, open_game, press_all, resume_game, rings,
-  save_elsewhere, saved_progress, tally, to_the_fork,
+  choose, fork_to_a_pocket, marks, message, open_game, press_all, question, resume_game, ring_spots,
+  rings, save_elsewhere, saved_progress, tally, to_the_fork,
 }
 import ./rules/progress { Attempt }
 
@@ -73,6 +73,30 @@ test "chalk that was forged along the solution doesn't show" {
   save_elsewhere(tab, Attempt { cleft: :level(:nook), moves: [:south, :east, :up], chalk: forged })
   tab.reload()
   expect tally(tab) == "5 of 10 cells" and rings(tab) == (0, 2) and tab.is_disabled("Back to fork")
+}
+
+test "a game that has only chalk is under way, and Start over wipes the chalk in every tab" {
+  set_time_limit(240s)
+  (tab, other) = (open_game(), open_game())
+  press_all(tab, "{to_the_fork} {fork_to_a_pocket} f up f down down down")
+  expect tally(tab) == "2 of 10 cells"
+  tab.click("Start over")
+  expect question(tab)
+    .contains("The Nook has 2 of 10 cells filled. That game would be lost. Its chalk would go too.")
+  tab.click("Keep it")
+  for _ in 0..3 {
+    expect rings(tab) == (0, 1)
+    ring = ring_spots(tab)[0]
+    tab.point_at(css(".stage"), ring.x, ring.y)
+    tab.pointer_down()
+    tab.pointer_up()
+  }
+
+  expect tally(tab) == "5 of 10 cells" and rings(tab) == (1, 1) and rings(other) == (1, 1)
+  tab.click("Start over")
+  tab.click("Yes, start over")
+  press_all(tab, to_the_fork)
+  expect rings(tab) == (0, 2) and rings(other) == (0, 2)
 }
 
 test "with nowhere to save, chalk still lasts until Start over" {

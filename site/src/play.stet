@@ -77,13 +77,14 @@ fn begin(fresh: Cleft, question: Str, accept: Str) -> Bool {
 fn games_at_stake(fresh: Cleft) -> List<Attempt> {
   // A tab that was frozen may have missed another's save.
   @saved.read_again()
-  @saved.value.lost_by(fresh, shown_attempt()).filter(it => it.resume().board.is_under_way())
+  @saved.value.lost_by(fresh, shown_attempt()).filter(it => it.resume().is_under_way())
 }
 
 fn describe_loss(attempt: Attempt) -> Text {
-  lost = attempt.resume().board
-  filled = "{lost.settled.size} of {lost.cavity.cells.size} cells"
-  "{attempt.cleft.title()} has {filled} filled. That game would be lost."
+  lost = attempt.resume()
+  filled = "{lost.board.settled.size} of {lost.board.cavity.cells.size} cells"
+  chalk = if lost.chalk.is_empty() { "" } else { " Its chalk would go too." }
+  "{attempt.cleft.title()} has {filled} filled. That game would be lost.{chalk}"
 }
 
 // Takes up what another tab has done in this cleft, which the next save would otherwise undo.

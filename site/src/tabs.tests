@@ -36,7 +36,8 @@ test "both tabs show the same game, and only starting over forgets help or chalk
       :hint => tab.press("h")
       :rewind => tab.press("r")
       :start_over => {
-        is_under_way = tab.is_enabled("Step back")
+        is_under_way =
+          tab.is_enabled("Step back") or (not chalk.is_empty() and tab.count(css(".victory")) == 0)
         tab.click("Start over")
         if is_under_way { tab.click("Yes, start over") }
       }

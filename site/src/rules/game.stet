@@ -141,6 +141,14 @@ fn Game.follow_hint(edit self) {
   if @hint() is some(direction) { @board.point(direction) }
 }
 
+// Whether there's work that a fresh start would lose.
+pub fn Game.is_under_way(self) -> Bool {
+  spec has_a_run = @board.pivot() > @board.snake.run_end(0)
+  claim result == ((has_a_run or not @chalk.is_empty()) and not @board.is_won())
+
+  @board.is_under_way() or (not @chalk.is_empty() and not @board.is_won())
+}
+
 // Takes up chalk that was saved.
 pub fn Game.recall(edit self, trails: [Text]) {
   claim identical(@board, old @board) and keeps(old @chalk, @chalk)

@@ -106,12 +106,12 @@ pub fn Progress.carry_on(edit self, attempt: Attempt, is_won: Bool) {
 // The attempts that would be gone if `fresh` were begun in place of the one that's shown. That one
 // may not be kept here, since another tab may have played a different wild cleft.
 pub fn Progress.lost_by(self, fresh: Cleft, shown: Attempt) -> List<Attempt> {
-  // No attempt that has a move in it is left out, whether it's shown or kept.
-  claim if shares_a_place(shown.cleft, fresh) and not shown.moves.is_empty() { result.has(shown) }
+  // No attempt that has a move or chalk in it is left out, whether it's shown or kept.
+  claim if shares_a_place(shown.cleft, fresh) and has_work(shown) { result.has(shown) }
   claim every other in @attempts {
     if other.cleft != shown.cleft
         and shares_a_place(other.cleft, fresh)
-        and not other.moves.is_empty() {
+        and has_work(other) {
       result.has(other)
     }
   }
@@ -121,6 +121,8 @@ pub fn Progress.lost_by(self, fresh: Cleft, shown: Attempt) -> List<Attempt> {
   others = @attempts.filter(attempt => attempt.cleft != shown.cleft)
   ([shown] + others).filter(attempt => after.kept(attempt.cleft) != attempt)
 }
+
+spec fn has_work(attempt: Attempt) -> Bool { not attempt.moves.is_empty() or not attempt.chalk.is_empty() }
 
 spec fn shares_a_place(a: Cleft, b: Cleft) -> Bool {
   a == b or (a is :wild(_, _) and b is :wild(_, _))
