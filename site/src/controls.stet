@@ -66,10 +66,12 @@ fn describe(outlook: Outlook) -> Text {
     :won => "Snug until spring! There's a cube in every cell."
     :sealed(cells) => "The body has sealed off {cells.with_noun("empty cell", "empty cells")}. Step back, or rewind."
     :dead_end => "Dead end: the next run fits nowhere. Step back, or rewind."
-    :blocked(_) | :fits if play.is_every_way_chalked => "Every way on from here is chalked. Go back to the fork."
+    :blocked(_) | :fits if play.is_every_way_chalked =>
+      "Every way on from here is chalked. Go back to the fork."
     :blocked(:rock) => "This run hits the rock. Twist the elbow, or pick a golden ring."
     :blocked(:body) => "This run hits the snake's own body. Twist the elbow, or pick a golden ring."
-    :fits if play.is_run_chalked => "This run is chalked: you've tried it. Twist to try another way."
+    :fits if play.is_run_chalked =>
+      "This run is chalked: you've tried it. Twist to try another way."
     :fits => "This run fits. Settle it, or twist to try another way."
   }
 }

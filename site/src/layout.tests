@@ -26,7 +26,10 @@ fn is_within(box: BoundingBox, width: Int, height: Int) -> Bool {
 
 fn expect_in_sight(tab: BrowserTab, hollows: [Cavity], width: Int, height: Int) {
   stage = tab.bounding_box(css(".stage"))
-  expect (stage.x, stage.y) == (0.0, 0.0) and not tab.overflows_horizontally(css("html"))
+
+  // A phone's sky starts above the window.
+  top = if width <= 480 { -30.0 } else { 0.0 }
+  expect (stage.x, stage.y) == (0.0, top) and not tab.overflows_horizontally(css("html"))
   controls = tab.bounding_boxes(css(".message, .moves button"))
   expect controls.size == 8
   for box in controls { expect is_within(box, width, height) }
@@ -35,7 +38,9 @@ fn expect_in_sight(tab: BrowserTab, hollows: [Cavity], width: Int, height: Int) 
   covers = tab.bounding_boxes(css(".panel, .nudge, .masthead hgroup, .masthead nav"))
   for hollow in hollows {
     view = opening_camera(tab, hollow)
-    for box in hollow.cells.keys().map(cell => box_around(cell, view)) {
+    for box in hollow.cells.keys()
+        .map(cell => box_around(cell, view))
+        .map(box => BoundingBox { ..box, y: box.y + top }) {
       expect is_within(box, width, height)
         and is_within(box, width, stage.height.to_int_clamped(0, height))
       expect covers.filter(cover => cover.overlaps(box)) == []
@@ -66,6 +71,19 @@ test "in a short window, the cavity and the moves are in sight, and a ring can b
       == "{board.settled.size + board.run_size()} of {board.cavity.cells.size} cells"
     expect saved_progress(tab).latest().moves == [way]
     expect tab.count(css(".nudge")) == 0
+  }
+}
+
+test "halfway through Troll's Cellar, the cavity and the moves are in sight, even on a phone" {
+  set_time_limit(240s)
+  tab = open_game()
+  choose(tab, "Troll's Cellar")
+  for _ in 0..11 { press_all(tab, "h up") }
+  expect tally(tab) == "18 of 36 cells"
+  hollow = Cleft.level(:cellar).new_game().board.cavity
+  for (width, height) in [(640, 360), (844, 390), (1280, 800), (390, 800)] {
+    tab.resize(width, height)
+    expect_in_sight(tab, [hollow], width, height)
   }
 }
 

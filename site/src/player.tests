@@ -1,7 +1,7 @@
 // Steps and questions that the page tests share.
 import json
 import test_tabs { BrowserTab, TestColor, css, open_tab, wait }
-import ./picture/camera { Camera, Point, Room, first_angle }
+import ./picture/camera { Angle, Camera, Point, Room, first_angle }
 import ./picture/space { center_of }
 import ./rules/cavity { Cavity }
 import ./rules/progress { Attempt, Progress }
@@ -43,14 +43,18 @@ pub fn title(tab: BrowserTab) -> Text { tab.texts(css(".panel h2")).join("") }
 
 pub fn tally(tab: BrowserTab) -> Text { tab.texts(css(".tally")).join("") }
 
-// The numbers of the runs that have a cross in the strip, and of those that have a dot. Their labels
-// have to say the same.
+// The numbers of the runs that have a cross in the strip, and of those that have a dot. Their
+// labels have to say the same.
 pub fn marks(tab: BrowserTab) -> (List<Int>, List<Int>) {
-  (numbers_with(tab, "cross", ", chalked"), numbers_with(tab, "dot", ", with another way still open"))
+  (
+    numbers_with(tab, "cross", ", chalked"),
+    numbers_with(tab, "dot", ", with another way still open"),
+  )
 }
 
 fn numbers_with(tab: BrowserTab, class: Str, words: Str) -> List<Int> {
-  numbers = List.filled_by(tab.count(css(".run")), i => i + 1)
+  numbers = List
+    .filled_by(tab.count(css(".run")), i => i + 1)
     .filter(number => tab.count(css(".run.{class}:nth-child({number})")) == 1)
   expect tab.count(css(".run[aria-label$='{words}']")) == numbers.size
   expect tab.count(css(".run.{class}[aria-label$='{words}']")) == numbers.size
@@ -67,6 +71,10 @@ pub fn question(tab: BrowserTab) -> Text { tab.texts(css("dialog.confirm")).join
 
 // How a cavity is drawn on the stage, before the view is turned.
 pub fn opening_camera(tab: BrowserTab, hollow: Cavity) -> Camera {
+  camera_at(tab, hollow, first_angle(hollow))
+}
+
+pub fn camera_at(tab: BrowserTab, hollow: Cavity, angle: Angle) -> Camera {
   (stage, box) = (tab.bounding_box(css(".stage")), tab.bounding_box(css("#room")))
   room = Room {
     left: box.x - stage.x,
@@ -75,7 +83,7 @@ pub fn opening_camera(tab: BrowserTab, hollow: Cavity) -> Camera {
     depth: box.height,
   }
 
-  Camera.fit(hollow, first_angle(hollow), room)
+  Camera.fit(hollow, angle, room)
 }
 
 pub const chalk_white = TestColor { r: 244, g: 247, b: 251, a: 255 }

@@ -77,6 +77,20 @@ pub fn on_square(pen: Pen, camera: Camera, square: Square, draw: fn()) {
   pen.restore()
 }
 
+// Runs `draw`, which then can't paint inside any of these polygons.
+pub fn around(pen: Pen, holes: [List<Point>], draw: fn()) {
+  pen.save()
+  for hole in holes {
+    outline(pen, hole)
+    pen.close_path()
+    pen.rect(0, 0, pen.canvas.client_width, pen.canvas.client_height)
+    pen.clip(:evenodd)
+  }
+
+  draw()
+  pen.restore()
+}
+
 // How well a surface is lit, from about 0 to 1. The light is above the viewer's left shoulder.
 pub fn light_on(camera: Camera, normal: Vector) -> F64 {
   0.42 + 0.58 * normal.z - 0.36 * normal.dot(camera.right)

@@ -77,7 +77,13 @@ pub fn draw_run(pen: Pen, camera: Camera, board: Board, chalked: [Direction]) {
   heading = board.heading() else return
   fitting = if chalked.has(heading) { chalk_white } else { "170 240 120" }
   for cell in board.run_toward(heading) {
-    draw_ghost(pen, camera, cell, 0.54, if board.obstacle_at(cell) is none { fitting } else { "255 80 70" })
+    draw_ghost(
+      pen,
+      camera,
+      cell,
+      0.54,
+      if board.obstacle_at(cell) is none { fitting } else { "255 80 70" },
+    )
   }
 }
 

@@ -6,6 +6,7 @@ import ../rules/snake { Snake }
 import ./space { Frame, Vector, center_of, sideways, unit }
 
 const quarter_turn = pi / 2.0
+pub const settled_size = 0.66
 
 // `lags[i]` is the angle that the elbow at cube i has yet to turn through, and `spans[i]` is how
 // far that cube is from the next.
@@ -46,7 +47,7 @@ fn Pose.catch_twist(edit self, wanted: Snake, elbow: Int) {
 fn size_of(board: Board, cube: Int) -> F64 {
   if board.is_won() { return 0.88 }
   if cube == 0 { return 0.5 }
-  if cube <= board.pivot() { return 0.66 }
+  if cube <= board.pivot() { return settled_size }
   if cube <= board.pivot() + board.run_size() { return 0.54 }
   if cube == board.snake.links.size { 0.46 } else { 0.23 }
 }

@@ -12,7 +12,15 @@ import ./wood
 
 // `chalked` has the ways in which the next run fits but is chalked. `time` is in seconds, and only
 // moves the decorations.
-pub fn draw(pen: Pen, camera: Camera, board: Board, sealed: [Cell], chalked: [Direction], pose: Pose, time: F64) {
+pub fn draw(
+  pen: Pen,
+  camera: Camera,
+  board: Board,
+  sealed: [Cell],
+  chalked: [Direction],
+  pose: Pose,
+  time: F64,
+) {
   mood: Mood = if board.is_won() {
     :asleep
   } else if board.openings().is_empty() or not sealed.is_empty() {

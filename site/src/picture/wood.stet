@@ -7,6 +7,7 @@ import ./camera { Camera }
 import ./head { Mood }
 import ./ink { Pen, at }
 import ./pose { Block }
+import ./sight
 import ./space { Square, Vector }
 
 table Wood | hue: F64 | saturation: F64 | lightness: F64 {
@@ -19,9 +20,19 @@ table Wood | hue: F64 | saturation: F64 | lightness: F64 {
   blocked  | 4.0      | 72.0            | 58.0
 }
 
+const bright_blue = "60 225 255"
+
 type Part = cube(Int) | string_after(Int)
 
-pub fn draw(pen: Pen, camera: Camera, board: Board, chalked: [Direction], blocks: [Block], mood: Mood, time: F64) {
+pub fn draw(
+  pen: Pen,
+  camera: Camera,
+  board: Board,
+  chalked: [Direction],
+  blocks: [Block],
+  mood: Mood,
+  time: F64,
+) {
   var parts = List<(F64, Part)>()
   for i, block in blocks {
     parts.push((camera.nearness(block.center), :cube(i)))
@@ -30,15 +41,37 @@ pub fn draw(pen: Pen, camera: Camera, board: Board, chalked: [Direction], blocks
     }
   }
 
+  hidden = sight.hidden_by_each(camera, board, blocks)
   for (_, part) in parts.sorted_by(it => it.0) {
     match part {
-      :string_after(i) => draw_string(pen, camera, blocks[i], blocks[i + 1])
+      :string_after(i) => {
+        is_faint = not hidden[i].is_empty() or not hidden[i + 1].is_empty()
+        pen.global_alpha = if is_faint { 0.25 } else { 1.0 }
+        draw_string(pen, camera, blocks[i], blocks[i + 1])
+        pen.global_alpha = 1.0
+      }
       :cube(i) => {
-        draw_cube(pen, camera, blocks[i], wood_of(board, chalked, i))
-        if i == blocks.size - 1 { head.draw(pen, camera, blocks[i], mood, time) }
+        wood = wood_of(board, chalked, i)
+        is_head = i == blocks.size - 1
+        if not hidden[i].is_empty() {
+          draw_see_through(pen, camera, blocks[i], wood)
+          pen.global_alpha = 0.3
+          if is_head { head.draw(pen, camera, blocks[i], mood, time) }
+          pen.global_alpha = 1.0
+        }
+
+        // A cube that's being worked on stays solid wherever it hides nothing.
+        if hidden[i].is_empty() or sight.is_at_work(board, i) {
+          ink.around(pen, hidden[i].map(outline => outline.corners()), () => {
+            draw_cube(pen, camera, blocks[i], wood)
+            if is_head { head.draw(pen, camera, blocks[i], mood, time) }
+          })
+        }
       }
     }
   }
+
+  if not board.is_won() { draw_bright_edges(pen, camera, blocks[board.pivot()]) }
 }
 
 // Each cube of the run that's being twisted shows whether there's room for it.
@@ -70,9 +103,10 @@ fn draw_string(pen: Pen, camera: Camera, from: Block, to: Block) {
   ink.line(pen, ends, "#c99a62", width)
 }
 
-fn draw_cube(pen: Pen, camera: Camera, block: Block, wood: Wood) {
+// The three faces that are turned to the viewer, each with its normal. The first is the end grain.
+fn near_faces(camera: Camera, block: Block) -> List<(Square, Vector)> {
   half = block.size / 2.0
-  for (out, across, along) in [(0, 1, 2), (1, 0, 2), (2, 0, 1)] {
+  [(0, 1, 2), (1, 0, 2), (2, 0, 1)].map(((out, across, along)) => {
     normal = camera.facing(block.axes[out])
     face = Square {
       center: block.center + normal * half,
@@ -80,8 +114,39 @@ fn draw_cube(pen: Pen, camera: Camera, block: Block, wood: Wood) {
       along: block.axes[along] * half,
     }
 
+    (face, normal)
+  })
+}
+
+fn draw_cube(pen: Pen, camera: Camera, block: Block, wood: Wood) {
+  for i, (face, normal) in near_faces(camera, block) {
     lightness = wood.lightness * (0.66 + 0.48 * ink.light_on(camera, normal))
-    ink.on_square(pen, camera, face, () => draw_face(pen, wood, lightness, is_end_grain: out == 0))
+    ink.on_square(pen, camera, face, () => draw_face(pen, wood, lightness, is_end_grain: i == 0))
+  }
+}
+
+// It's little more than its edges, since several may lie one behind another.
+fn draw_see_through(pen: Pen, camera: Camera, block: Block, wood: Wood) {
+  for (face, _) in near_faces(camera, block) {
+    pen.global_alpha = 0.14
+    ink.polygon(pen, face.corners().map(it => camera.project(it)), wood.color(wood.lightness))
+    pen.close_path()
+    pen.global_alpha = 0.5
+    ink.stroke(pen, wood.color(wood.lightness + 8.0), 1.0)
+  }
+
+  pen.global_alpha = 1.0
+}
+
+// These go over all the wood, so the last settled cube is found at a glance.
+fn draw_bright_edges(pen: Pen, camera: Camera, block: Block) {
+  width = max(camera.scale * 0.04, 2.0)
+  for (strength, breadth) in [(0.22, width * 3.0), (1.0, width)] {
+    for (face, _) in near_faces(camera, block) {
+      ink.outline(pen, face.corners().map(it => camera.project(it)))
+      pen.close_path()
+      ink.stroke(pen, "rgb({bright_blue} / {strength})", breadth)
+    }
   }
 }
 

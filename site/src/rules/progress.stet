@@ -109,9 +109,7 @@ pub fn Progress.lost_by(self, fresh: Cleft, shown: Attempt) -> List<Attempt> {
   // No attempt that has a move or chalk in it is left out, whether it's shown or kept.
   claim if shares_a_place(shown.cleft, fresh) and has_work(shown) { result.has(shown) }
   claim every other in @attempts {
-    if other.cleft != shown.cleft
-        and shares_a_place(other.cleft, fresh)
-        and has_work(other) {
+    if other.cleft != shown.cleft and shares_a_place(other.cleft, fresh) and has_work(other) {
       result.has(other)
     }
   }
@@ -122,7 +120,9 @@ pub fn Progress.lost_by(self, fresh: Cleft, shown: Attempt) -> List<Attempt> {
   ([shown] + others).filter(attempt => after.kept(attempt.cleft) != attempt)
 }
 
-spec fn has_work(attempt: Attempt) -> Bool { not attempt.moves.is_empty() or not attempt.chalk.is_empty() }
+spec fn has_work(attempt: Attempt) -> Bool {
+  not attempt.moves.is_empty() or not attempt.chalk.is_empty()
+}
 
 spec fn shares_a_place(a: Cleft, b: Cleft) -> Bool {
   a == b or (a is :wild(_, _) and b is :wild(_, _))
