@@ -60,8 +60,8 @@ pub fn draw(
           pen.global_alpha = 1.0
         }
 
-        // A cube that's being worked on stays solid wherever it hides nothing.
-        if hidden[i].is_empty() or sight.is_at_work(board, i) {
+        // The head and the cubes that are being worked on stay solid wherever they hide nothing.
+        if hidden[i].is_empty() or is_head or sight.is_at_work(board, i) {
           ink.around(pen, hidden[i].map(outline => outline.corners()), () => {
             draw_cube(pen, camera, blocks[i], wood)
             if is_head { head.draw(pen, camera, blocks[i], mood, time) }
