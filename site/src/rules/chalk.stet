@@ -1,8 +1,14 @@
 // The player's notes: which runs have been tried, and have failed.
 import ./board { Board, fits, is_same_puzzle }
 import ./grid { Cell, Direction }
-import ./outlook { Outlook, is_warned }
+import ./outlook { Outlook, a_solution_brings_no_warning, is_warned, twisting_keeps_the_warning }
 import ./snake { Snake }
+import ./wins {
+  a_solution_takes_an_opening, finishes, the_same_way_ends_in_the_same_place,
+  twisting_keeps_the_openings,
+}
+
+part proofs/chalk
 
 // One direction at one elbow. `before` has the cells of the settled cubes, up to that elbow.
 data Turning { before: List<Cell>, way: Direction }
@@ -14,8 +20,15 @@ pub fn Chalk.of(board: Board) -> Chalk {
   claim is_true_of(result, board) and has_each_warning(result, board)
 
   var chalk = Chalk {}, earlier = copy board
+  proof no_chalk_is_true(chalk, board)
   loop {
+    invariant is_same_puzzle(earlier, board) and earlier.settled.is_prefix_of(board.settled)
+    invariant is_true_of(chalk, board)
+    invariant has_each_warning_beyond(chalk, board, earlier.pivot())
+
+    spec before = chalk
     chalk.note(earlier)
+    proof one_more_warning_is_noted(before, chalk, board, earlier)
     earlier.loosen_to(earlier.previous_elbow() else return chalk)
   }
 }
@@ -74,18 +87,28 @@ pub fn Chalk.bars_every_way(self, board: Board) -> Bool {
 pub fn Chalk.note(edit self, board: Board) {
   proved require is_true_of(self, board)
   claim is_true_of(self, board) and keeps(old self, self)
-  claim if is_warned(board) {
-    ends_in_chalk(self, board) or board.previous_elbow() is none
-  } else {
-    identical(self, old self)
-  }
+  claim adds_only_to(board, old self, self)
+  claim if is_warned(board) { is_noted(self, board) } else { identical(self, old self) }
 
   var trial = copy board, has_failed = Outlook.of(board).is_stuck()
+  if not has_failed { return }
+  proof a_warning_is_yet_to_be_noted(self, board)
   while has_failed and trial.previous_elbow() is some(elbow) {
+    invariant leads_to(trial, board) and trial.snake == board.snake
+    invariant keeps(old self, self) and adds_only_to(board, old self, self)
+    invariant if has_failed { is_true_but_for(self, trial) } else { is_true_of(self, trial) }
+    invariant is_noted(self, board) or (has_failed and trial.settled == board.settled)
+
+    spec (before, failed) = (self, trial)
     trial.loosen_to(elbow)
     @turnings.put(Turning { before: trial.settled, way: trial.snake.links[elbow] })
+    proof chalking_a_failed_run(before, self, failed, trial)
+    proof if failed.settled == board.settled { twisting_changes_nothing(self, failed, board) }
+    proof more_chalk_keeps_a_note(before, self, board)
     has_failed = @bars_every_way(trial)
   }
+
+  proof if has_failed { the_tail_needs_no_note(self, trial) }
 }
 
 // The chalk as it's saved. A trail spells the moves that lead to a chalked run and settle it, as in
@@ -105,53 +128,78 @@ pub fn Chalk.recall(edit self, board: Board, trails: [Text]) {
 
   var scout = copy board
   for trail in trails {
+    invariant is_same_puzzle(scout, board) and is_true_of(self, board) and keeps(old self, self)
+
     scout.retrace((Snake.parse(trail) else continue).links)
     @note(scout)
   }
 }
 
-// What holds of the chalk on every board of this one's puzzle.
+// What holds of the chalk on every board of this one's puzzle: it's fair, and a run is always
+// chalked if every way on from it is.
 pub spec fn is_true_of(chalk: Chalk, board: Board) -> Bool {
+  opaque
   every other: Board {
-    if is_same_puzzle(other, board) { obeys_the_rules(chalk, other) }
+    if is_same_puzzle(other, board) {
+      is_fair(chalk, other) and (not is_spent(chalk, other) or is_noted(chalk, other))
+    }
   }
 }
 
-// A run is chalked only if it brings a warning or every way on from it is chalked, and in the
-// second case it always is. No run of a solution is chalked.
-spec fn obeys_the_rules(chalk: Chalk, board: Board) -> Bool {
-  (if ends_in_chalk(chalk, board) { is_warned(board) or is_spent(chalk, board) })
-    and (if is_spent(chalk, board) {
-      ends_in_chalk(chalk, board) or board.previous_elbow() is none
-    })
-    and if board.is_won() {
-      every elbow: Int { not chalk.crosses(board, elbow) }
-    }
+// The last settled run is chalked only if it brings a warning, or every way on from it is chalked.
+// No run of a solution is chalked.
+spec fn is_fair(chalk: Chalk, board: Board) -> Bool {
+  (not ends_in_chalk(chalk, board) or is_warned(board) or is_spent(chalk, board))
+    and (not board.is_won() or has_no_cross(chalk, board))
+}
+
+pub spec fn has_no_cross(chalk: Chalk, board: Board) -> Bool {
+  every elbow in 0..board.pivot() { not chalk.crosses(board, elbow) }
 }
 
 // Whether each of the settled runs that brought a warning is chalked.
 pub spec fn has_each_warning(chalk: Chalk, board: Board) -> Bool {
+  opaque
   every earlier: Board {
-    if is_same_puzzle(earlier, board) and earlier.settled.is_prefix_of(board.settled) {
-      not is_warned(earlier) or ends_in_chalk(chalk, earlier) or earlier.previous_elbow() is none
-    }
+    if leads_to(earlier, board) and is_warned(earlier) { is_noted(chalk, earlier) }
   }
+}
+
+pub spec fn leads_to(earlier: Board, board: Board) -> Bool {
+  is_same_puzzle(earlier, board) and earlier.settled.is_prefix_of(board.settled)
 }
 
 pub spec fn is_open(chalk: Chalk, board: Board, way: Direction) -> Bool {
   fits(board, way) and not chalk.has(board.settled, way)
 }
 
-pub spec fn is_spent(chalk: Chalk, board: Board) -> Bool {
+spec fn is_spent(chalk: Chalk, board: Board) -> Bool {
+  opaque
   (any way: Direction { fits(board, way) })
     and every way: Direction { not fits(board, way) or chalk.has(board.settled, way) }
 }
 
 // Whether the last settled run is chalked.
-pub spec fn ends_in_chalk(chalk: Chalk, board: Board) -> Bool {
+spec fn ends_in_chalk(chalk: Chalk, board: Board) -> Bool {
   board.previous_elbow() is some(elbow) and chalk.crosses(board, elbow)
+}
+
+// The same, except that the tail's run is never chalked.
+pub spec fn is_noted(chalk: Chalk, board: Board) -> Bool {
+  ends_in_chalk(chalk, board) or board.previous_elbow() is none
 }
 
 pub spec fn keeps(earlier: Chalk, later: Chalk) -> Bool {
   every turning in earlier.turnings { later.turnings.has(turning) }
+}
+
+// Whether all the new chalk is on runs that are settled on this board.
+pub spec fn adds_only_to(board: Board, earlier: Chalk, later: Chalk) -> Bool {
+  every turning in later.turnings {
+    elbow = turning.before.size - 1
+    earlier.turnings.has(turning)
+      or (0 < elbow < board.pivot()
+        and turning.before.is_prefix_of(board.settled)
+        and turning.way == board.snake.links[elbow])
+  }
 }

@@ -1,6 +1,9 @@
 // A board together with its solutions, which rewinding and hints need, and the player's chalk.
 import ./board { Board, can_bend, fits, is_same_puzzle }
-import ./chalk { Chalk, has_each_warning, is_open, is_true_of, keeps }
+import ./chalk {
+  Chalk, a_fork_has_a_way_on, adds_only_to, has_each_warning, has_no_cross, is_open, is_true_of,
+  keeps, no_solution_is_chalked, settling_keeps_each_warning,
+}
 import ./grid { Cell, Direction }
 import ./outlook { is_warned }
 import ./snake { is_twist, is_twisted_by }
@@ -26,6 +29,17 @@ pub type Move =
   | rewind
   | hint
   | back_to_fork
+
+// No run that's on a solution is ever chalked, whether or not the game knows that solution.
+pub proof fn chalk_spares_every_solution(game: Game, win: Board) {
+  require win.is_won() and is_same_puzzle(win, game.board)
+  claim every elbow in 1..win.pivot() {
+    not win.snake.is_elbow(elbow)
+      or not game.chalk.has(win.settled[..elbow + 1], win.snake.links[elbow])
+  }
+
+  no_solution_is_chalked(game.chalk, game.board, win)
+}
 
 // Returns none if the board's puzzle can't be won.
 pub fn Game.of(take board: Board) -> Game? {
@@ -95,20 +109,21 @@ pub fn Game.play(edit self, move: Move) {
   // chalked.
   claim if move is :back_to_fork and @chalk.fork(before) is not none {
     not is_warned(@board)
-      and (every elbow: Int { not @chalk.crosses(@board, elbow) })
+      and has_no_cross(@chalk, @board)
       and @board.heading() is some(way)
       and is_open(@chalk, @board, way)
   }
 
-  // No move removes chalk, and only settling a run that brings a warning adds any.
-  claim keeps(old @chalk, @chalk)
+  // No move removes chalk, and only settling a run that brings a warning adds any. That goes just
+  // on runs that are settled, so it gives nothing away.
+  claim keeps(old @chalk, @chalk) and adds_only_to(@board, old @chalk, @chalk)
   claim (move is :settle and is_warned(@board)) or identical(@chalk, old @chalk)
 
   match move {
     :twist => @board.twist()
     :twist_back => @board.twist_back()
     :point(direction) => @board.point(direction)
-    :settle => if @board.settle() { @chalk.note(@board) }
+    :settle => @settle()
     :loosen_to(elbow) => @board.loosen_to(elbow)
     :rewind => {
       elbow = @board.pivot()
@@ -116,11 +131,44 @@ pub fn Game.play(edit self, move: Move) {
       if @board.pivot() < elbow { @follow_hint() }
     }
     :hint => @follow_hint()
-    :back_to_fork => if @chalk.fork(@board) is some(elbow) {
-      @board.loosen_to(elbow)
-      @board.point(@next_open_way())
-    }
+    :back_to_fork => if @chalk.fork(@board) is some(elbow) { @go_back_to(elbow) }
   }
+}
+
+fn Game.settle(edit self) {
+  spec before = old @board
+  spec gained = if before.heading() is some(way) and fits(before, way) {
+    before.run_size()
+  } else {
+    0
+  }
+
+  claim @board.snake == before.snake and is_same_puzzle(@board, before)
+  claim identical(@solutions, old @solutions)
+  claim before.settled.is_prefix_of(@board.settled) and @board.pivot() == before.pivot() + gained
+  claim keeps(old @chalk, @chalk) and adds_only_to(@board, old @chalk, @chalk)
+  claim is_warned(@board) or identical(@chalk, old @chalk)
+
+  if not @board.settle() { return }
+  @chalk.note(@board)
+  proof settling_keeps_each_warning(old @chalk, @chalk, old @board, @board)
+}
+
+fn Game.go_back_to(edit self, fork: Int) {
+  proved require @chalk.fork(@board) == fork
+  claim identical(@solutions, old @solutions) and identical(@chalk, old @chalk)
+  claim chalk.leads_to(@board, old @board) and @board.pivot() == fork
+  claim any count in 0..=4 { is_twisted_by(old @board.snake, fork, count, @board.snake) }
+  claim not is_warned(@board) and has_no_cross(@chalk, @board)
+  claim @board.heading() is some(way) and is_open(@chalk, @board, way)
+
+  @board.loosen_to(fork)
+  spec loosened = @board
+  proof a_fork_has_a_way_on(@chalk, old @board, loosened, @solutions[0])
+  way = @next_open_way()
+  @board.point(way)
+  proof a_fork_has_a_way_on(@chalk, old @board, @board, @solutions[0])
+  proof wins.twisting_keeps_the_openings(loosened, @board, way)
 }
 
 // The first way that twisting right comes to, in which the next run fits and isn't chalked.

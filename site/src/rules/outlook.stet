@@ -1,8 +1,10 @@
 // Sums up how a board stands, for the page's messages and the snake's face.
-import ./board { Board, Obstacle, fits }
+import ./board { Board, Obstacle, fits, is_same_puzzle }
 import ./grid { Direction }
-import ./pockets { a_solution_seals_nothing, is_sealed }
-import ./wins { a_solution_takes_an_opening, can_be_finished, finishes }
+import ./pockets { a_solution_seals_nothing, is_sealed, twisting_keeps_the_pockets }
+import ./wins {
+  a_solution_takes_an_opening, can_be_finished, finishes, twisting_keeps_the_openings,
+}
 
 pub type Outlook = won | sealed(cells: Int) | dead_end | blocked(Obstacle) | fits
 
@@ -46,6 +48,35 @@ pub fn Outlook.is_stuck(self) -> Bool { self is :sealed(_) | :dead_end }
 
 // Whether the settled cubes bring a pocket or dead-end warning.
 pub spec fn is_warned(board: Board) -> Bool {
+  opaque
   has_a_pocket = any cell in board.cavity.cells { is_sealed(board, cell) }
   not board.is_won() and (has_a_pocket or every way: Direction { not fits(board, way) })
+}
+
+pub proof fn a_solution_brings_no_warning(win: Board, board: Board) {
+  require finishes(win, board)
+  claim not is_warned(board)
+
+  unfold is_warned(board)
+  a_solution_seals_nothing(win, board)
+  a_solution_takes_an_opening(win, board)
+}
+
+pub proof fn twisting_keeps_the_warning(a: Board, b: Board) {
+  require is_same_puzzle(a, b) and a.settled == b.settled and is_warned(a)
+  claim is_warned(b)
+
+  unfold is_warned(a)
+  unfold is_warned(b)
+  prove every cell in a.cavity.cells {
+    if is_sealed(a, cell) { is_sealed(b, cell) }
+  } by {
+    twisting_keeps_the_pockets(a, b, cell)
+  }
+
+  prove every way: Direction {
+    if fits(b, way) { fits(a, way) }
+  } by {
+    twisting_keeps_the_openings(b, a, way)
+  }
 }

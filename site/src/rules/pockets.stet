@@ -94,6 +94,13 @@ pub proof fn a_solution_seals_nothing(win: Board, board: Board) {
   }
 }
 
+pub proof fn twisting_keeps_the_pockets(a: Board, b: Board, cell: Cell) {
+  require identical(a.cavity, b.cavity) and a.settled == b.settled and is_sealed(a, cell)
+  claim is_sealed(b, cell)
+
+  prove every path: Trail { not leads_to(b, path, cell) } by { prove not leads_to(a, path, cell) }
+}
+
 proof fn joins_neighbor(board: Board, from: Cell, to: Cell) {
   require is_joined(board, from) and is_empty(board, to) and share_a_face(from, to)
   claim is_joined(board, to)

@@ -61,6 +61,20 @@ pub proof fn the_same_way_stays_on_a_solution(win: Board, board: Board, from: In
   a_run_is_straight(board, from, board.pivot())
 }
 
+// Two boards have the same settled cubes if their last runs went the same way from the same place.
+pub proof fn the_same_way_ends_in_the_same_place(a: Board, b: Board, from: Int) {
+  require is_same_puzzle(a, b) and a.previous_elbow() == from and b.previous_elbow() == from
+  require a.settled[..from + 1] == b.settled[..from + 1]
+    and a.snake.links[from] == b.snake.links[from]
+  claim a.settled == b.settled
+
+  prove every cube in 0..a.snake.links.size { a.snake.is_elbow(cube) == b.snake.is_elbow(cube) }
+  prove a.pivot() == b.pivot()
+
+  a_run_is_straight(a, from, a.pivot())
+  a_run_is_straight(b, from, b.pivot())
+}
+
 pub proof fn twisting_keeps_the_openings(before: Board, after: Board, way: Direction) {
   require is_same_puzzle(before, after) and after.settled == before.settled and fits(before, way)
   claim fits(after, way)
