@@ -22,8 +22,7 @@ pub fn Chalk.of(board: Board) -> Chalk {
   var chalk = Chalk {}, earlier = copy board
   proof no_chalk_is_true(chalk, board)
   loop {
-    invariant is_same_puzzle(earlier, board) and earlier.settled.is_prefix_of(board.settled)
-    invariant is_true_of(chalk, board)
+    // The runs are noted from the last one back.
     invariant has_each_warning_beyond(chalk, board, earlier.pivot())
 
     spec before = chalk

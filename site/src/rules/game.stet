@@ -167,7 +167,6 @@ fn Game.go_back_to(edit self, fork: Int) {
   proof a_fork_has_a_way_on(@chalk, old @board, loosened, @solutions[0])
   way = @next_open_way()
   @board.point(way)
-  proof a_fork_has_a_way_on(@chalk, old @board, @board, @solutions[0])
   proof wins.twisting_keeps_the_openings(loosened, @board, way)
 }
 

@@ -57,7 +57,6 @@ pub proof fn a_solution_brings_no_warning(win: Board, board: Board) {
   require finishes(win, board)
   claim not is_warned(board)
 
-  unfold is_warned(board)
   a_solution_seals_nothing(win, board)
   a_solution_takes_an_opening(win, board)
 }
@@ -66,8 +65,6 @@ pub proof fn twisting_keeps_the_warning(a: Board, b: Board) {
   require is_same_puzzle(a, b) and a.settled == b.settled and is_warned(a)
   claim is_warned(b)
 
-  unfold is_warned(a)
-  unfold is_warned(b)
   prove every cell in a.cavity.cells {
     if is_sealed(a, cell) { is_sealed(b, cell) }
   } by {

@@ -68,7 +68,6 @@ pub proof fn the_same_way_ends_in_the_same_place(a: Board, b: Board, from: Int) 
     and a.snake.links[from] == b.snake.links[from]
   claim a.settled == b.settled
 
-  prove every cube in 0..a.snake.links.size { a.snake.is_elbow(cube) == b.snake.is_elbow(cube) }
   prove a.pivot() == b.pivot()
 
   a_run_is_straight(a, from, a.pivot())

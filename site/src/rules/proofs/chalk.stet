@@ -28,7 +28,6 @@ pub proof fn chalk_is_true_of_the_whole_puzzle(chalk: Chalk, a: Board, b: Board)
   claim if is_true_of(chalk, a) and is_same_puzzle(a, b) { is_true_of(chalk, b) }
 
   unfold is_true_of(chalk, a)
-  unfold is_true_of(chalk, b)
 }
 
 pub proof fn going_back_keeps_each_warning(chalk: Chalk, board: Board, earlier: Board) {
@@ -38,22 +37,18 @@ pub proof fn going_back_keeps_each_warning(chalk: Chalk, board: Board, earlier: 
   }
 
   unfold has_each_warning(chalk, board)
-  unfold has_each_warning(chalk, earlier)
 }
 
 proof fn no_chalk_is_true(chalk: Chalk, board: Board) {
   require chalk.is_empty()
   claim is_true_of(chalk, board)
 
-  unfold is_true_of(chalk, board)
-  prove every other: Board { not is_spent(chalk, other) } by { unfold is_spent(chalk, other) }
+  prove every other: Board { not is_spent(chalk, other) }
 }
 
 pub proof fn no_solution_is_chalked(chalk: Chalk, board: Board, win: Board) {
   require is_true_of(chalk, board) and win.is_won() and is_same_puzzle(win, board)
   claim has_no_cross(chalk, win)
-
-  unfold is_true_of(chalk, board)
 }
 
 proof fn elbows_are_the_same(a: Board, b: Board) {
@@ -64,12 +59,6 @@ proof fn elbows_are_the_same(a: Board, b: Board) {
 proof fn crosses_are_the_same(chalk: Chalk, earlier: Board, board: Board, elbow: Int) {
   require leads_to(earlier, board) and 0 <= elbow < earlier.pivot()
   claim chalk.crosses(earlier, elbow) == chalk.crosses(board, elbow)
-
-  elbows_are_the_same(earlier, board)
-  prove earlier.settled[elbow] == board.settled[elbow]
-    and earlier.settled[elbow + 1] == board.settled[elbow + 1]
-  prove earlier.snake.links[elbow] == board.snake.links[elbow]
-  prove earlier.settled[..elbow + 1] == board.settled[..elbow + 1]
 }
 
 proof fn twisting_changes_nothing(chalk: Chalk, a: Board, b: Board) {
@@ -77,6 +66,7 @@ proof fn twisting_changes_nothing(chalk: Chalk, a: Board, b: Board) {
   claim is_warned(a) == is_warned(b) and is_spent(chalk, a) == is_spent(chalk, b)
   claim is_noted(chalk, a) == is_noted(chalk, b)
 
+  // Each of these facts is needed in both directions.
   if is_warned(a) { twisting_keeps_the_warning(a, b) }
   if is_warned(b) { twisting_keeps_the_warning(b, a) }
   prove every way: Direction { fits(a, way) == fits(b, way) } by {
@@ -84,10 +74,7 @@ proof fn twisting_changes_nothing(chalk: Chalk, a: Board, b: Board) {
     if fits(b, way) { twisting_keeps_the_openings(b, a, way) }
   }
 
-  unfold is_spent(chalk, a)
-  unfold is_spent(chalk, b)
   elbows_are_the_same(a, b)
-  prove a.previous_elbow() == b.previous_elbow()
   if a.previous_elbow() is some(elbow) { crosses_are_the_same(chalk, a, b, elbow) }
 }
 
@@ -103,21 +90,14 @@ proof fn more_chalk_keeps_a_note(before: Chalk, after: Chalk, board: Board) {
 proof fn a_warning_is_yet_to_be_noted(chalk: Chalk, board: Board) {
   require is_true_of(chalk, board) and is_warned(board)
   claim is_true_but_for(chalk, board)
-
-  unfold is_true_of(chalk, board)
-  unfold is_true_but_for(chalk, board)
 }
 
 proof fn the_tail_needs_no_note(chalk: Chalk, board: Board) {
   require is_true_but_for(chalk, board) and board.previous_elbow() is none
   claim is_true_of(chalk, board)
 
-  unfold is_true_of(chalk, board)
-  unfold is_true_but_for(chalk, board)
   prove every other: Board {
     if is_same_puzzle(other, board) and other.settled == board.settled { is_noted(chalk, other) }
-  } by {
-    twisting_changes_nothing(chalk, other, board)
   }
 }
 
@@ -128,12 +108,6 @@ proof fn a_solution_has_not_failed(chalk: Chalk, win: Board, board: Board) {
 
   a_solution_brings_no_warning(win, board)
   a_solution_takes_an_opening(win, board)
-  unfold is_spent(chalk, board)
-  if board.has_loose_cubes() {
-    elbows_are_the_same(win, board)
-    prove not chalk.crosses(win, board.pivot())
-    prove win.settled[..board.pivot() + 1] == board.settled
-  }
 }
 
 // `after` is `before` with the last run of `failed` chalked, and `back` is where that run began.
@@ -156,7 +130,6 @@ proof fn chalking_a_failed_run(before: Chalk, after: Chalk, failed: Board, back:
   prove failed.settled[..back.pivot() + 1] == back.settled
   prove is_noted(after, failed)
 
-  unfold is_true_but_for(before, failed)
   prove every other: Board {
     if is_same_puzzle(other, back) { is_fair(after, other) }
   } by {
@@ -176,9 +149,6 @@ proof fn chalking_a_failed_run(before: Chalk, after: Chalk, failed: Board, back:
       chalking_spends_no_other(before, after, failed, back, other)
     }
   }
-
-  unfold is_true_but_for(after, back)
-  unfold is_true_of(after, back)
 }
 
 proof fn chalking_spends_no_other(
@@ -236,8 +206,6 @@ proof fn chalking_a_failed_run_is_fair(
 proof fn no_board_ends_within_a_run(board: Board, other: Board) {
   require is_same_puzzle(other, board) and other.pivot() < board.pivot()
   claim board.snake.is_elbow(other.pivot())
-
-  elbows_are_the_same(board, other)
 }
 
 proof fn one_more_warning_is_noted(before: Chalk, after: Chalk, board: Board, earlier: Board) {
@@ -257,8 +225,6 @@ proof fn one_more_warning_is_noted(before: Chalk, after: Chalk, board: Board, ea
     if later.pivot() < earlier.pivot() { no_board_ends_within_a_run(earlier, later) }
     if later.pivot() == earlier.pivot() { twisting_changes_nothing(after, later, earlier) }
   }
-
-  unfold has_each_warning(after, board)
 }
 
 pub proof fn settling_keeps_each_warning(
@@ -272,20 +238,16 @@ pub proof fn settling_keeps_each_warning(
   require keeps(before, after) and (not is_warned(board) or is_noted(after, board))
   claim has_each_warning(after, board)
 
-  unfold has_each_warning(before, earlier)
   prove every other: Board {
     if leads_to(other, board) and is_warned(other) { is_noted(after, other) }
   } by {
     more_chalk_keeps_a_note(before, after, other)
     if other.pivot() < board.pivot() {
-      no_board_ends_within_a_run(board, other)
       prove leads_to(other, earlier)
     } else {
       twisting_changes_nothing(after, other, board)
     }
   }
-
-  unfold has_each_warning(after, board)
 }
 
 // The run before the fork isn't chalked, so it hasn't failed. If that's the tail's, `win` goes on
@@ -305,6 +267,7 @@ pub proof fn a_fork_has_a_way_on(chalk: Chalk, board: Board, fork: Board, win: B
 
   prove not is_warned(fork) and not is_spent(chalk, fork) by {
     if fork.previous_elbow() is none {
+      // Every solution starts with the tail's run, and goes on by one that isn't chalked.
       no_solution_is_chalked(chalk, board, win)
       wins.the_same_way_stays_on_a_solution(win, fork, 0)
       a_solution_has_not_failed(chalk, win, fork)
