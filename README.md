@@ -11,7 +11,7 @@ It's a web page, written in Stet and drawn on a 2D canvas. Stet's pages are expe
 
 ## How to play
 
-- **Twist** (← →) swings everything beyond the current elbow. The next run is green where it fits, and red where it doesn't. In the strip of runs it's green just when all of it fits, and otherwise red. The floors show it only when it fits.
+- **Twist** (← →) swings everything beyond the current elbow. The next run is green where it fits, and red where it doesn't. In the strip of runs it's green just when all of it fits, and otherwise red. The floors show it only when it fits. A chalked run is white in place of green.
 - **Settle** (↑) lays that run in the cleft, and **Step back** (↓) loosens it. A click or a tap on a golden ring twists and settles at once.
 - **Drag** the rock (or press W, A, S and D) to look round. A panel shows the same cleft floor by floor.
 - Pink crosses mark a pocket that the body has sealed off. **Rewind** (R) goes back to the last twist on a solution, and points the next run along it. **Hint** (H) just points the run. Neither settles it.
@@ -62,23 +62,29 @@ These are proved for every board, in site/src/rules. A *solution* is any way to 
 | Until the win, there's a hint just when a solution goes on from the settled cubes, and it twists the next run along one. | `Game.hint`, `Game.play` |
 | A rewind leaves the settled cubes on a solution, and keeps as many of them as any solution allows. | `Game.play` |
 | After a rewind that loosens cubes, the settled cubes and the run that's offered are on one solution. A rewind that loosens nothing twists nothing. | `Game.play` |
+| No run that's on a solution is ever chalked, whatever was saved as chalk. | `chalk_spares_every_solution` |
+| A run is chalked only if it brings a warning, or runs fit right after it and all are chalked. Beyond the tail's, every run of the second kind is chalked, and so is each settled run that brings a warning. | `Game` |
+| No move removes chalk. Only Settle adds any, when a warning follows, and then only to runs that are settled. | `Game.play` |
+| Back to fork loosens just the earliest chalked run and all beyond it, and does nothing if no settled run is chalked. Otherwise it ends with no warning, no settled run chalked, and an offered run that fits and isn't chalked. | `Game.play` |
 | A level gains a medal just when it's recorded as won, and a star just when that win is recorded as unaided. No medal is lost or made worse. | `Progress.record` |
 | The attempt that was recorded last is the one to resume, and no other is lost, unless one wild cleft replaces another. | `Progress.record` |
-| A board counts as under way just when a run is settled beyond the tail's, and it isn't won. | `Board.is_under_way` |
-| Among the attempts that have a move in them, the list of what a fresh start would lose has the one in the same cleft, and every wild one if the fresh cleft is wild. | `Progress.lost_by` |
+| A game counts as under way just when it has chalk or a run is settled beyond the tail's, and it isn't won. | `Game.is_under_way` |
+| Among the attempts that have a move or chalk in them, the list of what a fresh start would lose has the one in the same cleft, and every wild one if the fresh cleft is wild. | `Progress.lost_by` |
 
 The proofs cover calls that return, and don't show that a call ends or never panics. They stop at the edge of the rules, so these are only tested:
 
 - **Making a puzzle:** its cavity and its first board. Each level has one solution, a wild cleft can be won, and a seed keeps its cleft. That a cleft has a solution is also checked each time it's opened, and one that had none would panic.
 - **What the page records:** whether the attempt was won, and whether a hint or a rewind helped it. The stars rest on both.
-- **Saving and resuming:** turning a board into moves, keeping those in the browser, sharing them between tabs, finding the wild cleft that's kept, and playing them again.
+- **Saving and resuming:** turning a board and its chalk into moves, keeping those in the browser, sharing them between tabs, finding the wild cleft that's kept, and playing them again.
 - **Asking before a game is dropped:** that the list of losses has nothing extra, and that the page asks about those that are under way, and waits for a yes.
+- **Which twist Back to fork stops at,** when several are open, and which runs get a dot.
 - **Whether the rock or the body is named,** when a run would hit both.
 - **The buttons, keys and gestures, and what the page shows,** including the words for a hint or a warning, and where the rings are drawn. Page tests read back its messages and counts, and some of the canvas's pixels.
-- **The colors in the strip and the floors:** tests read their classes, and the colors themselves were looked at.
+- **The colors and marks in the strip and the floors:** tests read their classes and labels, and the colors themselves were looked at. No screen reader was tried.
+- **Which cubes are see-through:** that's compared with rays cast through the cubes, on generated boards at any angle. Page tests read pixels in Troll's Cellar from four sides, in four windows.
 - **What's in sight:** every level and 15 wild clefts are measured in 63 windows.
 
-In case a claim is itself wrong, rules/model.tests compares the solver with a separate model, on every level and on generated wild clefts. In three puzzles that have several solutions, it tries a hint and a rewind on every unfinished board that can be reached.
+In case a claim is itself wrong, rules/model.tests compares the solver with a separate model, on every level and on generated wild clefts. In three puzzles that have several solutions, it tries a hint and a rewind on every unfinished board that can be reached. It also has its own chalk, which it compares with the game's through long random games, along with the dots and Back to fork.
 
 The scenery and the snake's face were only looked at. The sounds run in the tests, but nobody has listened to them.
 
@@ -90,17 +96,20 @@ The scenery and the snake's face were only looked at. The sounds run in the test
 - The line about rings is under the move buttons, except in an upright window. It goes once a run is settled, and stays away until the page is next opened on a game that has none.
 - A pocket brings a warning, and the player may go on regardless. There's no hint while a warning shows.
 - A run that's settled while a warning shows brings the warning again, so it's chalked too.
+- A won game keeps its chalk and its dots, and Start over wipes them without asking.
+- A cube that's in the way turns see-through as a whole. The head, the last settled cube and the offered run do so only where they overlap what they'd hide. A ring's cell is kept clear as far as a settled cube would fill it.
 - A hint or a rewind costs the star even if nothing moves, since that tells you something. Start over gives a fresh chance, and never takes a star away.
-- The browser keeps the settled runs of each level. It keeps the wild cleft that was played last too, until another is carved, and the list of clefts leads back to it. Two tabs that have one cleft open share its settled runs, and any help. A twist isn't kept or shared, even one that a hint or a rewind made.
+- The browser keeps the settled runs of each level. It keeps the wild cleft that was played last too, until another is carved, and the list of clefts leads back to it. Two tabs that have one cleft open share its settled runs, its chalk and any help. A twist isn't kept or shared, even one that a hint or a rewind made.
 - **There's one saved place for all wild clefts.** If two tabs are in different ones, a move in either replaces the other's saved game without asking, and "Back to your wild cleft" opens whichever was saved last. Start over, a carving and Next cleft do ask about the other tab's game.
+- If a frozen tab has missed another's moves, its next move replaces them, and the chalk of both is kept. So a tab that missed a Start over brings its game back, with its chalk.
 - A yes covers just the games that the question named. If another tab changes one while it shows, the page asks again.
 
 ## The code
 
 | In site/src | What it has |
 |-|-|
-| rules/ | The snake, the board, pockets, the solver, the levels and saved progress, with no vars or views. wins.stet has what the proofs mean by a solution |
-| picture/ | The camera, the swing, and all the drawing |
+| rules/ | The snake, the board, pockets, the solver, chalk, the levels and saved progress, with no vars or views. wins.stet has what the proofs mean by a solution, and proofs/ has the lemmas about chalk |
+| picture/ | The camera, the swing, which cubes are in the way, and all the drawing |
 | play.stet | The game that's on the screen |
 | stage.stet | The canvases and the pointer. It fits the cavity to a box that style.css lays out |
 | The rest | The panels, the dialogs and the sound |

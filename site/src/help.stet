@@ -29,7 +29,8 @@ pub view Help(on.close) {
         </li>
         <li>
           <strong>"Look round. "</strong>
-          "Drag the rock to turn it. Each speck of light is an empty cell."
+          "Drag the rock to turn it. Each speck of light is an empty cell, and the cube with blue edges "
+          "is the elbow that you're twisting."
         </li>
         <li>
           <strong>"Mind the pockets. "</strong>
