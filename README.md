@@ -15,7 +15,7 @@ It's a web page, written in Stet and drawn on a 2D canvas. Stet's pages are expe
 - **Settle** (↑) lays that run in the cleft, and **Step back** (↓) loosens it. A click or a tap on a golden ring twists and settles at once.
 - **Drag** the rock (or press W, A, S and D) to look round. A panel shows the same cleft floor by floor.
 - Pink crosses mark a pocket that the body has sealed off. **Rewind** (R) goes back to the last twist on a solution, and points the next run along it. **Hint** (H) just points the run. Neither settles it.
-- **Chalk** marks the runs that have failed, and **Back to fork** (F) goes back to a twist that's still open. Both are free.
+- **Chalk** marks the runs that have failed, and **Back to fork** (F) goes back to a twist that's still open, and then on for as long as there's only one way. Both are free. The pocket and dead-end warnings both end with "Go back to the fork."
 - The last settled cube has bright blue edges. Until the win, any cube is see-through where it hides that cube, the offered run or a ring's cell.
 
 There are twelve levels, and wild clefts that are carved on request. A win without a hint or a rewind earns a star. **Start over** clears the help, so someone who repeats a solution from memory earns the star.
@@ -35,14 +35,24 @@ Hint, Rewind and Step back neither add chalk nor remove it. A chalked run can st
 
 In the strip, a settled run has a cross if it's chalked, and otherwise a dot if its elbow has another run that fits and isn't chalked. Each run's label tells a screen reader the same.
 
-**Back to fork** is on, and is the highlighted button, just when a settled run is chalked. It loosens the earliest such run and all beyond it, and twists right until the run fits and isn't chalked. It doesn't settle it.
-
 Each cleft's chalk is saved with its game, and two tabs in one cleft share it. A game that was saved before there was chalk opens as if its settled runs had just been played. Start over wipes the cleft's chalk, and a carving drops that of the wild cleft it replaces.
 
-Two rules must always hold:
+### Back to fork
+
+A way is *open* when its run fits and isn't chalked.
+
+Back to fork is on, and is the highlighted button, just when a settled run is chalked. It loosens the earliest such run and all beyond it. Then, while the elbow has exactly one open way, it twists to that way and settles the run. At an elbow with two or more, it twists right until the run is an open one, and leaves that for the player to settle.
+
+**It stops one run short of a warning or the win.** If the only open way would bring either, it twists to that way and leaves it for the player to settle. The ticket asked for every only way to be settled, but that would break the second rule below, which outranks it. So Back to fork never adds chalk, and can still end at a single golden ring.
+
+It's all one move, whose message counts the cubes that it loosened and any that it settled, as in "Back 3 cubes and on 7, to a twist that's still open." The runs that it settles are like any others: they're saved and shared, and Step back loosens them one at a time. No other move goes on by itself.
+
+### What must always hold
 
 - No run that's on a solution is ever chalked, whatever the browser has saved.
 - Back to fork always ends with no warning, no settled run chalked, and an offered run that fits and isn't chalked.
+- Back to fork never chooses for the player: it settles a run only where no other way is open.
+- Back to fork never costs the star, however far it goes.
 
 ## The rules, and what's proved
 
