@@ -30,7 +30,7 @@ test "filling the cleft wins, and a stray key doesn't spoil it" {
 test "sealing a pocket brings a warning, and stepping back lifts it" {
   tab = open_game()
   press_all(tab, "{to_the_fork} {fork_to_a_pocket}")
-  expect message(tab) == "The body has sealed off 2 empty cells. Step back, or rewind."
+  expect message(tab) == "The body has sealed off 2 empty cells. Go back to the fork."
   tab.click("Step back")
   expect message(tab) == "This run is chalked: you've tried it. Twist to try another way."
 }
@@ -38,7 +38,7 @@ test "sealing a pocket brings a warning, and stepping back lifts it" {
 test "asking for a hint doesn't take away the pocket warning" {
   tab = open_game()
   press_all(tab, "{to_the_fork} {fork_to_a_pocket} h")
-  expect message(tab) == "The body has sealed off 2 empty cells. Step back, or rewind."
+  expect message(tab) == "The body has sealed off 2 empty cells. Go back to the fork."
 }
 
 test "a rewind goes back to the wrong twist, and a second one goes no further" {
@@ -68,7 +68,7 @@ test "a rewind that loosens nothing twists nothing" {
   press_all(tab, "{to_the_fork} right r")
   expect message(tab) == "Nothing to rewind: every settled cube is on a solution."
   press_all(tab, "up up")
-  expect message(tab) == "The body has sealed off 2 empty cells. Step back, or rewind."
+  expect message(tab) == "The body has sealed off 2 empty cells. Go back to the fork."
 }
 
 test "a hint says when the snake has gone astray, and otherwise leads to a win" {
@@ -102,7 +102,7 @@ test "with two solutions, a rewind and hints keep to the one that the player was
 test "a dead end brings a warning, and no twist lets the run settle" {
   tab = resume_game(`{"level":"dip"}`, `["west","north","east"]`)
   for _ in 0..4 {
-    expect message(tab) == "Dead end: the next run fits nowhere. Step back, or rewind."
+    expect message(tab) == "Dead end: the next run fits nowhere. Go back to the fork."
     expect tab.is_disabled("Settle") and tab.count(css(".message.stuck")) == 1
     tab.click("Twist right")
   }

@@ -6,7 +6,7 @@ import ./player {
 
 with test_tabs
 
-const two_sealed = "The body has sealed off 2 empty cells. Step back, or rewind."
+const two_sealed = "The body has sealed off 2 empty cells. Go back to the fork."
 const run_is_chalked = "This run is chalked: you've tried it. Twist to try another way."
 const all_are_chalked = "Every way on from here is chalked. Go back to the fork."
 

@@ -9,7 +9,7 @@ import ./rules/progress { Attempt }
 
 with test_tabs
 
-const dead_end = "Dead end: the next run fits nowhere. Step back, or rewind."
+const dead_end = "Dead end: the next run fits nowhere. Go back to the fork."
 
 fn expect_dippers_fork(tab: BrowserTab) {
   expect tally(tab) == "3 of 14 cells" and marks(tab) == ([], [2]) and rings(tab) == (1, 1)
