@@ -45,9 +45,9 @@ test "Back to fork goes further once both ways have failed, and doesn't cost the
   tab.press("up")
   expect message(tab) == two_sealed and marks(tab) == ([5, 6], [])
   tab.press("f")
-  expect tally(tab) == "5 of 10 cells"
-  expect message(tab) == "Back 2 cubes, to a twist that's still open."
-  press_all(tab, "up left up right right up up")
+  expect tally(tab) == "8 of 10 cells"
+  expect message(tab) == "Back 2 cubes and on 3, to a twist that's still open."
+  tab.press("up")
   expect tab.is_visible("★ No hints, no rewinds")
 }
 
@@ -78,8 +78,8 @@ test "a warning outranks chalk, and Back to fork undoes all that was settled pas
   tab.press("up")
   expect tally(tab) == "6 of 18 cells" and marks(tab) == ([2, 3, 4], [])
   tab.press("f")
-  expect tally(tab) == "2 of 18 cells" and rings(tab) == (1, 1)
-  expect message(tab) == "Back 4 cubes, to a twist that's still open."
+  expect tally(tab) == "9 of 18 cells" and rings(tab) == (0, 2) and marks(tab) == ([], [])
+  expect message(tab) == "Back 4 cubes and on 7, to a twist that's still open."
 }
 
 test "a rewind adds no chalk, and removes none" {
@@ -129,5 +129,5 @@ test "following the chalk wins The Great Chimney with a star" {
     }
   }
 
-  expect (settles, returns) == (108, 39) and tab.is_visible("★ No hints, no rewinds")
+  expect (settles, returns) == (81, 39) and tab.is_visible("★ No hints, no rewinds")
 }

@@ -23,7 +23,7 @@ test "chalk lasts through a reload and a visit to another cleft, and a second ta
   press_all(tab, "right up left up up")
   expect tally(tab) == "5 of 14 cells" and message(tab) == dead_end
   expect marks(tab) == ([3, 4], [2]) and marks(early) == ([3, 4], [2])
-  tab.press("f")
+  press_all(tab, "f down")
   expect_dippers_fork(tab)
   expect_dippers_fork(early)
   tab.reload()
@@ -41,6 +41,8 @@ test "a game that was saved before there was chalk opens with it, and keeps it" 
   expect message(tab) == dead_end and marks(tab) == ([3, 4], [2])
   tab.press("f")
   tab.reload()
+  expect tally(tab) == "10 of 14 cells"
+  for _ in 0..6 { tab.press("down") }
   expect_dippers_fork(tab)
 }
 
@@ -78,7 +80,8 @@ test "chalk that was forged along the solution doesn't show" {
 test "a game that has only chalk is under way, and Start over wipes the chalk in every tab" {
   set_time_limit(240s)
   (tab, other) = (open_game(), open_game())
-  press_all(tab, "{to_the_fork} {fork_to_a_pocket} f up f down down down")
+  press_all(tab, "{to_the_fork} {fork_to_a_pocket} f up f")
+  for _ in 0..6 { tab.press("down") }
   expect tally(tab) == "2 of 10 cells"
   tab.click("Start over")
   expect question(tab)

@@ -127,15 +127,18 @@ pub fn open_next() {
 }
 
 pub fn make(move: Move) {
-  settled_before = @board.settled.size
+  before = @board.settled
   @game.play(move)
-  loosened = settled_before - @board.settled.size
-  @remark = remark_on(move, loosened)
-  if loosened < 0 { @has_settled_a_run = true }
+
+  // Back to fork can both loosen cubes and settle them, and may end with as many as it began with.
+  kept = before.common_prefix(@board.settled).size
+  (loosened, settled) = (before.size - kept, @board.settled.size - kept)
+  @remark = remark_on(move, loosened, settled)
+  if settled > 0 { @has_settled_a_run = true }
   is_help = move is :hint | :rewind
   if is_help { @was_helped = true }
-  if is_help or loosened != 0 { save() }
-  sound.play(effect_of(loosened))
+  if is_help or loosened > 0 or settled > 0 { save() }
+  sound.play(effect_of(loosened, settled))
 }
 
 // Twists in silence, since a hover can come before the click that lets a page make sound.
@@ -149,21 +152,24 @@ pub fn step_back() {
   if @board.previous_elbow() is some(elbow) { make(:loosen_to(elbow)) }
 }
 
-fn remark_on(move: Move, loosened: Int) -> Text? {
+fn remark_on(move: Move, loosened: Int, settled: Int) -> Text? {
   match move {
     :rewind if loosened == 0 => "Nothing to rewind: every settled cube is on a solution."
     :rewind =>
       "Rewound {loosened.with_noun("cube", "cubes")}, to the last twist on a solution. Settle it."
     :hint if @game.hint() is none => "No solution goes on from here. Step back, or rewind."
     :hint => "This twist is on a solution. Settle it."
-    :back_to_fork => "Back {loosened.with_noun("cube", "cubes")}, to a twist that's still open."
+    :back_to_fork => {
+      onward = if settled > 0 { " and on {settled}" } else { "" }
+      "Back {loosened.with_noun("cube", "cubes")}{onward}, to a twist that's still open."
+    }
     else => none
   }
 }
 
-fn effect_of(loosened: Int) -> Effect {
-  if loosened == 0 { return :twist }
+fn effect_of(loosened: Int, settled: Int) -> Effect {
   if loosened > 0 { return :loosen }
+  if settled == 0 { return :twist }
   if @outlook == :won { return :win }
   if @outlook.is_stuck() { return :stuck }
   :settle(F64(@board.settled.size) / F64(@board.snake.cube_count()))

@@ -5,7 +5,7 @@ import ./chalk {
   keeps, no_solution_is_chalked, settling_keeps_each_warning,
 }
 import ./grid { Cell, Direction }
-import ./outlook { is_warned }
+import ./outlook { Outlook, is_warned }
 import ./snake { is_twist, is_twisted_by }
 import ./solver
 import ./wins { a_solution_takes_an_opening, can_be_finished, finishes, leads_to_a_win }
@@ -131,7 +131,10 @@ pub fn Game.play(edit self, move: Move) {
       if @board.pivot() < elbow { @follow_hint() }
     }
     :hint => @follow_hint()
-    :back_to_fork => if @chalk.fork(@board) is some(elbow) { @go_back_to(elbow) }
+    :back_to_fork => if @chalk.fork(@board) is some(elbow) {
+      @go_back_to(elbow)
+      @take_each_only_way()
+    }
   }
 }
 
@@ -168,6 +171,18 @@ fn Game.go_back_to(edit self, fork: Int) {
   way = @next_open_way()
   @board.point(way)
   proof wins.twisting_keeps_the_openings(loosened, @board, way)
+}
+
+// Settles the offered run and offers an open one, for as long as there's no choice. A run that
+// would bring a warning or the win is left to the player, so an open run is always on offer.
+fn Game.take_each_only_way(edit self) {
+  while @chalk.open_ways(@board).all(way => @board.heading() == way) {
+    var ahead = copy @board
+    if not ahead.settle() { panic("an open run doesn't fit") }
+    if ahead.is_won() or Outlook.of(ahead).is_stuck() { return }
+    @board = ahead
+    @board.point(@next_open_way())
+  }
 }
 
 // The first way that twisting right comes to, in which the next run fits and isn't chalked.

@@ -79,11 +79,12 @@ test "a game that's made partway is chalked as if its runs had just been played"
   expect game.chalk.crosses(game.board, game.board.previous_elbow() else never) == (moves != "nw")
 }
 
-test "a player who follows the chalk wins The Great Chimney in 108 settles, going back 39 times" {
-  var game = Cleft.level(:chimney).new_game(), settles = 0, returns = 0
+test "following the chalk wins The Great Chimney in 108 settles, 27 of them by 39 returns" {
+  var game = Cleft.level(:chimney).new_game(), settles = 0, returns = 0, only_ways = 0
   while not game.board.is_won() {
-    if game.chalk.fork(game.board) is not none {
+    if game.chalk.fork(game.board) is some(fork) {
       game.play(:back_to_fork)
+      only_ways += game.board.snake.runs().count(run => fork <= run.from < game.board.pivot())
       returns += 1
     } else if game.chalk.open_ways(game.board).has(game.board.heading() else never) {
       game.play(:settle)
@@ -93,5 +94,5 @@ test "a player who follows the chalk wins The Great Chimney in 108 settles, goin
     }
   }
 
-  expect (settles, returns) == (108, 39)
+  expect (settles + only_ways, only_ways, returns) == (108, 27, 39)
 }

@@ -160,7 +160,26 @@ fn expect_the_models_chalk(game: Game, route: [Cell], warnings: [List<Cell>]) {
     == (not next.is_empty() and next.all(laid => is_chalked(route, warnings, laid)))
 }
 
-// Going back to the fork should be the same as going back by hand, and twisting right.
+// Twists right to an open way, and settles it if it's the only one, unless that would bring a
+// warning or the win.
+fn go_on_by_hand(edit game: Game, route: [Cell], warnings: [List<Cell>]) {
+  loop {
+    settled = game.board.settled
+    open = runs_after(route, settled).filter(laid => not is_chalked(route, warnings, laid))
+    expect not open.is_empty() and not brings_a_warning(route, settled)
+    elbow = settled.size - 1
+    for _ in 0..4 {
+      first = next_to(settled[elbow], game.board.snake.links[elbow])
+      if not open.any(laid => laid[elbow + 1] == first) { game.play(:twist) }
+    }
+
+    if open.size > 1 or brings_a_warning(route, open[0]) or open[0].size == route.size { return }
+    game.play(:settle)
+    expect game.board.settled == open[0]
+  }
+}
+
+// Going back to the fork should be the same as going back by hand, and then on.
 fn expect_the_models_fork(game: Game, route: [Cell], warnings: [List<Cell>]) {
   settled = game.board.settled
   var by_hand = copy game, gone_back = copy game
@@ -171,12 +190,7 @@ fn expect_the_models_fork(game: Game, route: [Cell], warnings: [List<Cell>]) {
     open = runs.filter(laid => not is_chalked(route, warnings, laid))
     if open.any(laid => settled.starts_with(laid)) { continue }
     by_hand.play(:loosen_to(elbow))
-    for _ in 0..4 {
-      first = next_to(settled[elbow], by_hand.board.snake.links[elbow])
-      if not open.any(laid => laid[elbow + 1] == first) { by_hand.play(:twist) }
-    }
-
-    expect not open.is_empty() and not brings_a_warning(route, by_hand.board.settled)
+    go_on_by_hand(edit by_hand, route, warnings)
     break
   }
 
