@@ -133,9 +133,11 @@ test "the help lists every key, and explains chalk" {
   tab.click("How to play")
   expect tab.count(css("dl.shortcuts dt")) == 11
   expect tab.has_text(css(".help ul"), "A run is chalked once")
-  expect tab.has_text(css(".help ul"), "Back to fork loosens the chalked runs")
+  expect tab.has_text(css(".help ul"), "Back to fork loosens the chalked runs, and then settles")
   tab.click("Close")
   expect tab.count(css("dialog")) == 0
+  expect tab.attribute("Back to fork", "data-tip")
+    == "Loosen the chalked runs, and go on while only one way is open (F)"
 }
 
 test "the sound stays off after a reload" {

@@ -126,7 +126,7 @@ view Moves() {
       </MoveButton>
       <MoveButton
         choice={:back_to_fork}
-        tip="Loosen the chalked runs, and twist to a way that's still open (F)"
+        tip="Loosen the chalked runs, and go on while only one way is open (F)"
         class.primary={play.can_go_to_fork}
       >
         <Icon name={icons.split}/>

@@ -45,7 +45,8 @@ pub view Help(on.close) {
         </li>
         <li>
           <strong>"Back to fork "</strong>
-          "loosens the chalked runs, and twists to a way that's still open."
+          "loosens the chalked runs, and then settles each run that's the only way still open. It "
+          "stops at a choice, or one run short of a warning or the win, and leaves that run to you."
         </li>
         <li>
           <strong>"Earn a star "</strong>
