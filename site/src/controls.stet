@@ -64,7 +64,8 @@ pub fn perform(choice: Action) {
 fn describe(outlook: Outlook) -> Text {
   match outlook {
     :won => "Snug until spring! There's a cube in every cell."
-    :sealed(cells) => "The body has sealed off {cells.with_noun("empty cell", "empty cells")}. Go back to the fork."
+    :sealed(cells) =>
+      "The body has sealed off {cells.with_noun("empty cell", "empty cells")}. Go back to the fork."
     :dead_end => "Dead end: the next run fits nowhere. Go back to the fork."
     :blocked(_) | :fits if play.is_every_way_chalked =>
       "Every way on from here is chalked. Go back to the fork."

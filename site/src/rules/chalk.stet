@@ -172,6 +172,40 @@ pub spec fn is_open(chalk: Chalk, board: Board, way: Direction) -> Bool {
   fits(board, way) and not chalk.has(board.settled, way)
 }
 
+// There's no warning, no settled run is chalked, and the offered run is open.
+pub spec fn offers_an_open_run(chalk: Chalk, board: Board) -> Bool {
+  not is_warned(board)
+    and has_no_cross(chalk, board)
+    and board.heading() is some(way)
+    and is_open(chalk, board, way)
+}
+
+// Whether each settled run beyond this cube was the only open way at its elbow.
+pub spec fn had_no_choice(chalk: Chalk, board: Board, cube: Int) -> Bool {
+  opaque
+  every earlier: Board {
+    if leads_to(earlier, board) and cube <= earlier.pivot() < board.pivot() {
+      is_the_only_way(chalk, earlier, board.snake.links[earlier.pivot()])
+    }
+  }
+}
+
+spec fn is_the_only_way(chalk: Chalk, board: Board, only: Direction) -> Bool {
+  every way: Direction { is_open(chalk, board, way) == (way == only) }
+}
+
+// Another way than the offered one is open, or the offered run would bring a warning or the win.
+pub spec fn is_left_to_the_player(chalk: Chalk, board: Board) -> Bool {
+  (any way: Direction { is_open(chalk, board, way) and board.heading() != way })
+    or any ahead: Board {
+      settles_the_offered_run(ahead, board) and (is_warned(ahead) or ahead.is_won())
+    }
+}
+
+pub spec fn settles_the_offered_run(ahead: Board, board: Board) -> Bool {
+  leads_to(board, ahead) and ahead.snake == board.snake and ahead.previous_elbow() == board.pivot()
+}
+
 spec fn is_spent(chalk: Chalk, board: Board) -> Bool {
   opaque
   (any way: Direction { fits(board, way) })

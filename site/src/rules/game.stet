@@ -1,8 +1,9 @@
 // A board together with its solutions, which rewinding and hints need, and the player's chalk.
 import ./board { Board, can_bend, fits, is_same_puzzle }
 import ./chalk {
-  Chalk, a_fork_has_a_way_on, adds_only_to, has_each_warning, has_no_cross, is_open, is_true_of,
-  keeps, no_solution_is_chalked, settling_keeps_each_warning,
+  Chalk, a_fork_has_a_way_on, adds_only_to, had_no_choice, has_each_warning, has_no_cross,
+  is_left_to_the_player, is_open, is_true_of, keeps, no_solution_is_chalked, offers_an_open_run,
+  settling_keeps_each_warning,
 }
 import ./grid { Cell, Direction }
 import ./outlook { Outlook, is_warned }
@@ -41,6 +42,18 @@ pub proof fn chalk_spares_every_solution(game: Game, win: Board) {
   no_solution_is_chalked(game.chalk, game.board, win)
 }
 
+// A warning says to go back to the fork, and there's always a fork to go back to.
+pub proof fn a_warning_has_a_fork(game: Game) {
+  require is_warned(game.board)
+  claim game.chalk.fork(game.board) is not none
+
+  unfold has_each_warning(game.chalk, game.board)
+  if game.board.previous_elbow() is none {
+    wins.the_same_way_stays_on_a_solution(game.solutions[0], game.board, 0)
+    outlook.a_solution_brings_no_warning(game.solutions[0], game.board)
+  }
+}
+
 // Returns none if the board's puzzle can't be won.
 pub fn Game.of(take board: Board) -> Game? {
   claim (result is not none) == any win: Board { win.is_won() and is_same_puzzle(win, board) }
@@ -54,19 +67,20 @@ pub fn Game.of(take board: Board) -> Game? {
 // Every move goes through here. A move that isn't allowed does nothing.
 pub fn Game.play(edit self, move: Move) {
   spec before = old @board
+  spec fork = if move is :back_to_fork { (old @chalk).fork(before) } else { none }
   claim is_same_puzzle(@board, before) and identical(@solutions, old @solutions)
 
   // A move swings the loose cubes or changes which are settled. Only a rewind and going back to
-  // the fork do both.
+  // the fork do both, and only going on from the fork twists more than one elbow.
   claim if move is :twist | :twist_back | :point(_) | :hint {
     @board.settled == before.settled and any count in 0..=4 {
       is_twisted_by(before.snake, before.pivot(), count, @board.snake)
     }
-  } else if move is :rewind | :back_to_fork and @board.pivot() < before.pivot() {
+  } else if (move is :rewind and @board.pivot() < before.pivot()) or fork == @board.pivot() {
     any count in 0..=4 {
       is_twisted_by(before.snake, @board.pivot(), count, @board.snake)
     }
-  } else {
+  } else if fork is none {
     @board.snake == before.snake
   }
 
@@ -99,20 +113,29 @@ pub fn Game.play(edit self, move: Move) {
     }
   }
 
-  // Going back to the fork loosens just the earliest chalked run and all beyond it.
-  claim if move is :back_to_fork {
-    @board.settled.is_prefix_of(before.settled)
-      and @board.pivot() == (@chalk.fork(before) else before.pivot())
+  // Going back to the fork keeps the cubes before the earliest chalked run. Beyond them it settles
+  // a run only where no other way is open, and it goes as far as it may.
+  claim if move is :back_to_fork and fork is none { @board.settled == before.settled }
+  claim if fork is some(elbow) {
+    agree(@board.settled, before.settled, elbow + 1)
+      and had_no_choice(@chalk, @board, elbow)
+      and is_left_to_the_player(@chalk, @board)
+  }
+
+  // It never leads the player off a solution that goes on from the fork.
+  claim if fork is some(elbow) {
+    every win: Board {
+      if win.is_won()
+          and is_same_puzzle(win, before)
+          and agree(win.settled, before.settled, elbow + 1) {
+        finishes(win, @board)
+      }
+    }
   }
 
   // It ends with no warning, no settled run chalked, and an offered run that fits and isn't
   // chalked.
-  claim if move is :back_to_fork and @chalk.fork(before) is not none {
-    not is_warned(@board)
-      and has_no_cross(@chalk, @board)
-      and @board.heading() is some(way)
-      and is_open(@chalk, @board, way)
-  }
+  claim if fork is not none { offers_an_open_run(@chalk, @board) }
 
   // No move removes chalk, and only settling a run that brings a warning adds any. That goes just
   // on runs that are settled, so it gives nothing away.
@@ -162,26 +185,69 @@ fn Game.go_back_to(edit self, fork: Int) {
   claim identical(@solutions, old @solutions) and identical(@chalk, old @chalk)
   claim chalk.leads_to(@board, old @board) and @board.pivot() == fork
   claim any count in 0..=4 { is_twisted_by(old @board.snake, fork, count, @board.snake) }
-  claim not is_warned(@board) and has_no_cross(@chalk, @board)
-  claim @board.heading() is some(way) and is_open(@chalk, @board, way)
+  claim offers_an_open_run(@chalk, @board)
 
   @board.loosen_to(fork)
-  spec loosened = @board
-  proof a_fork_has_a_way_on(@chalk, old @board, loosened, @solutions[0])
+  proof a_fork_has_a_way_on(@chalk, old @board, @board, @solutions[0])
+  @offer_an_open_run()
+}
+
+fn Game.offer_an_open_run(edit self) {
+  proved require not is_warned(@board) and has_no_cross(@chalk, @board)
+  proved require any way: Direction { is_open(@chalk, @board, way) }
+  claim identical(@solutions, old @solutions) and identical(@chalk, old @chalk)
+  claim is_same_puzzle(@board, old @board) and @board.settled == old @board.settled
+  claim any count in 0..=4 {
+    is_twisted_by(old @board.snake, @board.pivot(), count, @board.snake)
+  }
+
+  claim offers_an_open_run(@chalk, @board)
+
   way = @next_open_way()
   @board.point(way)
-  proof wins.twisting_keeps_the_openings(loosened, @board, way)
+  proof chalk.twisting_to_an_open_way(@chalk, old @board, @board, way)
 }
 
 // Settles the offered run and offers an open one, for as long as there's no choice. A run that
 // would bring a warning or the win is left to the player, so an open run is always on offer.
 fn Game.take_each_only_way(edit self) {
+  spec start = old @board
+  proved require offers_an_open_run(@chalk, @board)
+  claim identical(@solutions, old @solutions) and identical(@chalk, old @chalk)
+  claim chalk.leads_to(start, @board) and had_no_choice(@chalk, @board, start.pivot())
+  claim @board.pivot() > start.pivot() or @board.snake == start.snake
+  claim every win: Board {
+    if finishes(win, start) { finishes(win, @board) }
+  }
+
+  claim offers_an_open_run(@chalk, @board) and is_left_to_the_player(@chalk, @board)
+
+  proof unfold had_no_choice(@chalk, @board, start.pivot())
   while @chalk.open_ways(@board).all(way => @board.heading() == way) {
+    invariant identical(@solutions, old @solutions) and identical(@chalk, old @chalk)
+    invariant chalk.leads_to(start, @board) and had_no_choice(@chalk, @board, start.pivot())
+    invariant @board.pivot() > start.pivot() or @board.snake == start.snake
+    invariant every win: Board {
+      if finishes(win, start) { finishes(win, @board) }
+    }
+
+    invariant offers_an_open_run(@chalk, @board)
+
+    spec behind = @board
     var ahead = copy @board
     if not ahead.settle() { panic("an open run doesn't fit") }
+    prove chalk.settles_the_offered_run(ahead, behind)
     if ahead.is_won() or Outlook.of(ahead).is_stuck() { return }
+    proof chalk.an_open_run_has_a_way_on(@chalk, behind, ahead)
     @board = ahead
-    @board.point(@next_open_way())
+    spec settled = @board
+    @offer_an_open_run()
+    proof chalk.the_only_way_is_no_choice(@chalk, behind, settled, @board, start.pivot())
+    prove every win: Board {
+      if finishes(win, behind) { finishes(win, @board) }
+    } by {
+      chalk.a_solution_takes_the_only_way(@chalk, win, behind, settled)
+    }
   }
 }
 

@@ -283,3 +283,87 @@ pub proof fn a_fork_has_a_way_on(chalk: Chalk, board: Board, fork: Board, win: B
   unfold is_warned(fork)
   unfold is_spent(chalk, fork)
 }
+
+pub proof fn twisting_to_an_open_way(chalk: Chalk, before: Board, after: Board, way: Direction) {
+  require is_same_puzzle(before, after) and after.settled == before.settled
+  require not is_warned(before) and has_no_cross(chalk, before)
+  require is_open(chalk, before, way) and after.heading() == way
+  claim offers_an_open_run(chalk, after)
+
+  twisting_changes_nothing(chalk, before, after)
+  twisting_keeps_the_openings(before, after, way)
+  prove every elbow in 0..after.pivot() { not chalk.crosses(after, elbow) } by {
+    crosses_are_the_same(chalk, after, before, elbow)
+  }
+}
+
+// An open run isn't chalked, so if it brings no warning, not every way on from it is chalked.
+pub proof fn an_open_run_has_a_way_on(chalk: Chalk, board: Board, ahead: Board) {
+  require is_true_of(chalk, board) and has_each_warning(chalk, board)
+  require offers_an_open_run(chalk, board) and settles_the_offered_run(ahead, board)
+  require not is_warned(ahead) and not ahead.is_won()
+  claim has_no_cross(chalk, ahead) and has_each_warning(chalk, ahead)
+  claim any way: Direction { is_open(chalk, ahead, way) }
+
+  settling_keeps_each_warning(chalk, chalk, board, ahead)
+  prove ahead.settled[..board.pivot() + 1] == board.settled
+  prove every elbow in 0..ahead.pivot() { not chalk.crosses(ahead, elbow) } by {
+    if elbow < board.pivot() { crosses_are_the_same(chalk, board, ahead, elbow) }
+  }
+
+  prove not is_spent(chalk, ahead) by {
+    prove not is_noted(chalk, ahead)
+    unfold is_true_of(chalk, board)
+  }
+
+  unfold is_warned(ahead)
+  unfold is_spent(chalk, ahead)
+}
+
+// `twisted` is `ahead` with its next run pointed anywhere.
+pub proof fn the_only_way_is_no_choice(
+  chalk: Chalk,
+  board: Board,
+  ahead: Board,
+  twisted: Board,
+  cube: Int,
+) {
+  require had_no_choice(chalk, board, cube) and settles_the_offered_run(ahead, board)
+  require board.heading() is some(only) and is_the_only_way(chalk, board, only)
+  require is_same_puzzle(twisted, ahead) and twisted.settled == ahead.settled
+  claim had_no_choice(chalk, twisted, cube)
+
+  prove every i in 0..=board.pivot() { twisted.snake.links[i] == board.snake.links[i] }
+  prove every earlier: Board {
+    if leads_to(earlier, twisted) and cube <= earlier.pivot() < twisted.pivot() {
+      is_the_only_way(chalk, earlier, twisted.snake.links[earlier.pivot()])
+    }
+  } by {
+    no_board_ends_within_a_run(ahead, earlier)
+    prove leads_to(earlier, board)
+    if earlier.pivot() < board.pivot() {
+      unfold had_no_choice(chalk, board, cube)
+    } else {
+      prove earlier.settled == board.settled
+      prove every way: Direction { fits(earlier, way) == fits(board, way) } by {
+        if fits(earlier, way) { twisting_keeps_the_openings(earlier, board, way) }
+        if fits(board, way) { twisting_keeps_the_openings(board, earlier, way) }
+      }
+    }
+  }
+}
+
+// A solution's run fits and isn't chalked, so it's the open one.
+pub proof fn a_solution_takes_the_only_way(chalk: Chalk, win: Board, board: Board, ahead: Board) {
+  require is_true_of(chalk, board) and finishes(win, board)
+  require board.heading() is some(only) and is_the_only_way(chalk, board, only)
+  require settles_the_offered_run(ahead, board)
+  claim finishes(win, ahead)
+
+  no_solution_is_chalked(chalk, board, win)
+  a_solution_takes_an_opening(win, board)
+  prove win.settled[..board.pivot() + 1] == board.settled
+  prove not chalk.crosses(win, board.pivot())
+  prove is_open(chalk, board, win.snake.links[board.pivot()])
+  wins.the_same_way_stays_on_a_solution(win, ahead, board.pivot())
+}
