@@ -47,7 +47,6 @@ pub proof fn a_warning_has_a_fork(game: Game) {
   require is_warned(game.board)
   claim game.chalk.fork(game.board) is not none
 
-  unfold has_each_warning(game.chalk, game.board)
   if game.board.previous_elbow() is none {
     wins.the_same_way_stays_on_a_solution(game.solutions[0], game.board, 0)
     outlook.a_solution_brings_no_warning(game.solutions[0], game.board)
@@ -222,9 +221,7 @@ fn Game.take_each_only_way(edit self) {
 
   claim offers_an_open_run(@chalk, @board) and is_left_to_the_player(@chalk, @board)
 
-  proof unfold had_no_choice(@chalk, @board, start.pivot())
   while @chalk.open_ways(@board).all(way => @board.heading() == way) {
-    invariant identical(@solutions, old @solutions) and identical(@chalk, old @chalk)
     invariant chalk.leads_to(start, @board) and had_no_choice(@chalk, @board, start.pivot())
     invariant @board.pivot() > start.pivot() or @board.snake == start.snake
     invariant every win: Board {

@@ -306,18 +306,7 @@ pub proof fn an_open_run_has_a_way_on(chalk: Chalk, board: Board, ahead: Board) 
   claim any way: Direction { is_open(chalk, ahead, way) }
 
   settling_keeps_each_warning(chalk, chalk, board, ahead)
-  prove ahead.settled[..board.pivot() + 1] == board.settled
-  prove every elbow in 0..ahead.pivot() { not chalk.crosses(ahead, elbow) } by {
-    if elbow < board.pivot() { crosses_are_the_same(chalk, board, ahead, elbow) }
-  }
-
-  prove not is_spent(chalk, ahead) by {
-    prove not is_noted(chalk, ahead)
-    unfold is_true_of(chalk, board)
-  }
-
-  unfold is_warned(ahead)
-  unfold is_spent(chalk, ahead)
+  prove not is_spent(chalk, ahead)
 }
 
 // `twisted` is `ahead` with its next run pointed anywhere.
@@ -341,10 +330,8 @@ pub proof fn the_only_way_is_no_choice(
   } by {
     no_board_ends_within_a_run(ahead, earlier)
     prove leads_to(earlier, board)
-    if earlier.pivot() < board.pivot() {
-      unfold had_no_choice(chalk, board, cube)
-    } else {
-      prove earlier.settled == board.settled
+    if earlier.pivot() == board.pivot() {
+      // The same runs fit at this elbow however it's twisted.
       prove every way: Direction { fits(earlier, way) == fits(board, way) } by {
         if fits(earlier, way) { twisting_keeps_the_openings(earlier, board, way) }
         if fits(board, way) { twisting_keeps_the_openings(board, earlier, way) }
@@ -362,8 +349,5 @@ pub proof fn a_solution_takes_the_only_way(chalk: Chalk, win: Board, board: Boar
 
   no_solution_is_chalked(chalk, board, win)
   a_solution_takes_an_opening(win, board)
-  prove win.settled[..board.pivot() + 1] == board.settled
-  prove not chalk.crosses(win, board.pivot())
-  prove is_open(chalk, board, win.snake.links[board.pivot()])
   wins.the_same_way_stays_on_a_solution(win, ahead, board.pivot())
 }
