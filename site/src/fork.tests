@@ -1,9 +1,13 @@
 // Back to fork takes the only way on.
 import test_tabs { BrowserTab, css }
 import ./player {
-  choose, fork_to_a_pocket, marks, message, open_game, press_all, rings, saved_progress, tally,
-  to_the_fork,
+  choose, fork_to_a_pocket, marks, message, open_game, press_all, rings, save_elsewhere,
+  saved_progress, tally, to_the_fork,
 }
+import ./rules/clefts { Cleft }
+import ./rules/game { Game }
+import ./rules/outlook { Outlook }
+import ./rules/progress { Attempt }
 
 with test_tabs
 
@@ -115,4 +119,38 @@ test "it leaves the player the winning run, and neither costs the star nor gives
   tab.press("up")
   tab.reload()
   expect tab.is_visible(verdict)
+}
+
+// Tries every way on, as far as its first warning, and comes back.
+fn chalk_every_failure(edit game: Game) {
+  if Outlook.of(game.board).is_stuck() { return }
+  elbow = game.board.pivot()
+  for way in game.board.openings() {
+    game.play(:point(way))
+    game.play(:settle)
+    chalk_every_failure(edit game)
+    game.play(:loosen_to(elbow))
+  }
+}
+
+test "with every failure chalked, it climbs The Great Chimney in one move, and the star is kept" {
+  set_time_limit(240s)
+  cleft = Cleft.level(:chimney)
+  var explored = cleft.new_game()
+  chalk_every_failure(edit explored)
+  while explored.board.openings().size == 1 {
+    explored.play(:hint)
+    explored.play(:settle)
+  }
+
+  wrong = explored.board.openings().first_where(way => explored.hint() != way) else never
+  moves = explored.board.moves() + [wrong]
+  tab = open_game()
+  save_elsewhere(tab, Attempt { cleft, moves, chalk: explored.chalk.trails() })
+  tab.reload()
+  tab.press("f")
+  expect message(tab) == "Back 2 cubes and on 35, to a twist that's still open."
+  expect tally(tab) == "40 of 43 cells" and rings(tab) == (0, 1)
+  tab.press("up")
+  expect tab.is_visible("★ No hints, no rewinds")
 }
