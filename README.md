@@ -75,7 +75,9 @@ These are proved for every board, in site/src/rules. A *solution* is any way to 
 | No run that's on a solution is ever chalked, whatever was saved as chalk. | `chalk_spares_every_solution` |
 | A run is chalked only if it brings a warning, or runs fit right after it and all are chalked. Beyond the tail's, every run of the second kind is chalked, and so is each settled run that brings a warning. | `Game` |
 | No move removes chalk. Only Settle adds any, when a warning follows, and then only to runs that are settled. | `Game.play` |
-| Back to fork loosens just the earliest chalked run and all beyond it, and does nothing if no settled run is chalked. Otherwise it ends with no warning, no settled run chalked, and an offered run that fits and isn't chalked. | `Game.play` |
+| Whenever there's a warning, a settled run is chalked, so there's a fork to go back to. | `a_warning_has_a_fork` |
+| Back to fork does nothing if no settled run is chalked. Otherwise it keeps every cube before the earliest chalked run, and ends with no warning, no settled run chalked, and an offered run that fits and isn't chalked. | `Game.play` |
+| Back to fork settles a run only where no other way is open, and never leaves a solution that goes on from the fork. It stops only where two or more ways are open, or where the offered run would bring a warning or the win. | `Game.play` |
 | A level gains a medal just when it's recorded as won, and a star just when that win is recorded as unaided. No medal is lost or made worse. | `Progress.record` |
 | The attempt that was recorded last is the one to resume, and no other is lost, unless one wild cleft replaces another. | `Progress.record` |
 | A game counts as under way just when it has chalk or a run is settled beyond the tail's, and it isn't won. | `Game.is_under_way` |
@@ -84,10 +86,10 @@ These are proved for every board, in site/src/rules. A *solution* is any way to 
 The proofs cover calls that return, and don't show that a call ends or never panics. They stop at the edge of the rules, so these are only tested:
 
 - **Making a puzzle:** its cavity and its first board. Each level has one solution, a wild cleft can be won, and a seed keeps its cleft. That a cleft has a solution is also checked each time it's opened, and one that had none would panic.
-- **What the page records:** whether the attempt was won, and whether a hint or a rewind helped it. The stars rest on both.
+- **What the page records:** whether the attempt was won, and whether a hint or a rewind helped it. The stars rest on both, and so does the rule that Back to fork never costs one.
 - **Saving and resuming:** turning a board and its chalk into moves, keeping those in the browser, sharing them between tabs, finding the wild cleft that's kept, and playing them again.
 - **Asking before a game is dropped:** that the list of losses has nothing extra, and that the page asks about those that are under way, and waits for a yes.
-- **Which twist Back to fork stops at,** when several are open, and which runs get a dot.
+- **Which twist Back to fork stops at,** when several are open, how the loose cubes lie once it has settled a run, the counts in its message, and which runs get a dot.
 - **Whether the rock or the body is named,** when a run would hit both.
 - **The buttons, keys and gestures, and what the page shows,** including the words for a hint or a warning, and where the rings are drawn. Page tests read back its messages and counts, and some of the canvas's pixels.
 - **The colors and marks in the strip and the floors:** tests read their classes and labels, and the colors themselves were looked at. No screen reader was tried.
