@@ -56,13 +56,13 @@ It's all one move, whose message counts the cubes that it loosened and any that 
 
 ## The rules, and what's proved
 
-These are proved for every board, in site/src/rules. A *solution* is any way to win with the same snake in the same cavity, with its tail where it's wedged.
+These are proved for every board, in site/src/rules. A *solution* is any way to win with the same snake in the same cavity, with its tail where it's wedged. The *offered* run is the next one, as it points now. A *move* is a twist, a settle, a step back, a hint, a rewind or Back to fork, so Start over isn't one.
 
 | Rule | Where |
 |-|-|
 | No move changes the order of the straight sections and elbows, the cavity, or where the tail is. | `Game.play` |
 | A twist swings everything beyond its elbow by a true quarter turn, and nothing before it. Twisting back is the opposite turn. An elbow can be pointed at any right angle, and in no other way. | `Game.play` |
-| A run settles just when each of its cubes would be in an empty cell of the cavity, and just those ways are offered. | `Game.play`, `Board.openings`, `Board.can_settle` |
+| A run fits, and can be settled, just when each of its cubes would be in an empty cell of the cavity. The game finds every way that fits, and no other. | `Game.play`, `Board.openings`, `Board.can_settle` |
 | Going back to an elbow loosens just the cubes beyond it, and twists nothing. | `Game.play` |
 | The settled cubes follow the snake's shape. None is in the rock, no two share a cell, and the last is an elbow or the head. | `Board` |
 | A board is won just when the whole snake is in, with exactly one cube in every cell and its head above all the others. | `a_win_fills_the_cavity` |
@@ -73,22 +73,23 @@ These are proved for every board, in site/src/rules. A *solution* is any way to 
 | A rewind leaves the settled cubes on a solution, and keeps as many of them as any solution allows. | `Game.play` |
 | After a rewind that loosens cubes, the settled cubes and the run that's offered are on one solution. A rewind that loosens nothing twists nothing. | `Game.play` |
 | No run that's on a solution is ever chalked, whatever was saved as chalk. | `chalk_spares_every_solution` |
-| A run is chalked only if it brings a warning, or runs fit right after it and all are chalked. Beyond the tail's, every run of the second kind is chalked, and so is each settled run that brings a warning. | `Game` |
+| A run is chalked only if it brings a warning, or if runs fit right after it and all are chalked. | `Game` |
+| Each settled run that brings a warning is chalked. So is any run but the tail's, once runs fit right after it and all are chalked. | `Game` |
 | No move removes chalk. Only Settle adds any, when a warning follows, and then only to runs that are settled. | `Game.play` |
 | Whenever there's a warning, a settled run is chalked, so there's a fork to go back to. | `a_warning_has_a_fork` |
 | Back to fork does nothing if no settled run is chalked. Otherwise it keeps every cube before the earliest chalked run, and ends with no warning, no settled run chalked, and an offered run that fits and isn't chalked. | `Game.play` |
-| Back to fork settles a run only where no other way is open, and never leaves a solution that goes on from the fork. It stops only where two or more ways are open, or where the offered run would bring a warning or the win. | `Game.play` |
-| A level gains a medal just when it's recorded as won, and a star just when that win is recorded as unaided. No medal is lost or made worse. | `Progress.record` |
-| The attempt that was recorded last is the one to resume, and no other is lost, unless one wild cleft replaces another. | `Progress.record` |
+| Back to fork settles a run only where no other way is open. Any solution that went on from the fork can still be finished afterward. It stops only where two or more ways are open, or where the offered run would bring a warning or the win. | `Game.play` |
+| A level is marked as filled just when a win is recorded for it, and gets a star just when a win is recorded as unaided. Recording a game never takes away either. | `Progress.record` |
+| The game that was recorded last is the one to resume. It replaces that cleft's earlier game and no other, except that one wild cleft replaces another. | `Progress.record` |
 | A game counts as under way just when it has chalk or a run is settled beyond the tail's, and it isn't won. | `Game.is_under_way` |
-| Among the attempts that have a move or chalk in them, the list of what a fresh start would lose has the one in the same cleft, and every wild one if the fresh cleft is wild. | `Progress.lost_by` |
+| The list of games that Start over or a carving would lose misses none that has chalk or a run settled beyond the tail's. For the cleft on the screen, it goes by the game that's shown, and not the one that's saved. | `Progress.lost_by` |
 
 The proofs cover calls that return, and don't show that a call ends or never panics. They stop at the edge of the rules, so these are only tested:
 
 - **Making a puzzle:** its cavity and its first board. Each level has one solution, a wild cleft can be won, and a seed keeps its cleft. That a cleft has a solution is also checked each time it's opened, and one that had none would panic.
-- **What the page records:** whether the attempt was won, and whether a hint or a rewind helped it. The stars rest on both, and so does the rule that Back to fork never costs one.
-- **Saving and resuming:** turning a board and its chalk into moves, keeping those in the browser, sharing them between tabs, finding the wild cleft that's kept, and playing them again.
-- **Asking before a game is dropped:** that the list of losses has nothing extra, and that the page asks about those that are under way, and waits for a yes.
+- **What the page records:** whether the game was won, and whether a hint or a rewind helped it. The stars rest on both, and so does the rule that Back to fork never costs one.
+- **Saving and resuming:** turning a board and its chalk into moves, keeping those in the browser, sharing them between tabs, merging two tabs' chalk, finding the wild cleft that's kept, and playing them again.
+- **Asking before a game is dropped:** that the page asks about each listed game that's under way, and waits for a yes. That the list has nothing extra isn't proved either, and REVIEWS.md has a case where it does.
 - **Which twist Back to fork stops at,** when several are open, how the loose cubes lie once it has settled a run, the counts in its message, and which runs get a dot.
 - **Whether the rock or the body is named,** when a run would hit both.
 - **The buttons, keys and gestures, and what the page shows,** including the words for a hint or a warning, and where the rings are drawn. Page tests read back its messages and counts, and some of the canvas's pixels.
@@ -113,7 +114,7 @@ The scenery and the snake's face were only looked at. The sounds run in the test
 - A hint or a rewind costs the star even if nothing moves, since that tells you something. Start over gives a fresh chance, and never takes a star away.
 - The browser keeps the settled runs of each level. It keeps the wild cleft that was played last too, until another is carved, and the list of clefts leads back to it. Two tabs that have one cleft open share its settled runs, its chalk and any help. A twist isn't kept or shared, even one that a hint or a rewind made.
 - **There's one saved place for all wild clefts.** If two tabs are in different ones, a move in either replaces the other's saved game without asking, and "Back to your wild cleft" opens whichever was saved last. Start over, a carving and Next cleft do ask about the other tab's game.
-- If a frozen tab has missed another's moves, its next move replaces them, and the chalk of both is kept. So a tab that missed a Start over brings its game back, with its chalk.
+- If a frozen tab has missed another's moves, its next move replaces them and forgets any help that they had, but the chalk of both is kept. So a tab that missed a Start over brings its game back, with its chalk.
 - A yes covers just the games that the question named. If another tab changes one while it shows, the page asks again.
 
 ## The code
