@@ -37,3 +37,57 @@ All but the last were in the built site, in Chromium, with its own key, mouse an
 - In a test of the rules, 1,500 seeds of each size of wild cleft, each won by following the hints.
 
 I didn't try another browser or a screen reader, or listen to the sound.
+
+## 2027-01-08, a second look, at e8c248c
+
+Four small bugs, and three more things for the owner to decide. None of the bugs loses saved work. The code hasn't changed since the review above, so its bug and its questions still stand.
+
+### The bugs
+
+Each starts with nothing saved, in the built site in Chromium.
+
+**1. A double click on a dialog's button also settles a run, if a ring lies under that button.**
+
+- **Input:** in a window of 1280 by 800, press ↑ ← ↑ in The Nook, for 4 of 10. Click Start over, and double-click the middle of "Keep it".
+- **Right answer:** 4 of 10, as after a single click. The ticket that added the question (dbce945) says that "keeping changes nothing", and the player never picked a ring.
+- **What it did:** 5 of 10, also after a reload. It did so with 60, 150 and 300 ms between the clicks. Step back undoes it, but nothing tells the player that a run was settled.
+- **Also seen:** a double click on the middle of "Yes, start over" leaves The Letterbox at 3 of 24, and not 2. One on Troll's Cellar's card in the list, at (927, 571), opens it at 5 of 36, and not 2. Double taps on "Yes, start over" do it too, at 390 by 800 and 844 by 390. The review above tried such clicks and saw nothing, but it only happens over a ring.
+
+**2. On an upright touch tablet, four of the move buttons are cut off.**
+
+- **Input:** open the page at 768 by 1024, with Chromium emulating a touch screen.
+- **Right answer:** all seven buttons are in the window. README.md promises that "in any window of at least 640 by 360", and it's so at this size with a mouse.
+- **What it did:** Step back, Back to fork, Rewind and Hint end 15 pixels below the window, whose edge cuts through their labels. They can still be tapped. It's the same at 640 by 854, 712 by 1000 and 744 by 1024, and they fit from a height of 1065. With a mouse, and the browser's font size set to 20, they end 18 pixels below at 768 by 1024.
+
+**3. Settle's tip takes a click that's meant for Back to fork.**
+
+- **Input:** at 1280 by 800, press ↑ ← ↑ → → ↑ → ↑ ↑ in The Nook, which seals 2 cells at 7 of 10. Rest the mouse on Settle for a second. Move straight down to where Back to fork's icon is, 18 pixels under that button's top, and click.
+- **Right answer:** 6 of 10, and "Back 1 cube, to a twist that's still open." That's what it gives if the mouse rests for only 300 ms. A tip about one button shouldn't stop another from working.
+- **What it did:** nothing. The tip "Lay this run in the cleft (↑)" lies over the top 24 of the button's 56 pixels, and stays while the mouse is on it. A second click works. The two Twist tips lie over the lower row too.
+
+**4. The cavity vanishes when the browser's graphics process restarts.**
+
+- **Input:** open the page, and crash that process, as a graphics driver's reset can. I used the DevTools command `Browser.crashGpuProcess`. Wait ten seconds, and press ↑ ← ↑.
+- **Right answer:** the whole picture comes back, as the snake does. SPEC.md has the player view the cavity through cutaway rock.
+- **What it did:** the snake and its rings hang on a black page, with no rock, walls or sky, and the message says "This run hits the rock." Moves don't mend it. Turning the view brings back the walls, and resizing the window brings back the rest.
+
+### For the owner to decide
+
+1. **Should a mouse that's at rest undo a hint?** At 1280 by 800, press ↑ ← ↑ → → in The Nook, and leave the mouse at (716, 378), where there's no ring yet. Press ↑ H, and move the mouse by one pixel. The run swings to the ring that has appeared there, which is on no solution, and ↑ settles it. The message does change to "This run fits.", but the star has been spent.
+2. **Should a short upright phone show the lower row of buttons?** At 390 by 664, as on a phone with the browser's bars showing, only 5 pixels of that row are in sight. So a warning says "Go back to the fork." while that button needs a scroll. README.md promises nothing under a width of 640.
+3. **Should the strip work with forced colors,** as in Windows' high contrast? With those emulated, it has no crosses or dots, and settled cubes look like loose ones. Back to fork isn't highlighted either. The picture and the floors keep their colors.
+
+### What else I tried
+
+These held. All but the last two were in the built site.
+
+- The message and the move buttons in 231 windows from 640 by 360 up, once with a mouse and once with touch. Only those of bug 2 failed. Long messages in four short touch windows, and resizing from 1 by 1 to 3840 by 2160.
+- Double clicks and taps all along Next cleft, which has Rewind and Hint under it. Only a second tap that came about half a second late got through, and it took a hint in the next level.
+- A drag that ends on Hint, right and middle clicks on a ring, two fingers, and a scroll that starts on a ring.
+- A held F, a capital H, keys after a dialog closes, and Escape twice with a question over the list of clefts.
+- Storage that the browser blocks. The page says that it can't save, and keeps its games and stars while it's open.
+- A light color scheme, and reduced motion.
+- In a test of the rules, 20,000 seeds of each size of wild cleft. Each had all its floors, and was won by following the hints.
+- In a separate model, every board of the twelve levels that has no warning. On none is a run said to hit the rock when it would only stick out into the sky.
+
+Touch was emulated. I didn't try a real phone or tablet, another browser or a screen reader, or listen to the sound.
