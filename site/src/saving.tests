@@ -1,8 +1,13 @@
 // A save that fails is made good by the next one that has room.
+import random
 import test_tabs { BrowserTab }
 import ./player {
   choose, fork_to_the_win, message, open_game, press_all, saved_progress, tally, title, to_the_fork,
 }
+import ./rules/clefts { Level }
+import ./rules/game { Game }
+import ./rules/grid { Direction }
+import ./rules/progress { Attempt }
 
 with test_tabs
 
@@ -54,4 +59,90 @@ test "saving again keeps the star that another tab has won" {
   expect title(first) == "The Dogleg" and tally(first) == "5 of 18 cells"
   expect message(first) == "The body has sealed off 2 empty cells. Go back to the fork."
   expect saved_progress(first).medal(:nook) == :unaided
+}
+
+type Step = go_astray | hint | win | start_over | look_round_and_move_on
+data Turn { tab: Int, step: Step, has_room: Bool }
+
+// One tab's game in one level, as its player knows it.
+data Played { level: Level, game: Game, was_helped: Bool = false, has_star: Bool = false }
+
+fn Played.new(level: Level) -> Played {
+  Played { level, game: Attempt { cleft: :level(level) }.resume() }
+}
+
+fn Played.attempt(self) -> Attempt { Attempt.of(:level(@level), @game, @was_helped) }
+
+fn Played.settle(edit self, tab: BrowserTab, way: Direction) {
+  while @game.board.heading() != way {
+    tab.press("right")
+    @game.play(:twist)
+  }
+
+  tab.press("up")
+  @game.play(:settle)
+}
+
+fn Played.start_over(edit self, tab: BrowserTab) {
+  tab.click("Start over")
+  if @game.is_under_way() { tab.click("Yes, start over") }
+  self = Played { ..Played(@level), has_star: @has_star }
+}
+
+fn Played.take_step(edit self, tab: BrowserTab, step: Step) {
+  if step == :start_over or @game.hint() is none { @start_over(tab) }
+  match step {
+    :go_astray => while @game.board.openings().min_by(way => way == @game.hint()) is some(way) {
+      @settle(tab, way)
+    }
+    :hint => {
+      tab.press("h")
+      @game.play(:hint)
+      @was_helped = true
+    }
+    :win => while @game.hint() is some(way) { @settle(tab, way) }
+    :start_over | :look_round_and_move_on => {}
+  }
+
+  if @game.board.is_won() and not @was_helped { @has_star = true }
+}
+
+// Each tab plays two levels of its own, and only looks at the other's.
+test "whenever a tab has room, all that it has played is saved, and nothing else changes" {
+  set_time_limit(240s)
+  var rng = random.new(each(1, 2, 3))
+  var turns = [0, 1].flat_map(tab => Step.all.flat_map(step => [true, false].map(has_room => Turn {
+    tab,
+    step,
+    has_room,
+  })))
+
+  rng.shuffle(edit turns)
+
+  tabs = [open_game(), open_game()]
+  var played = [Level.nook, Level.dip, Level.larder, Level.dogleg].map(level => Played(level))
+  var saved = copy played, showing = [0, 1]
+  choose(tabs[1], "Dipper's Drop")
+  for turn in turns {
+    (tab, at) = (tabs[turn.tab], showing[turn.tab])
+    tab.set_storage_full(not turn.has_room)
+    if turn.step == :look_round_and_move_on {
+      showing[turn.tab] = (at + 2) % 4
+      for next in [at + 1, at + 3, at + 2] { choose(tab, played[next % 4].level.title) }
+      played[at].game = played[at].attempt().resume()
+    } else {
+      played[at].take_step(tab, turn.step)
+    }
+
+    if turn.has_room {
+      for own in [turn.tab, turn.tab + 2] { saved[own] = played[own] }
+      expect not tab.is_visible(notice)
+    }
+
+    progress = saved_progress(tab)
+    for it in saved {
+      expect progress.attempt_at(:level(it.level)) == it.attempt()
+      expect (progress.medal(it.level) == :unaided) == it.has_star
+    }
+  }
 }
