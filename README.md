@@ -47,12 +47,19 @@ Back to fork is on, and is the highlighted button, just when a settled run is ch
 
 It's all one move, whose message counts the cubes that it loosened and any that it settled, as in "Back 3 cubes and on 7, to a twist that's still open." The runs that it settles are like any others: they're saved and shared, and Step back loosens them one at a time. No other move goes on by itself.
 
+### When a save fails
+
+A notice says so, and the tab keeps its games, chalk and stars for as long as it's open. Its next save that has room takes them all in, and keeps what other tabs have saved meanwhile.
+
+Where both played one cleft, or both a wild one, the game of the tab that's saving again replaces the other's, as that of any tab that missed a save does. In one cleft, the chalk of both is kept. A cleft that the tab only opened doesn't count as played, but one that it carved does.
+
 ### What must always hold
 
 - No run that's on a solution is ever chalked, whatever the browser has saved.
 - Back to fork always ends with no warning, no settled run chalked, and an offered run that fits and isn't chalked.
 - Back to fork never chooses for the player: it settles a run only where no other way is open.
 - Back to fork never costs the star, however far it goes.
+- A failed save never stops a later one that has room, and saving again never takes away a star.
 
 ## The rules, and what's proved
 

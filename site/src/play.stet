@@ -1,15 +1,26 @@
 // The game that's on the screen, and the progress that's saved.
+import json
 import storage
 import widgets/dialog
 import ./rules/clefts { Cleft, Level, Roominess }
 import ./rules/game { Game, Move }
 import ./rules/outlook { Outlook }
 import ./rules/pockets
-import ./rules/progress { Attempt, Medal, Progress }
+import ./rules/progress { Attempt, Backlog, Medal, Progress }
 import ./sound { Effect }
 import ./rules/grid { Direction }
 
-live saved = storage.slot("progress", Progress(), on.outside_change: catch_up())
+const saved_key = "progress"
+
+live saved = storage.slot(saved_key, Progress(), on.outside_change: catch_up())
+
+// After a failed save the slot no longer hears other tabs, and once one of them has saved, its
+// `change` always fails. So until a save works, this file listens and merges for itself.
+var backlog: Backlog? = none
+live other_tabs = storage.watch(saved_key, on.outside_change: if @saved.has_failed { read_again() })
+
+// All that's saved, along with all that this tab couldn't save.
+live known = @backlog?.merged() else @saved.value
 
 pub var cleft = @saved.value.latest().cleft
 pub var game = @saved.value.latest().resume()
@@ -26,7 +37,7 @@ pub live is_every_way_chalked = @game.chalk.bars_every_way(@board)
 pub live chalked_ways = @board.openings().filter(way => @game.chalk.has(@board.settled, way))
 pub live is_run_chalked = @board.heading() is some(way) and @chalked_ways.has(way)
 
-pub live kept_wild_cleft = @saved.value.wild_cleft()
+pub live kept_wild_cleft = @known.wild_cleft()
 
 // An answer to the last move, such as what a rewind did. The next move clears it.
 pub var remark: Text? = none
@@ -34,11 +45,11 @@ pub var remark: Text? = none
 // Whether any game that's been on the screen, since the page opened, has had a run settled.
 pub var has_settled_a_run = not @saved.value.latest().moves.is_empty()
 
-pub fn medal(level: Level) -> Medal? { @saved.value.medal(level) }
+pub fn medal(level: Level) -> Medal? { @known.medal(level) }
 
 pub fn open(chosen: Cleft) {
   if chosen == @cleft { return }
-  attempt = @saved.value.attempt_at(chosen)
+  attempt = @known.attempt_at(chosen)
   show(attempt, attempt.resume())
   save()
 }
@@ -70,14 +81,16 @@ fn begin(fresh: Cleft, question: Str, accept: Str) -> Bool {
 
   untouched = Attempt { cleft: fresh }
   show(untouched, untouched.resume())
-  @saved.change(it => it.record(untouched, is_won: false))
+  change_saved(it => it.record(untouched, is_won: false))
   true
 }
 
 fn games_at_stake(fresh: Cleft) -> List<Attempt> {
   // A tab that was frozen may have missed another's save.
-  @saved.read_again()
-  @saved.value.lost_by(fresh, shown_attempt()).filter(it => it.resume().is_under_way())
+  read_again()
+  shown = shown_attempt()
+  lost = @backlog?.lost_by(fresh, shown) else @saved.value.lost_by(fresh, shown)
+  lost.filter(it => it.resume().is_under_way())
 }
 
 fn describe_loss(attempt: Attempt) -> Text {
@@ -89,7 +102,7 @@ fn describe_loss(attempt: Attempt) -> Text {
 
 // Takes up what another tab has done in this cleft, which the next save would otherwise undo.
 fn catch_up() {
-  attempt = @saved.value.kept(@cleft) else return
+  attempt = @known.kept(@cleft) else return
   if attempt == shown_attempt() { return }
 
   // A save from before there was chalk has none, though it may be the very game that's shown.
@@ -110,10 +123,37 @@ fn shown_attempt() -> Attempt { Attempt.of(@cleft, @game, @was_helped) }
 fn save() {
   attempt = shown_attempt()
   is_won = @board.is_won()
-  @saved.change(it => it.carry_on(attempt, is_won))
+  change_saved(it => it.carry_on(attempt, is_won))
 
   // If this tab was frozen and missed another's chalk, what's saved now has both.
   catch_up()
+}
+
+fn change_saved(change: pure fn(edit Progress)) {
+  if @backlog is some(backlog) {
+    var merged = Backlog { ..backlog, stored: stored_progress() }.merged()
+    change(edit merged)
+    @saved.set(merged)
+  } else {
+    @saved.change(change)
+  }
+
+  @backlog = none
+  if @saved.has_failed {
+    stored = stored_progress()
+    @backlog = Backlog { base: stored, unsaved: @saved.value, stored }
+  }
+}
+
+fn read_again() {
+  @saved.read_again()
+  if edit @backlog is some(backlog) { backlog.stored = stored_progress() }
+  catch_up()
+}
+
+fn stored_progress() -> Progress {
+  text = Storage.get(:local, saved_key) else return Progress()
+  json.try_decode<Progress>(text) else Progress()
 }
 
 // After the last level, the clefts are wild. The one that's kept comes first, or it would be lost.

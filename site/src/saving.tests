@@ -1,13 +1,15 @@
 // A save that fails is made good by the next one that has room.
+import json
 import random
 import test_tabs { BrowserTab }
 import ./player {
-  choose, fork_to_the_win, message, open_game, press_all, saved_progress, tally, title, to_the_fork,
+  choose, fork_to_a_pocket, fork_to_the_win, message, open_game, press_all, question, resume_game,
+  save_elsewhere, saved_progress, tally, title, to_the_fork,
 }
-import ./rules/clefts { Level }
+import ./rules/clefts { Cleft, Level }
 import ./rules/game { Game }
 import ./rules/grid { Direction }
-import ./rules/progress { Attempt }
+import ./rules/progress { Attempt, Progress }
 
 with test_tabs
 
@@ -59,6 +61,52 @@ test "saving again keeps the star that another tab has won" {
   expect title(first) == "The Dogleg" and tally(first) == "5 of 18 cells"
   expect message(first) == "The body has sealed off 2 empty cells. Go back to the fork."
   expect saved_progress(first).medal(:nook) == :unaided
+}
+
+test "where both played one cleft, the game of the tab that saves last is kept, with the chalk of both" {
+  set_time_limit(120s)
+  (first, second) = (open_game(), open_game())
+  with_no_room(first, () => press_all(first, "up left up"))
+  press_all(second, "{to_the_fork} {fork_to_a_pocket}")
+  expect tally(first) == "4 of 10 cells"
+  if each(true, false) { press_all(first, "down up") } else { choose(first, "The Dogleg") }
+  expect tally(second) == "4 of 10 cells"
+  expect saved_progress(first).attempt_at(:level(:nook)).chalk == ["seune"]
+}
+
+test "a tab that couldn't save takes up another's game in a cleft that it has only opened" {
+  set_time_limit(120s)
+  (first, second) = (open_game(), open_game())
+  with_no_room(first, () => choose(first, "The Dogleg"))
+  choose(second, "The Dogleg")
+  press_all(second, "left up")
+  expect tally(first) == "3 of 18 cells"
+}
+
+test "saving again keeps what another tab saved while this one slept" {
+  set_time_limit(120s)
+  tab = open_game()
+  with_no_room(tab, () => tab.press("up"))
+  var progress = Progress()
+  progress.record(Attempt { cleft: :level(:dip), moves: [:west] }, is_won: false)
+  tab.store(:local, "progress", json.encode(progress), is_heard: false)
+  press_all(tab, "left up")
+  expect saved_progress(tab).attempt_at(:level(:dip)).moves == [:west]
+  expect saved_progress(tab).latest().moves == [:south, :east]
+}
+
+test "a wild game that couldn't be saved replaces another tab's, but a carving asks about both" {
+  set_time_limit(120s)
+  tab = resume_game(`{"wild":["snug",8]}`, `["east","south","up"]`)
+  with_no_room(tab, () => tab.press("down"))
+  other = Cleft.wild(:tall, 1)
+  save_elsewhere(tab, Attempt { cleft: other, moves: other.new_game().solutions[0].moves()[..1] })
+  tab.click("Clefts")
+  tab.click("Roomy")
+  expect question(tab).contains("A snug wild cleft") and question(tab).contains("A tall wild cleft")
+  press_all(tab, "escape escape down")
+  expect saved_progress(tab).kept(other) is none
+  expect saved_progress(tab).attempt_at(:wild(:snug, 8)).moves == [:east]
 }
 
 type Step = go_astray | hint | win | start_over | look_round_and_move_on

@@ -120,6 +120,51 @@ pub fn Progress.lost_by(self, fresh: Cleft, shown: Attempt) -> List<Attempt> {
   ([shown] + others).filter(attempt => after.kept(attempt.cleft) != attempt)
 }
 
+// What a tab knows while it can't save. At its last failure the browser had `base`, and the tab
+// wanted `unsaved`. Other tabs may have saved since, and the browser now has `stored`.
+pub data Backlog { base: Progress, unsaved: Progress, stored: Progress }
+
+// What should be saved once there's room.
+pub fn Backlog.merged(self) -> Progress {
+  var merged = copy @stored
+  for level in Level.all {
+    @add_game_to(edit merged, :level(level))
+    if @unsaved.medal(level) is some(medal) and merged.medal(level) != :unaided {
+      merged.medals[level] = medal
+    }
+  }
+
+  if @unsaved.wild_cleft() is some(wild) { @add_game_to(edit merged, wild) }
+  merged
+}
+
+fn Backlog.add_game_to(self, edit merged: Progress, cleft: Cleft) {
+  if not @unsaved.has_played_since(@base, cleft) { return }
+
+  // A Start over that couldn't be saved wipes the chalk, unless another tab has played on with it.
+  if @stored.has_played_since(@base, cleft) {
+    merged.carry_on(@unsaved.attempt_at(cleft), is_won: false)
+  } else {
+    merged.record(@unsaved.attempt_at(cleft), is_won: false)
+  }
+}
+
+// A level that has only been opened doesn't count, but a wild cleft that has only been carved does.
+fn Progress.has_played_since(self, earlier: Progress, cleft: Cleft) -> Bool {
+  match cleft {
+    :level(_) => @attempt_at(cleft) != earlier.attempt_at(cleft)
+    :wild(_, _) => @kept(cleft) is not none and @kept(cleft) != earlier.kept(cleft)
+  }
+}
+
+// Another tab's wild game is at stake too, even where one of this tab's would take its place.
+pub fn Backlog.lost_by(self, fresh: Cleft, shown: Attempt) -> List<Attempt> {
+  lost = @merged().lost_by(fresh, shown)
+  hidden = @stored.lost_by(fresh, shown)
+    .filter(it => it != shown and not lost.has(it) and @stored.has_played_since(@base, it.cleft))
+  lost + hidden
+}
+
 spec fn has_work(attempt: Attempt) -> Bool {
   not attempt.moves.is_empty() or not attempt.chalk.is_empty()
 }
