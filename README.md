@@ -49,7 +49,7 @@ It's all one move, whose message counts the cubes that it loosened and any that 
 
 ### When a save fails
 
-A notice says so, and the tab keeps its games, chalk and stars for as long as it's open. Its next save that has room takes them all in, and keeps what other tabs have saved meanwhile.
+A notice says so, and the tab keeps its games, chalk, stars and choice of sound for as long as it's open. Its next save that has room takes them all in, and keeps what other tabs have saved meanwhile.
 
 Where both played one cleft, or both a wild one, the game of the tab that's saving again replaces the other's, as that of any tab that missed a save does. In one cleft, the chalk of both is kept. A cleft that the tab only opened doesn't count as played, but one that it carved does.
 

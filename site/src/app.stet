@@ -43,7 +43,7 @@ view Page() {
           aria-label="Sound"
           aria-pressed={sound.is_on}
           data-tip="Sound"
-          on.click={sound.toggle()}
+          on.click={sound.toggle(); play.save_again()}
         >
           <Icon name={if sound.is_on { icons.volume_2 } else { icons.volume_x }}/>
         </button>

@@ -129,7 +129,12 @@ fn save() {
   catch_up()
 }
 
+pub fn save_again() {
+  if @backlog is not none { save() }
+}
+
 fn change_saved(change: pure fn(edit Progress)) {
+  sound.save_again()
   if @backlog is some(backlog) {
     var merged = Backlog { ..backlog, stored: stored_progress() }.merged()
     change(edit merged)

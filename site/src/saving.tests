@@ -109,6 +109,22 @@ test "a wild game that couldn't be saved replaces another tab's, but a carving a
   expect saved_progress(tab).attempt_at(:wild(:snug, 8)).moves == [:east]
 }
 
+test "a move and the sound's button each save what the other couldn't" {
+  set_time_limit(120s)
+  tab = open_game()
+  if each(true, false) {
+    with_no_room(tab, () => tab.click("Sound"))
+    tab.press("up")
+  } else {
+    with_no_room(tab, () => tab.press("up"))
+    tab.click("Sound")
+  }
+
+  expect not tab.is_visible(notice)
+  tab.reload()
+  expect tally(tab) == "3 of 10 cells" and tab.attribute("Sound", "aria-pressed") == "false"
+}
+
 type Step = go_astray | hint | win | start_over | look_round_and_move_on
 data Turn { tab: Int, step: Step, has_room: Bool }
 

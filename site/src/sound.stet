@@ -12,6 +12,10 @@ var audio: AudioContext? = none
 
 pub fn toggle() { @setting.set(not @is_on) }
 
+pub fn save_again() {
+  if @setting.has_failed { @setting.set(@is_on) }
+}
+
 pub fn play(effect: Effect) {
   if not @is_on { return }
   match effect {
