@@ -2,7 +2,10 @@
 import test_tabs { BoundingBox, BrowserTab, css, wait }
 import ./picture/camera { Camera }
 import ./picture/space { center_of, face_of }
-import ./player { choose, open_game, opening_camera, press_all, saved_progress, tally }
+import ./player {
+  choose, fork_to_a_pocket, message, open_game, open_game_by_touch, opening_camera, press_all,
+  saved_progress, tally, to_the_fork,
+}
 import ./rules/cavity { Cavity }
 import ./rules/clefts { Cleft, Level, Roominess }
 import ./rules/grid { Cell }
@@ -84,6 +87,19 @@ test "halfway through Troll's Cellar, the cavity and the moves are in sight, eve
   for (width, height) in [(640, 360), (844, 390), (1280, 800), (390, 800)] {
     tab.resize(width, height)
     expect_in_sight(tab, [hollow], width, height)
+  }
+}
+
+test "on an upright touch screen, the cavity, a warning and all the moves are in sight" {
+  set_time_limit(240s)
+  level = each(Level.nook, Level.chimney)
+  tab = open_game_by_touch()
+  press_all(tab, "{to_the_fork} {fork_to_a_pocket}")
+  expect message(tab).ends_with("Go back to the fork.")
+  choose(tab, level.title)
+  for (width, height) in [(768, 1024), (640, 854), (390, 664), (360, 640)] {
+    tab.resize(width, height)
+    expect_in_sight(tab, [Cleft.level(level).new_game().board.cavity], width, height)
   }
 }
 

@@ -1,6 +1,6 @@
 // Steps and questions that the page tests share.
 import json
-import test_tabs { BrowserTab, TestColor, css, open_tab, wait }
+import test_tabs { BrowserTab, TestColor, css, open_blank_tab, open_tab, wait }
 import ./picture/camera { Angle, Camera, Point, Room, first_angle }
 import ./picture/space { center_of }
 import ./rules/cavity { Cavity }
@@ -16,6 +16,14 @@ pub const fork_to_a_pocket = "right up up"
 // Drawing is what takes the time in these tests, so this tab has few frames.
 pub fn open_game() -> BrowserTab {
   tab = open_tab("/")
+  tab.set_frame_rate(4)
+  tab
+}
+
+pub fn open_game_by_touch() -> BrowserTab {
+  tab = open_blank_tab()
+  tab.add_touch_screen()
+  tab.visit("/")
   tab.set_frame_rate(4)
   tab
 }
