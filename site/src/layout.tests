@@ -1,4 +1,4 @@
-// What's in sight without scrolling, in a window of at least 640 by 360.
+// What's in sight without scrolling, in a window of at least 640 by 360 or 360 by 640.
 import test_tabs { BoundingBox, BrowserTab, css, wait }
 import ./picture/camera { Camera }
 import ./picture/space { center_of, face_of }
@@ -36,6 +36,10 @@ fn expect_in_sight(tab: BrowserTab, hollows: [Cavity], width: Int, height: Int) 
   controls = tab.bounding_boxes(css(".message, .moves button"))
   expect controls.size == 8
   for box in controls { expect is_within(box, width, height) }
+  for button in controls[1..] {
+    expect button.width >= 44.0 and button.height >= (if height < 400 { 50.0 } else { 56.0 })
+  }
+
   expect not tab.overflows_horizontally(css(".moves"))
 
   covers = tab.bounding_boxes(css(".panel, .nudge, .masthead hgroup, .masthead nav"))
@@ -104,8 +108,8 @@ test "on an upright touch screen, the cavity, a warning and all the moves are in
 }
 
 // These go from the smallest window up, and are close together where the layout changes.
-const widths = [640, 800, 959, 960, 1000, 1280, 2560]
-const heights = [360, 480, 599, 600, 750, 853, 854, 1278, 1279]
+const widths = [360, 390, 480, 481, 560, 639, 640, 800, 959, 960, 1000, 1280, 2560]
+const heights = [360, 480, 599, 600, 640, 750, 853, 854, 1067, 1278, 1279]
 
 test "in any window that's large enough, no cavity is cut off or covered, and the moves are in sight" {
   set_time_limit(240s)
@@ -114,11 +118,11 @@ test "in any window that's large enough, no cavity is cut off or covered, and th
   )
   hollows = clefts.map(cleft => puzzle.cavity_of(cleft.solved()) else never)
   width = each(widths)
-  tab = open_game()
+  tab = if each(true, false) { open_game_by_touch() } else { open_game() }
 
   // This cleft has the tallest panels.
   choose(tab, "The Great Chimney")
-  for height in heights {
+  for height in heights.filter(height => width >= 640 or height >= 640) {
     tab.resize(width, height)
     expect_in_sight(tab, hollows, width, height)
   }
