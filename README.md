@@ -22,7 +22,7 @@ There are twelve levels, and wild clefts that are carved on request. A win witho
 
 A game is *under way* while it has chalk or a settled run beyond the tail's, until it's won. The page asks before Start over or a new carving drops such a game. It says which cleft it is, how many of its cells are filled, and whether chalk would go too. Keeping it is the default, and Escape keeps it too. Otherwise nothing is asked.
 
-In any window of at least 640 by 360, the whole cavity at its opening angle, the message and the seven move buttons are in sight together, and no panel or text covers the cavity. The sky gives way first. The strip of runs and the floors may need scrolling. An upright phone or tablet has its panels under the cleft.
+In any window of at least 640 by 360, or at least 360 by 640, with a mouse or a touch screen, the whole cavity at its opening angle, the message and the seven move buttons are in sight together, and no panel or text covers the cavity. The sky gives way first. The strip of runs and the floors may need scrolling. An upright phone or tablet has its panels under the cleft.
 
 ### Chalk
 
@@ -102,7 +102,7 @@ The proofs cover calls that return, and don't show that a call ends or never pan
 - **The buttons, keys and gestures, and what the page shows,** including the words for a hint or a warning, and where the rings are drawn. Page tests read back its messages and counts, and some of the canvas's pixels.
 - **The colors and marks in the strip and the floors:** tests read their classes and labels, and the colors themselves were looked at. No screen reader was tried.
 - **Which cubes are see-through:** that's compared with rays cast through the cubes, on generated boards at any angle. Page tests read pixels in Troll's Cellar from four sides, in four windows.
-- **What's in sight:** every level and 15 wild clefts are measured in 63 windows.
+- **What's in sight:** every level and 15 wild clefts are measured in 119 windows, with a mouse and with an emulated touch screen.
 
 In case a claim is itself wrong, rules/model.tests compares the solver with a separate model, on every level and on generated wild clefts. In three puzzles that have several solutions, it tries a hint and a rewind on every unfinished board that can be reached. It also has its own chalk, which it compares with the game's through long random games, along with the dots and Back to fork.
 

@@ -22,6 +22,7 @@ canvas { position: absolute; inset: 0; width: 100%; height: 100% }
   --sky: min(max(100dvh - 600px, 20dvh), 200px);
   --snow: 36px;
   --foot: 30px;
+  --lift: 0px;
   position: relative;
   display: grid;
   grid-template: calc(var(--sky) + var(--snow)) 1fr / 1fr 330px minmax(0, 780px) 250px 1fr;
@@ -104,9 +105,16 @@ dialog.confirm h2 { margin-bottom: 16px }
   .panel.right { grid-area: 3 / 2; margin: 0 0 16px 12px }
 }
 
-/* An upright window has the panels under the cleft. */
+/* An upright window has the panels under the cleft, which gets the height that the moves leave. They
+   need more where the text is larger, as it is on a touch screen. The sky gives way first, but it
+   always keeps the mouth below the masthead, which grows with the text too. */
 @media (width < 640px), (width < 960px) and (aspect-ratio <= 3 / 4) {
-  .game { --sky: 200px; grid-template: clamp(480px, 100dvh - 250px, 800px) auto 1fr / minmax(0, 1fr) }
+  .game {
+    --moves: calc(116px + 9.6em);
+    --cleft: clamp(340px + var(--lift), 100dvh - var(--moves) + var(--lift), 800px);
+    --sky: clamp(145px + var(--lift), var(--cleft) - 280px, 88px + 8em);
+    grid-template: var(--cleft) auto 1fr / minmax(0, 1fr);
+  }
   .stage, .masthead, #room { grid-area: 1 / 1 }
   .stage { mask-image: linear-gradient(to top, transparent, black 28px) }
   #room { height: auto }
@@ -116,6 +124,6 @@ dialog.confirm h2 { margin-bottom: 16px }
 
 /* A phone's snake is small, so it needs less sky. */
 @media (max-width: 480px) {
-  .game { margin-top: -30px }
-  .masthead { margin-top: 30px }
+  .game { --lift: 30px; margin-top: calc(-1 * var(--lift)) }
+  .masthead { margin-top: var(--lift) }
 }
