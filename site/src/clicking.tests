@@ -1,10 +1,26 @@
 // A click does what the player aimed it at, and nothing more.
 import test_tabs { BrowserTab, css, wait }
-import ./player { choose, open_game, press_all, question, tally, title }
+import ./picture/camera { Point }
+import ./player {
+  choose, open_game, open_game_by_touch, press_all, question, resume_in, ring_spots, tally, title,
+}
 
 with test_tabs
 
-fn move_to(tab: BrowserTab, x: F64, y: F64) { tab.point_at(css("html"), x, y) }
+// A point of the window, as a point of the top dialog if there is one.
+fn on_top(tab: BrowserTab, x: F64, y: F64) -> (Text, F64, F64) {
+  target = ["dialog.confirm", "dialog", "html"]
+      .map(it => css(it))
+      .first_where(it => tab.count(it) > 0)
+    else never
+  box = tab.bounding_box(target)
+  (target, x - box.x, y - box.y)
+}
+
+fn move_to(tab: BrowserTab, x: F64, y: F64) {
+  (target, left, top) = on_top(tab, x, y)
+  tab.point_at(target, left, top)
+}
 
 fn click_here(tab: BrowserTab) {
   tab.pointer_down()
@@ -49,4 +65,55 @@ test "nor does a double click on Yes, start over, or on a level's card" {
   move_to(tab, 927.0, 571.0)
   click_twice(tab, 150ms)
   expect title(tab) == "Troll's Cellar" and tally(tab) == "2 of 36 cells"
+}
+
+fn pick(tab: BrowserTab, place: Point, by_touch: Bool) {
+  if by_touch {
+    (target, left, top) = on_top(tab, place.x, place.y)
+    tab.finger_down(target, left, top)
+    tab.finger_up()
+  } else {
+    move_to(tab, place.x, place.y)
+    click_here(tab)
+  }
+}
+
+fn middles(tab: BrowserTab, selector: Str) -> List<Point> {
+  tab.bounding_boxes(css(selector))
+    .map(box => Point { x: box.x + box.width / 2.0, y: box.y + box.height / 2.0 })
+}
+
+// Opens a wild game that's under way, and clicks these buttons.
+fn open_dialog(tab: BrowserTab, labels: Str) {
+  resume_in(tab, `{"wild":["snug",8]}`, `["east"]`)
+  for label in labels.split(',') { tab.click(label) }
+  wait(1s)
+}
+
+test "however a click or a tap closes a dialog, a second one within half a second does nothing" {
+  set_time_limit(240s)
+  by_touch = each(false, true)
+  labels = each("How to play", "Clefts", "Start over", "Clefts,Snug")
+  tab = if by_touch { open_game_by_touch() } else { open_game() }
+  open_dialog(tab, labels)
+  places = if question(tab) != "" {
+    middles(tab, "dialog.confirm button")
+  } else {
+    middles(tab, ".moves button:enabled, nav button") + ring_spots(tab)
+  }
+
+  var closings = 0
+  for place in places {
+    open_dialog(tab, labels)
+    dialogs = tab.count(css("dialog"))
+    pick(tab, place, by_touch)
+    if tab.count(css("dialog")) == dialogs { continue }
+    closings += 1
+    before = (tab.screen(), tab.stored(:local, "progress"))
+    wait(490ms)
+    pick(tab, place + Point { x: 3.0, y: -2.0 }, by_touch)
+    expect (tab.screen(), tab.stored(:local, "progress")) == before
+  }
+
+  expect closings >= 2
 }
