@@ -22,6 +22,8 @@ There are twelve levels, and wild clefts that are carved on request. A win witho
 
 A game is *under way* while it has chalk or a settled run beyond the tail's, until it's won. The page asks before Start over or a new carving drops such a game. It says which cleft it is, how many of its cells are filled, and whether chalk would go too. Keeping it is the default, and Escape keeps it too. Otherwise nothing is asked.
 
+When a click or a tap closes a dialog, another within half a second and 24 pixels of it does nothing, whether a ring or a button lies there. Keys work at once.
+
 In any window of at least 640 by 360, or at least 360 by 640, with a mouse or a touch screen, the whole cavity at its opening angle, the message and the seven move buttons are in sight together, and no panel or text covers the cavity. The sky gives way first. The strip of runs and the floors may need scrolling. An upright phone or tablet has its panels under the cleft.
 
 ### Chalk
@@ -132,6 +134,7 @@ The scenery and the snake's face were only looked at. The sounds run in the test
 | picture/ | The camera, the swing, which cubes are in the way, and all the drawing |
 | play.stet | The game that's on the screen |
 | stage.stet | The canvases and the pointer. It fits the cavity to a box that style.css lays out |
+| pointer.stet | What the mouse or a finger has just done, anywhere in the page |
 | The rest | The panels, the dialogs and the sound |
 
 It uses Stet's look, icons, dialog, shortcuts, tooltips and extra/gestures. It leaves out extra/zoomable, which pans a flat picture where this view turns in 3D; extra/undo, since the settled runs are already the history; and toasts, since a warning has to stay for just as long as it's true.

@@ -8,6 +8,7 @@ import ./controls { Controls }
 import ./floors { Floors }
 import ./help { Help }
 import ./play
+import ./pointer
 import ./sound
 import ./stage { Stage }
 
@@ -18,6 +19,8 @@ var shows_help = false
 view Page() {
   <main
     class="game dark"
+    on.mount={pointer.listen()}
+    on.pointerdown={pointer.press(event)}
     on.keydown={
       if @keys.press(event, controls.commands) is some(choice) { controls.perform(choice) }
     }
@@ -43,7 +46,10 @@ view Page() {
           aria-label="Sound"
           aria-pressed={sound.is_on}
           data-tip="Sound"
-          on.click={sound.toggle(); play.save_again()}
+          on.click={
+            sound.toggle()
+            play.save_again()
+          }
         >
           <Icon name={if sound.is_on { icons.volume_2 } else { icons.volume_x }}/>
         </button>

@@ -5,6 +5,7 @@ import widgets/dialog
 import ./picture/ink
 import ./picture/thumbnail
 import ./play
+import ./pointer
 import ./rules/clefts { Cleft, Level, Roominess }
 import ./rules/puzzle
 
@@ -14,7 +15,12 @@ pub view Chooser(on.close) {
     on.close()
   }
 
-  <dialog.Dialog class="chooser" aria-label="Choose a cleft" on.close={on.close()}>
+  <dialog.Dialog
+    class="chooser"
+    aria-label="Choose a cleft"
+    on.pointerdown={pointer.press(event)}
+    on.close={on.close()}
+  >
     <header class="row">
       <h2>"Choose a cleft"</h2>
       <button class="ghost icon end" aria-label="Close" on.click={on.close()}>

@@ -117,3 +117,37 @@ test "however a click or a tap closes a dialog, a second one within half a secon
 
   expect closings >= 2
 }
+
+test "after a click has closed a dialog, keys work at once, and so does a click elsewhere or later" {
+  set_time_limit(120s)
+  tab = open_game()
+  press_all(tab, "up left up")
+  tab.click("Start over")
+  wait(1s)
+  tab.click("Keep it")
+  match each("keys", "elsewhere", "later") {
+    "keys" => {
+      press_all(tab, "right right")
+      tab.press_in("Settle", "enter")
+    }
+    "elsewhere" => for label in ["Hint", "Settle"] { tab.click(label) }
+    else => for _ in 0..2 {
+      wait(255ms)
+      click_here(tab)
+    }
+  }
+
+  expect tally(tab) == "5 of 10 cells"
+}
+
+test "a click works at once if it was a key that closed the dialog" {
+  tab = open_game()
+  press_all(tab, "up left up")
+  ring = ring_spots(tab)[0]
+  tab.click("How to play")
+  wait(1s)
+  pick(tab, ring, by_touch: false)
+  tab.press("escape")
+  click_here(tab)
+  expect tally(tab) == "5 of 10 cells"
+}

@@ -10,6 +10,7 @@ import ./picture/pose { Pose }
 import ./picture/scene
 import ./picture/walls
 import ./play
+import ./pointer
 import ./rules/grid { Direction }
 
 // A swing has about a third of its way left to go after this many milliseconds.
@@ -106,7 +107,7 @@ pub view Stage() {
   }
 
   fn lift(event: PointerEvent) {
-    if @pointers.lift(event) and ring_under(event) is some(direction) {
+    if @pointers.lift(event) and not pointer.is_stray and ring_under(event) is some(direction) {
       play.aim(direction)
       play.make(:settle)
       @hovered = none
