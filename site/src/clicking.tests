@@ -1,8 +1,9 @@
-// A click does what the player aimed it at, and nothing more.
+// The mouse and a finger do what the player aimed them at, and nothing more.
 import test_tabs { BrowserTab, css, wait }
 import ./picture/camera { Point }
 import ./player {
-  choose, open_game, open_game_by_touch, press_all, question, resume_in, ring_spots, tally, title,
+  choose, message, to_the_fork, open_game, open_game_by_touch, press_all, question, resume_in,
+  ring_spots, tally, title,
 }
 
 with test_tabs
@@ -150,4 +151,39 @@ test "a click works at once if it was a key that closed the dialog" {
   tab.press("escape")
   click_here(tab)
   expect tally(tab) == "5 of 10 cells"
+}
+
+test "a nudge of the mouse doesn't undo a rewind" {
+  set_time_limit(120s)
+  tab = open_game()
+  press_all(tab, to_the_fork)
+  move_to(tab, 716.0, 378.0)
+  click_here(tab)
+  expect tally(tab) == "6 of 10 cells"
+  press_all(tab, "up r")
+  move_to(tab, 717.0, 378.0)
+  expect message(tab) == "Rewound 2 cubes, to the last twist on a solution. Settle it."
+  press_all(tab, "up right right up right right up up")
+  expect message(tab).starts_with("Snug until spring!")
+}
+
+test "a ring that appears under the mouse waits until the mouse has left it and come back" {
+  set_time_limit(120s)
+  tab = open_game()
+  press_all(tab, "up left up right right")
+  move_to(tab, 716.0, 378.0)
+  press_all(tab, "up h")
+  move_to(tab, 717.0, 378.0)
+  expect message(tab) == "This twist is on a solution. Settle it."
+  if each(true, false) {
+    move_to(tab, 900.0, 700.0)
+    move_to(tab, 717.0, 378.0)
+    expect message(tab) == "This run fits. Settle it, or twist to try another way."
+    tab.press("up")
+  } else {
+    click_here(tab)
+  }
+
+  tab.press("up")
+  expect message(tab).starts_with("The body has sealed off 2") and tally(tab) == "7 of 10 cells"
 }
