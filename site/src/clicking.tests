@@ -2,9 +2,10 @@
 import test_tabs { BrowserTab, css, wait }
 import ./picture/camera { Point }
 import ./player {
-  choose, message, to_the_fork, open_game, open_game_by_touch, press_all, question, resume_in,
-  ring_spots, tally, title,
+  choose, message, open_game, open_game_by_touch, press_all, question, resume_in, ring_spots,
+  save_elsewhere, tally, title, to_the_fork,
 }
+import ./rules/progress { Attempt }
 
 with test_tabs
 
@@ -186,4 +187,82 @@ test "a ring that appears under the mouse waits until the mouse has left it and 
 
   tab.press("up")
   expect message(tab).starts_with("The body has sealed off 2") and tally(tab) == "7 of 10 cells"
+}
+
+type Arrival =
+  | settle
+  | step_back
+  | rewind
+  | other_tab
+  | reload
+  | other_cleft
+  | dialog
+  | keys_turn
+  | drag
+  | resize
+
+// Leaves The Nook at its fork, with the mouse on the wrong ring, though it never moved onto it.
+fn bring_a_ring_under_the_mouse(tab: BrowserTab, arrival: Arrival) -> Point {
+  press_all(tab, to_the_fork)
+  ring = ring_spots(tab).min_by(spot => spot.y) else never
+  rest = ring + Point { x: 10.0, y: 0.0 }
+  match arrival {
+    :settle | :other_tab => tab.press("down")
+    :step_back | :rewind => tab.press("right")
+    :other_cleft => choose(tab, "Vole's Larder")
+    :dialog => tab.click("How to play")
+    :keys_turn | :drag => for _ in 0..12 { tab.press("a") }
+    :resize => tab.resize(1000, 600)
+    :reload => {}
+  }
+
+  if arrival is :step_back | :rewind { press_all(tab, "up up") }
+  if arrival == :drag {
+    move_to(tab, rest.x - 12.0 * 0.13 / 0.009, rest.y)
+    tab.pointer_down()
+  }
+
+  move_to(tab, rest.x, rest.y)
+  match arrival {
+    :settle => press_all(tab, "h up")
+    :step_back => press_all(tab, "down down")
+    :rewind => tab.press("r")
+    :other_tab => save_elsewhere(tab, Attempt { cleft: :level(:nook), moves: [:south, :east, :up] })
+    :reload => tab.reload()
+    :other_cleft => {
+      tab.press_in("Clefts", "enter")
+      tab.press_in(css(".level", showing: "The Nook"), "enter")
+    }
+    :dialog => tab.press("escape")
+    :keys_turn => for _ in 0..12 { tab.press("d") }
+    :drag => tab.pointer_up()
+    :resize => tab.resize(1280, 800)
+  }
+
+  rest
+}
+
+test "however a ring comes under the mouse, it twists the run only when the mouse moves onto it" {
+  set_time_limit(120s)
+  tab = open_game()
+  rest = bring_a_ring_under_the_mouse(tab, each(Arrival.all))
+  tab.press("h")
+  for (x, y) in [(1.0, 0.0), (0.0, 1.0), (-20.0, 0.0)] {
+    move_to(tab, rest.x + x, rest.y + y)
+    expect message(tab) == "This twist is on a solution. Settle it."
+  }
+
+  tab.hover(css(".message"))
+  move_to(tab, rest.x, rest.y)
+  expect message(tab).starts_with("This run fits.") and tally(tab) == "5 of 10 cells"
+}
+
+test "a ring that appears while the mouse's button is down hasn't been picked" {
+  tab = open_game()
+  press_all(tab, "up left up right right")
+  move_to(tab, 716.0, 378.0)
+  tab.pointer_down()
+  tab.press("up")
+  tab.pointer_up()
+  expect tally(tab) == "5 of 10 cells"
 }
