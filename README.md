@@ -13,6 +13,7 @@ It's a web page, written in Stet and drawn on a 2D canvas. Stet's pages are expe
 
 - **Twist** (← →) swings everything beyond the current elbow. The next run is green where it fits, and red where it doesn't. In the strip of runs it's green just when all of it fits, and otherwise red. The floors show it only when it fits. A chalked run is white in place of green.
 - **Settle** (↑) lays that run in the cleft, and **Step back** (↓) loosens it. A click or a tap on a golden ring twists and settles at once.
+- **Moving the mouse onto a ring** from outside twists the run to it. A ring that appears under the mouse, even as the page opens, waits until the mouse has left it and come back. A click on it still twists and settles.
 - **Drag** the rock (or press W, A, S and D) to look round. A panel shows the same cleft floor by floor.
 - Pink crosses mark a pocket that the body has sealed off. **Rewind** (R) goes back to the last twist on a solution, and points the next run along it. **Hint** (H) just points the run. Neither settles it.
 - **Chalk** marks the runs that have failed, and **Back to fork** (F) goes back to a twist that's still open, and then on for as long as there's only one way. Both are free. The pocket and dead-end warnings both end with "Go back to the fork."
@@ -62,6 +63,7 @@ Where both played one cleft, or both a wild one, the game of the tab that's savi
 - Back to fork never chooses for the player: it settles a run only where no other way is open.
 - Back to fork never costs the star, however far it goes.
 - A failed save never stops a later one that has room, and saving again never takes away a star.
+- The mouse twists or settles only a ring that the player moved onto or picked.
 
 ## The rules, and what's proved
 

@@ -218,7 +218,7 @@ fn bring_a_ring_under_the_mouse(tab: BrowserTab, arrival: Arrival) -> Point {
 
   if arrival is :step_back | :rewind { press_all(tab, "up up") }
   if arrival == :drag {
-    move_to(tab, rest.x - 12.0 * 0.13 / 0.009, rest.y)
+    move_to(tab, rest.x + 12.0 * 0.13 / 0.009, rest.y)
     tab.pointer_down()
   }
 

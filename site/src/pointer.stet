@@ -15,8 +15,14 @@ var dialog_click: DialogClick? = none
 // Whether the latest press is the rest of a double click whose first half closed a dialog.
 pub var is_stray = false
 
+// Where in the window the mouse is, and where it was before its latest move.
+var mouse: Point? = none
+pub var mouse_before: Point? = none
+
 // These listeners hear each event before its target does.
 pub fn listen() {
+  document.on_pointermove(event => follow_mouse(event), capture: true)
+  document.on_pointerdown(event => follow_mouse(event), capture: true)
   document.on_pointerdown(_ => @is_stray = false, capture: true)
   document.on_mousedown(event => if @is_stray { event.prevent_default() }, capture: true)
   document.on_click(event => hear_click(event), capture: true)
@@ -35,6 +41,12 @@ pub fn press(event: prelude.PointerEvent) {
     and not click.dialog.is_connected
     and event.time_stamp - click.time <= double_click_time
     and click.place.distance_to(ink.at(event.client_x, event.client_y)) <= double_click_reach
+}
+
+fn follow_mouse(event: browser.PointerEvent) {
+  if event.pointer_type == "touch" { return }
+  @mouse_before = @mouse
+  @mouse = ink.at(event.client_x, event.client_y)
 }
 
 fn hear_click(event: browser.PointerEvent) {

@@ -11,7 +11,7 @@ import ./picture/scene
 import ./picture/walls
 import ./play
 import ./pointer
-import ./rules/grid { Direction }
+import ./rules/grid { Cell, Direction }
 
 // A swing has about a third of its way left to go after this many milliseconds.
 const swing_time = 95.0
@@ -91,26 +91,43 @@ fn ring_under(event: PointerEvent) -> Direction? {
   marks.ring_near(ink.at(event.x, event.y), play.board, current_camera())
 }
 
+// Both ends of the move are judged by the rings as they are now, so one that has appeared under the
+// mouse doesn't count. Nor does one that's there when the page first hears of the mouse.
+fn ring_entered(event: PointerEvent) -> Direction? {
+  stage_corner = ink.at(event.client_x - event.x, event.client_y - event.y)
+  before = (try pointer.mouse_before) - stage_corner
+  ring = try ring_under(event)
+  if marks.ring_near(before, play.board, current_camera()) == ring { none } else { ring }
+}
+
 // Give this a key, so that it starts afresh for each cleft.
 pub view Stage() {
   var pointers = gestures.Pointers()
-  var hovered: Direction? = none
+  var is_on_ring = false
+  var settled_at_press = List<Cell>()
 
-  // Dragging turns the view, and a pointer that comes to a ring tries that twist.
+  fn press(event: PointerEvent) {
+    if event.button != 0 { return }
+    @pointers.press(event)
+    @settled_at_press = play.board.settled
+  }
+
+  // Dragging turns the view, and a mouse that moves onto a ring tries that twist.
   fn move(event: PointerEvent) {
     if @pointers.move(event) is some(motion) { turn(-motion.dx * 0.009, motion.dy * 0.004) }
     if @pointers.count() > 0 { return }
-    ring = ring_under(event)
-    if ring != @hovered and ring is some(direction) { play.aim(direction) }
-
-    @hovered = ring
+    if ring_entered(event) is some(direction) { play.aim(direction) }
+    @is_on_ring = ring_under(event) is not none
   }
 
   fn lift(event: PointerEvent) {
-    if @pointers.lift(event) and not pointer.is_stray and ring_under(event) is some(direction) {
+    if not @pointers.lift(event) or pointer.is_stray { return }
+
+    // A ring that has appeared since the press wasn't picked.
+    if play.board.settled == @settled_at_press and ring_under(event) is some(direction) {
       play.aim(direction)
       play.make(:settle)
-      @hovered = none
+      @is_on_ring = false
     }
   }
 
@@ -118,8 +135,8 @@ pub view Stage() {
   <canvas class="backdrop" aria-hidden="true" on.mount={await paint_backdrop(element)}></canvas>
   <div
     class="stage"
-    class.on-ring={@hovered is not none}
-    on.pointerdown={if event.button == 0 { @pointers.press(event) }}
+    class.on-ring={@is_on_ring}
+    on.pointerdown={press(event)}
     on.pointermove={move(event)}
     on.pointerup={lift(event)}
     on.pointercancel={@pointers.cancel(event)}

@@ -102,6 +102,7 @@ test "on a phone, a double tap on a ring settles just that run" {
 
 test "hovering over a ring twists to it, but doesn't settle" {
   tab = open_game()
+  tab.hover(css(".message"))
   tab.press("right")
   expect tab.is_disabled("Settle")
   point_at(tab, spot(-1.0, -1.0, 0.0))
@@ -110,6 +111,7 @@ test "hovering over a ring twists to it, but doesn't settle" {
 
 test "a hint's promise goes as soon as a key or a hover twists the run elsewhere" {
   tab = open_game()
+  tab.hover(css(".message"))
   press_all(tab, "{to_the_fork} h")
   expect message(tab) == "This twist is on a solution. Settle it."
   if each(true, false) { tab.press("right") } else { point_at(tab, spot(0.0, 0.0, 1.0)) }
