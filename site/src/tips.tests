@@ -1,5 +1,5 @@
 // A tip may lie over a button, but never takes its click.
-import test_tabs { css, role, wait }
+import test_tabs { BoundingBox, css, role, wait }
 import ./player { fork_to_a_pocket, message, open_game, press_all, tally, to_the_fork }
 
 with test_tabs
@@ -17,4 +17,40 @@ test "a click on Back to fork reaches it through Settle's tip" {
   tab.pointer_up()
   expect tally(tab) == "6 of 10 cells"
   expect message(tab) == "Back 1 cube, to a twist that's still open."
+}
+
+// The middle of what two boxes share, measured from the first one's corner.
+fn middle_of_overlap(box: BoundingBox, other: BoundingBox) -> (F64, F64) {
+  (left, right) = (max(box.x, other.x), min(box.x + box.width, other.x + other.width))
+  (top, bottom) = (max(box.y, other.y), min(box.y + box.height, other.y + other.height))
+  ((left + right) / 2.0 - box.x, (top + bottom) / 2.0 - box.y)
+}
+
+test "wherever any tip lies over a button, the mouse reaches the button" {
+  set_time_limit(240s)
+  (width, height) = each((1280, 800), (360, 640))
+  tab = open_game()
+  tab.resize(width, height)
+  press_all(tab, "{to_the_fork} {fork_to_a_pocket}")
+  buttons = [
+    "Twist left", "Settle", "Twist right", "Step back", "Back to fork", "Rewind", "Hint",
+    "Clefts", "How to play", "Sound", "Start over",
+  ] + List.filled_by(8, i => css(".run:nth-child({i + 1})"))
+  var overlaps = 0
+  for owner in buttons.filter(it => tab.attribute(it, "data-tip") is not none) {
+    tab.hover(owner)
+    wait(1s)
+    tip = tab.bounding_box(role(:tooltip))
+    for other in buttons.filter(it => tab.bounding_box(it).overlaps(tip)) {
+      overlaps += 1
+      tab.hover(owner)
+      wait(1s)
+
+      // This step fails if anything else is at that point.
+      (x, y) = middle_of_overlap(tab.bounding_box(other), tip)
+      tab.point_at(other, x, y)
+    }
+  }
+
+  expect overlaps >= 3
 }
