@@ -72,6 +72,9 @@ canvas { position: absolute; inset: 0; width: 100%; height: 100% }
 h2 { margin: 0; font: 600 1.3rem var(--font-heading) }
 dialog.confirm h2 { margin-bottom: 16px }
 
+/* A tip may lie over another button, which has to get the click. */
+.tip { pointer-events: none }
+
 .nudge { margin: 0; color: var(--muted-foreground); font-size: 0.82rem; line-height: 1.3 }
 
 .caption {

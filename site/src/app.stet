@@ -70,6 +70,6 @@ view Page() {
     if @is_choosing { <Chooser on.close={@is_choosing = false}/> }
     if @shows_help { <Help on.close={@shows_help = false}/> }
     <dialog.ConfirmDialog/>
-    <tooltips.Tooltips delay={700ms}/>
+    <tooltips.Tooltips popup_class="tip" delay={700ms}/>
   </main>
 }

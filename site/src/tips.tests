@@ -28,20 +28,24 @@ fn middle_of_overlap(box: BoundingBox, other: BoundingBox) -> (F64, F64) {
 
 test "wherever any tip lies over a button, the mouse reaches the button" {
   set_time_limit(240s)
-  (width, height) = each((1280, 800), (360, 640))
+
+  // A scroll hides a tip, so these windows have every button in sight.
+  (width, height) = each((1280, 800), (640, 480))
   tab = open_game()
   tab.resize(width, height)
-  press_all(tab, "{to_the_fork} {fork_to_a_pocket}")
+
+  // Both ways on have failed and the last run is loosened again, so every move is on.
+  press_all(tab, "{to_the_fork} {fork_to_a_pocket} f up down")
   buttons = [
     "Twist left", "Settle", "Twist right", "Step back", "Back to fork", "Rewind", "Hint",
     "Clefts", "How to play", "Sound", "Start over",
-  ] + List.filled_by(8, i => css(".run:nth-child({i + 1})"))
+  ].map(label => role(:button, label)) + List.filled_by(8, i => css(".run:nth-child({i + 1})"))
   var overlaps = 0
   for owner in buttons.filter(it => tab.attribute(it, "data-tip") is not none) {
     tab.hover(owner)
     wait(1s)
     tip = tab.bounding_box(role(:tooltip))
-    for other in buttons.filter(it => tab.bounding_box(it).overlaps(tip)) {
+    for other in buttons.filter(it => tab.is_enabled(it) and tab.bounding_box(it).overlaps(tip)) {
       overlaps += 1
       tab.hover(owner)
       wait(1s)
