@@ -132,6 +132,7 @@ test "the help lists every key, and explains chalk" {
   tab = open_game()
   tab.click("How to play")
   expect tab.count(css("dl.shortcuts dt")) == 11
+  expect tab.has_text(css(".help ul"), "sealed off. Go back to the fork, or rewind to your last")
   expect tab.has_text(css(".help ul"), "A run is chalked once")
   expect tab.has_text(css(".help ul"), "Back to fork loosens the chalked runs, and then settles")
   tab.click("Close")

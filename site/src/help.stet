@@ -34,8 +34,8 @@ pub view Help(on.close) {
         </li>
         <li>
           <strong>"Mind the pockets. "</strong>
-          "A pink cross marks a cell that the body has sealed off. Step back, or rewind to your last "
-          "twist that was on a solution."
+          "A pink cross marks a cell that the body has sealed off. Go back to the fork, or rewind "
+          "to your last twist that was on a solution."
         </li>
         <li>
           <strong>"Read the chalk. "</strong>
