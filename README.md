@@ -25,7 +25,7 @@ A game is *under way* while it has chalk or a settled run beyond the tail's, unt
 
 When a click or a tap closes a dialog, another within half a second and 24 pixels of it does nothing, whether a ring or a button lies there. Keys work at once. A tip never takes a click, so one on any part of a button reaches it.
 
-In any window of at least 640 by 360, or at least 360 by 640, with a mouse or a touch screen, the whole cavity at its opening angle, the message and the seven move buttons are in sight together, and no panel or text covers the cavity. The sky gives way first. The strip of runs and the floors may need scrolling. An upright phone or tablet has its panels under the cleft.
+In any window of at least 640 by 360, or at least 360 by 640, with a mouse or a touch screen, the whole cavity at its opening angle, the message and the seven move buttons are in sight together, and no panel or text covers the cavity. The sky gives way first. The strip of runs and the floors may need scrolling, and the notice of a failed save can lie over the foot of the window until it's dismissed. An upright phone or tablet has its panels under the cleft.
 
 ### Chalk
 
@@ -46,7 +46,7 @@ A way is *open* when its run fits and isn't chalked.
 
 Back to fork is on, and is the highlighted button, just when a settled run is chalked. It loosens the earliest such run and all beyond it. Then, while the elbow has exactly one open way, it twists to that way and settles the run. At an elbow with two or more, it twists right until the run is an open one, and leaves that for the player to settle.
 
-**It stops one run short of a warning or the win.** If the only open way would bring either, it twists to that way and leaves it for the player to settle. The ticket asked for every only way to be settled, but that would break the second rule below, which outranks it. So Back to fork never adds chalk, and can still end at a single golden ring.
+**It stops one run short of a warning or the win.** If the only open way would bring either, it twists to that way and leaves it for the player to settle. So Back to fork never adds chalk, and can still end at a single golden ring.
 
 It's all one move, whose message counts the cubes that it loosened and any that it settled, as in "Back 3 cubes and on 7, to a twist that's still open." The runs that it settles are like any others: they're saved and shared, and Step back loosens them one at a time. No other move goes on by itself.
 
@@ -92,6 +92,7 @@ These are proved for every board, in site/src/rules. A *solution* is any way to 
 | Back to fork settles a run only where no other way is open. Any solution that went on from the fork can still be finished afterward. It stops only where two or more ways are open, or where the offered run would bring a warning or the win. | `Game.play` |
 | A level is marked as filled just when a win is recorded for it, and gets a star just when a win is recorded as unaided. Recording a game never takes away either. | `Progress.record` |
 | The game that was recorded last is the one to resume. It replaces that cleft's earlier game and no other, except that one wild cleft replaces another. | `Progress.record` |
+| When what a tab couldn't save is merged with what's stored, each level gets the better of its two medals. A cleft that the tab has played gets the tab's game, with the chalk of both if both played it. Any other keeps its stored game, except that one wild cleft replaces another. | `Backlog.merged` |
 | A game counts as under way just when it has chalk or a run is settled beyond the tail's, and it isn't won. | `Game.is_under_way` |
 | The list of games that Start over or a carving would lose misses none that has chalk or a run settled beyond the tail's. For the cleft on the screen, it goes by the game that's shown, and not the one that's saved. | `Progress.lost_by` |
 
@@ -100,10 +101,12 @@ The proofs cover calls that return, and don't show that a call ends or never pan
 - **Making a puzzle:** its cavity and its first board. Each level has one solution, a wild cleft can be won, and a seed keeps its cleft. That a cleft has a solution is also checked each time it's opened, and one that had none would panic.
 - **What the page records:** whether the game was won, and whether a hint or a rewind helped it. The stars rest on both, and so does the rule that Back to fork never costs one.
 - **Saving and resuming:** turning a board and its chalk into moves, keeping those in the browser, sharing them between tabs, merging two tabs' chalk, finding the wild cleft that's kept, and playing them again.
-- **Asking before a game is dropped:** that the page asks about each listed game that's under way, and waits for a yes. That the list has nothing extra isn't proved either, and REVIEWS.md has a case where it does.
+- **Saving again after a failure:** telling which clefts a tab has played, reading what's stored, and that the next save with room writes the merge. Two tabs take drawn turns, with and without room, and are compared with a model.
+- **Asking before a game is dropped:** that the page asks about each listed game that's under way, and waits for a yes, and what's on the list after a failed save. That the list has nothing extra isn't proved either, and REVIEWS.md has a case where it does.
 - **Which twist Back to fork stops at,** when several are open, how the loose cubes lie once it has settled a run, the counts in its message, and which runs get a dot.
 - **Whether the rock or the body is named,** when a run would hit both.
 - **The buttons, keys and gestures, and what the page shows,** including the words for a hint or a warning, and where the rings are drawn. Page tests read back its messages and counts, and some of the canvas's pixels.
+- **Stray clicks:** each dialog is closed by mouse and by touch and then clicked again, a ring is brought under a resting mouse in ten ways, and each tip is tried over the buttons.
 - **The colors and marks in the strip and the floors:** tests read their classes and labels, and the colors themselves were looked at. No screen reader was tried.
 - **Which cubes are see-through:** that's compared with rays cast through the cubes, on generated boards at any angle. Page tests read pixels in Troll's Cellar from four sides, in four windows.
 - **What's in sight:** every level and 15 wild clefts are measured in 119 windows, with a mouse and with an emulated touch screen.
