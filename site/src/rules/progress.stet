@@ -152,6 +152,7 @@ pub fn Backlog.merged(self) -> Progress {
       }
     }
 
+    // The wild clefts' place is left for last.
     invariant every cleft: Cleft {
       cleft is :level(_) or merged.kept(cleft) == @stored.kept(cleft)
     }
