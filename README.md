@@ -23,7 +23,7 @@ There are twelve levels, and wild clefts that are carved on request. A win witho
 
 A game is *under way* while it has chalk or a settled run beyond the tail's, until it's won. The page asks before Start over or a new carving drops such a game. It says which cleft it is, how many of its cells are filled, and whether chalk would go too. Keeping it is the default, and Escape keeps it too. Otherwise nothing is asked.
 
-When a click or a tap closes a dialog, another within half a second and 24 pixels of it does nothing, whether a ring or a button lies there. Keys work at once. A tip never takes a click, so one on any part of a button reaches it.
+When a click or a tap closes a dialog, a second one within half a second and 24 pixels of it does nothing, whether a ring or a button lies there. Keys work at once. A tip never takes a click, so one on any part of a button reaches it.
 
 In any window of at least 640 by 360, or at least 360 by 640, with a mouse or a touch screen, the whole cavity at its opening angle, the message and the seven move buttons are in sight together, and no panel or text covers the cavity. The sky gives way first. The strip of runs and the floors may need scrolling, and the notice of a failed save can lie over the foot of the window until it's dismissed. An upright phone or tablet has its panels under the cleft.
 

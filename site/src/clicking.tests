@@ -142,6 +142,16 @@ test "after a click has closed a dialog, keys work at once, and so does a click 
   expect tally(tab) == "5 of 10 cells"
 }
 
+test "a click elsewhere ends a double click, so the same question can be answered again at once" {
+  tab = open_game()
+  for _ in 0..2 {
+    tab.press("up")
+    tab.click("Start over")
+    tab.click("Yes, start over")
+    expect question(tab) == "" and tally(tab) == "2 of 10 cells"
+  }
+}
+
 test "a click works at once if it was a key that closed the dialog" {
   tab = open_game()
   press_all(tab, "up left up")

@@ -7,7 +7,7 @@ import ./picture/ink
 const double_click_time = 500.0
 const double_click_reach = 24.0
 
-// The last click in a dialog, or on the backdrop round it.
+// The last click, if it was in a dialog or on the backdrop round one.
 data DialogClick { dialog: HTMLDialogElement, place: Point, time: F64 }
 
 var dialog_click: DialogClick? = none
@@ -34,8 +34,9 @@ pub fn listen() {
   )
 }
 
-// Call this at `on.pointerdown`, in whatever can lie under a dialog. It goes by when the press was
-// made, since a page that's opening a large cleft may be slow to hear of it.
+// Call this at `on.pointerdown` in the page, and in any dialog that can lie under another, since a
+// dialog keeps its presses from the page. It goes by when the press was made, because a page that's
+// opening a large cleft may be slow to hear of it.
 pub fn press(event: prelude.PointerEvent) {
   @is_stray = @dialog_click is some(click)
     and not click.dialog.is_connected
@@ -54,8 +55,10 @@ fn hear_click(event: browser.PointerEvent) {
   if is_by_key { return }
   if @is_stray {
     event.stop_propagation()
-  } else if event.target_element?.closest("dialog") is some(dialog) {
-    place = ink.at(event.client_x, event.client_y)
-    @dialog_click = DialogClick { dialog, place, time: window.performance.now() }
+    return
   }
+
+  (place, time) = (ink.at(event.client_x, event.client_y), window.performance.now())
+  @dialog_click =
+    event.target_element?.closest("dialog").map(dialog => DialogClick { dialog, place, time })
 }
