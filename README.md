@@ -102,7 +102,7 @@ The proofs cover calls that return, and don't show that a call ends or never pan
 - **What the page records:** whether the game was won, and whether a hint or a rewind helped it. The stars rest on both, and so does the rule that Back to fork never costs one.
 - **Saving and resuming:** turning a board and its chalk into moves, keeping those in the browser, sharing them between tabs, merging two tabs' chalk, finding the wild cleft that's kept, and playing them again.
 - **Saving again after a failure:** telling which clefts a tab has played, reading what's stored, and that the next save with room writes the merge. Two tabs take drawn turns, with and without room, and are compared with a model.
-- **Asking before a game is dropped:** that the page asks about each listed game that's under way, and waits for a yes, and what's on the list after a failed save. That the list has nothing extra isn't proved either, and REVIEWS.md has a case where it does.
+- **Asking before a game is dropped:** that the page asks about each listed game that's under way, and waits for a yes, and what's on the list after a failed save. That the list has nothing extra isn't proved either.
 - **Which twist Back to fork stops at,** when several are open, how the loose cubes lie once it has settled a run, the counts in its message, and which runs get a dot.
 - **Whether the rock or the body is named,** when a run would hit both.
 - **The buttons, keys and gestures, and what the page shows,** including the words for a hint or a warning, and where the rings are drawn. Page tests read back its messages and counts, and some of the canvas's pixels.
@@ -130,6 +130,13 @@ The scenery and the snake's face were only looked at. The sounds run in the test
 - **There's one saved place for all wild clefts.** If two tabs are in different ones, a move in either replaces the other's saved game without asking, and "Back to your wild cleft" opens whichever was saved last. Start over, a carving and Next cleft do ask about the other tab's game.
 - If a frozen tab has missed another's moves, its next move replaces them and forgets any help that they had, but the chalk of both is kept. So a tab that missed a Start over brings its game back, with its chalk.
 - A yes covers just the games that the question named. If another tab changes one while it shows, the page asks again.
+
+## Known limits
+
+- After the browser's graphics process restarts, the rock, walls and sky are gone until a resize or a reload.
+- With forced colors, the strip has no crosses or dots, and Back to fork isn't highlighted.
+- A game that was saved at a warning before there was chalk makes a carving say that it would be lost, until a move is made. It isn't lost.
+- Once dismissed, the notice of a failed save doesn't come back while saves keep failing.
 
 ## The code
 
