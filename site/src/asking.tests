@@ -2,10 +2,12 @@
 import json
 import test_tabs { BrowserTab, css }
 import ./controls
+import ./picture/camera { Point }
 import ./player {
   choose, fork_to_a_pocket, fork_to_the_win, message, open_game, press_all, question, resume_game,
   save_elsewhere, saved_progress, tally, title, to_the_fork,
 }
+import ./pointing { Place, click_at }
 import ./rules/clefts { Cleft }
 import ./rules/progress { Attempt, Progress }
 
@@ -159,9 +161,7 @@ test "no key reaches the game while the question shows, and Enter keeps it" {
   // A click on the words, or outside the dialog, takes the focus off its buttons.
   tab.click("Start over")
   for (x, y) in [(8.0, 8.0), (-200.0, -200.0)] {
-    tab.point_at(css("dialog.confirm"), x, y)
-    tab.pointer_down()
-    tab.pointer_up()
+    click_at(tab, Place { target: css("dialog.confirm"), point: Point { x, y } })
     tab.press("down")
     expect question(tab) != "" and tally(tab) == "5 of 10 cells"
   }

@@ -5,29 +5,19 @@ import ./player {
   choose, message, open_game, open_game_by_touch, press_all, question, resume_in, ring_spots,
   save_elsewhere, tally, title, to_the_fork,
 }
+import ./pointing { click_at, click_here, in_window, move_off_the_rings, move_to, on_stage }
 import ./rules/progress { Attempt }
 
 with test_tabs
 
-// A point of the window, as a point of the top dialog if there is one.
-fn on_top(tab: BrowserTab, x: F64, y: F64) -> (Text, F64, F64) {
-  target = ["dialog.confirm", "dialog", "html"]
-      .map(it => css(it))
-      .first_where(it => tab.count(it) > 0)
-    else never
-  box = tab.bounding_box(target)
-  (target, x - box.x, y - box.y)
-}
+// At The Nook's fork, in a window of 1280 by 800, this is on the ring of the run that goes north,
+// which is on no solution. One run earlier, there's no ring here.
+const wrong_ring = Point { x: 716.0, y: 378.0 }
+const a_nudge = Point { x: 1.0, y: 0.0 }
+const bare_rock = Point { x: 900.0, y: 700.0 }
 
-fn move_to(tab: BrowserTab, x: F64, y: F64) {
-  (target, left, top) = on_top(tab, x, y)
-  tab.point_at(target, left, top)
-}
-
-fn click_here(tab: BrowserTab) {
-  tab.pointer_down()
-  tab.pointer_up()
-}
+// This is on Troll's Cellar's card in the list, and on one of its first rings once that has closed.
+const card_over_a_ring = Point { x: 927.0, y: 571.0 }
 
 fn click_twice(tab: BrowserTab, gap: Duration) {
   click_here(tab)
@@ -51,7 +41,7 @@ test "a double click on Keep it settles nothing, but a later click there does" {
   expect tally(tab) == "5 of 10 cells"
 }
 
-test "nor does a double click on Yes, start over, or on a level's card" {
+test "a double click on Yes, start over, or on a level's card, settles nothing" {
   set_time_limit(120s)
   tab = open_game()
   choose(tab, "The Letterbox")
@@ -64,20 +54,9 @@ test "nor does a double click on Yes, start over, or on a level's card" {
   expect tally(tab) == "2 of 24 cells"
   tab.click("Clefts")
   wait(1s)
-  move_to(tab, 927.0, 571.0)
+  move_to(tab, in_window(tab, card_over_a_ring))
   click_twice(tab, 150ms)
   expect title(tab) == "Troll's Cellar" and tally(tab) == "2 of 36 cells"
-}
-
-fn pick(tab: BrowserTab, place: Point, by_touch: Bool) {
-  if by_touch {
-    (target, left, top) = on_top(tab, place.x, place.y)
-    tab.finger_down(target, left, top)
-    tab.finger_up()
-  } else {
-    move_to(tab, place.x, place.y)
-    click_here(tab)
-  }
 }
 
 fn middles(tab: BrowserTab, selector: Str) -> List<Point> {
@@ -108,12 +87,12 @@ test "however a click or a tap closes a dialog, a second one within half a secon
   for place in places {
     open_dialog(tab, labels)
     dialogs = tab.count(css("dialog"))
-    pick(tab, place, by_touch)
+    click_at(tab, in_window(tab, place), by_touch)
     if tab.count(css("dialog")) == dialogs { continue }
     closings += 1
     before = (tab.screen(), tab.stored(:local, "progress"))
     wait(490ms)
-    pick(tab, place + Point { x: 3.0, y: -2.0 }, by_touch)
+    click_at(tab, in_window(tab, place + Point { x: 3.0, y: -2.0 }), by_touch)
     expect (tab.screen(), tab.stored(:local, "progress")) == before
   }
 
@@ -158,7 +137,7 @@ test "a click works at once if it was a key that closed the dialog" {
   ring = ring_spots(tab)[0]
   tab.click("How to play")
   wait(1s)
-  pick(tab, ring, by_touch: false)
+  click_at(tab, in_window(tab, ring))
   tab.press("escape")
   click_here(tab)
   expect tally(tab) == "5 of 10 cells"
@@ -168,11 +147,10 @@ test "a nudge of the mouse doesn't undo a rewind" {
   set_time_limit(120s)
   tab = open_game()
   press_all(tab, to_the_fork)
-  move_to(tab, 716.0, 378.0)
-  click_here(tab)
+  click_at(tab, on_stage(wrong_ring))
   expect tally(tab) == "6 of 10 cells"
   press_all(tab, "up r")
-  move_to(tab, 717.0, 378.0)
+  move_to(tab, on_stage(wrong_ring + a_nudge))
   expect message(tab) == "Rewound 2 cubes, to the last twist on a solution. Settle it."
   press_all(tab, "up right right up right right up up")
   expect message(tab).starts_with("Snug until spring!")
@@ -182,13 +160,13 @@ test "a ring that appears under the mouse waits until the mouse has left it and 
   set_time_limit(120s)
   tab = open_game()
   press_all(tab, "up left up right right")
-  move_to(tab, 716.0, 378.0)
+  move_to(tab, on_stage(wrong_ring))
   press_all(tab, "up h")
-  move_to(tab, 717.0, 378.0)
+  move_to(tab, on_stage(wrong_ring + a_nudge))
   expect message(tab) == "This twist is on a solution. Settle it."
   if each(true, false) {
-    move_to(tab, 900.0, 700.0)
-    move_to(tab, 717.0, 378.0)
+    move_to(tab, on_stage(bare_rock))
+    move_to(tab, on_stage(wrong_ring + a_nudge))
     expect message(tab) == "This run fits. Settle it, or twist to try another way."
     tab.press("up")
   } else {
@@ -228,11 +206,12 @@ fn bring_a_ring_under_the_mouse(tab: BrowserTab, arrival: Arrival) -> Point {
 
   if arrival is :step_back | :rewind { press_all(tab, "up up") }
   if arrival == :drag {
-    move_to(tab, rest.x + 12.0 * 0.13 / 0.009, rest.y)
+    // A drag from here turns the view back by as much as the twelve keys have turned it.
+    move_to(tab, on_stage(rest + Point { x: 12.0 * 0.13 / 0.009, y: 0.0 }))
     tab.pointer_down()
   }
 
-  move_to(tab, rest.x, rest.y)
+  move_to(tab, in_window(tab, rest))
   match arrival {
     :settle => press_all(tab, "h up")
     :step_back => press_all(tab, "down down")
@@ -258,19 +237,19 @@ test "however a ring comes under the mouse, it twists the run only when the mous
   rest = bring_a_ring_under_the_mouse(tab, each(Arrival.all))
   tab.press("h")
   for (x, y) in [(1.0, 0.0), (0.0, 1.0), (-20.0, 0.0)] {
-    move_to(tab, rest.x + x, rest.y + y)
+    move_to(tab, on_stage(rest + Point { x, y }))
     expect message(tab) == "This twist is on a solution. Settle it."
   }
 
-  tab.hover(css(".message"))
-  move_to(tab, rest.x, rest.y)
+  move_off_the_rings(tab)
+  move_to(tab, on_stage(rest))
   expect message(tab).starts_with("This run fits.") and tally(tab) == "5 of 10 cells"
 }
 
 test "a ring that appears while the mouse's button is down hasn't been picked" {
   tab = open_game()
   press_all(tab, "up left up right right")
-  move_to(tab, 716.0, 378.0)
+  move_to(tab, on_stage(wrong_ring))
   tab.pointer_down()
   tab.press("up")
   tab.pointer_up()

@@ -5,6 +5,7 @@ import ./player {
   choose, fork_to_a_pocket, marks, message, open_game, press_all, question, resume_game, ring_spots,
   rings, save_elsewhere, saved_progress, tally, to_the_fork,
 }
+import ./pointing { click_at, on_stage }
 import ./rules/progress { Attempt }
 
 with test_tabs
@@ -89,10 +90,7 @@ test "a game that has only chalk is under way, and Start over wipes the chalk in
   tab.click("Keep it")
   for _ in 0..3 {
     expect rings(tab) == (0, 1)
-    ring = ring_spots(tab)[0]
-    tab.point_at(css(".stage"), ring.x, ring.y)
-    tab.pointer_down()
-    tab.pointer_up()
+    click_at(tab, on_stage(ring_spots(tab)[0]))
   }
 
   expect tally(tab) == "5 of 10 cells" and rings(tab) == (1, 1) and rings(other) == (1, 1)

@@ -6,6 +6,7 @@ import ./player {
   choose, fork_to_a_pocket, message, open_game, open_game_by_touch, opening_camera, press_all,
   saved_progress, tally, to_the_fork,
 }
+import ./pointing { click_at, on_stage }
 import ./rules/cavity { Cavity }
 import ./rules/clefts { Cleft, Level, Roominess }
 import ./rules/grid { Cell }
@@ -71,9 +72,7 @@ test "in a short window, the cavity and the moves are in sight, and a ring can b
       opening_camera(tab, board.cavity).project(center_of(board.run_toward(way).last() else never))
     wait(1s)
     expect tab.color_at(css(".snake"), ring.x, ring.y).b == 130
-    tab.point_at(css(".stage"), ring.x, ring.y)
-    tab.pointer_down()
-    tab.pointer_up()
+    click_at(tab, on_stage(ring))
     expect tally(tab)
       == "{board.settled.size + board.run_size()} of {board.cavity.cells.size} cells"
     expect saved_progress(tab).latest().moves == [way]

@@ -4,6 +4,7 @@ import ./player {
   chalk_white, fork_to_a_pocket, message, open_game, opening_camera, press_all, resume_game, tally,
   to_the_fork,
 }
+import ./pointing { click_at, move_off_the_rings, move_to, on_stage }
 import ./rules/clefts { Cleft }
 
 with test_tabs
@@ -50,19 +51,13 @@ test "just the sealed cells are marked" {
   expect color_at(tab, ".snake", spot(0.0, 0.0, 3.12)) != pink
 }
 
-fn point_at(tab: BrowserTab, point: camera.Point) { tab.point_at(css(".stage"), point.x, point.y) }
-
-fn click_at(tab: BrowserTab, point: camera.Point) {
-  point_at(tab, point)
-  tab.pointer_down()
-  tab.pointer_up()
-}
-
 test "clicking the rings wins, even if each is clicked twice" {
   set_time_limit(120s)
   tab = open_game()
   for cell in Cleft.level(:nook).new_game().solutions[0].settled[2..] {
-    for _ in 0..2 { click_at(tab, spot(F64(cell.x), F64(cell.y), F64(cell.z))) }
+    for _ in 0..2 {
+      click_at(tab, on_stage(spot(F64(cell.x), F64(cell.y), F64(cell.z))))
+    }
   }
 
   expect message(tab).starts_with("Snug until spring!")
@@ -83,7 +78,7 @@ test "a chalked run is white and its ring has a cross, and a click on the ring s
   }
 
   tab.press("right")
-  click_at(tab, ring)
+  click_at(tab, on_stage(ring))
   expect tally(tab) == "7 of 10 cells"
 }
 
@@ -94,27 +89,26 @@ test "on a phone, a double tap on a ring settles just that run" {
   game = Cleft.level(:flue).new_game()
   ring = opening_camera(tab, game.board.cavity).project(center_of(game.solutions[0].settled[6]))
   for _ in 0..2 {
-    tab.finger_down(css(".stage"), ring.x, ring.y)
-    tab.finger_up()
+    click_at(tab, on_stage(ring), by_touch: true)
     expect tally(tab) == "7 of 32 cells"
   }
 }
 
 test "hovering over a ring twists to it, but doesn't settle" {
   tab = open_game()
-  tab.hover(css(".message"))
+  move_off_the_rings(tab)
   tab.press("right")
   expect tab.is_disabled("Settle")
-  point_at(tab, spot(-1.0, -1.0, 0.0))
+  move_to(tab, on_stage(spot(-1.0, -1.0, 0.0)))
   expect not tab.is_disabled("Settle") and tab.is_disabled("Step back")
 }
 
 test "a hint's promise goes as soon as a key or a hover twists the run elsewhere" {
   tab = open_game()
-  tab.hover(css(".message"))
+  move_off_the_rings(tab)
   press_all(tab, "{to_the_fork} h")
   expect message(tab) == "This twist is on a solution. Settle it."
-  if each(true, false) { tab.press("right") } else { point_at(tab, spot(0.0, 0.0, 1.0)) }
+  if each(true, false) { tab.press("right") } else { move_to(tab, on_stage(spot(0.0, 0.0, 1.0))) }
   expect message(tab).starts_with("This run fits.")
 }
 
@@ -122,11 +116,11 @@ test "dragging turns the view, and settles nothing even if it ends on a ring" {
   tab = open_game()
   (ring, far_wall) = (spot(-1.0, -1.0, 0.0), spot(1.3, 0.5, 1.0))
   before = color_at(tab, ".walls", far_wall)
-  point_at(tab, ring)
+  move_to(tab, on_stage(ring))
   tab.pointer_down()
-  point_at(tab, ring + ink.at(120.0, 0.0))
+  move_to(tab, on_stage(ring + ink.at(120.0, 0.0)))
   expect color_at(tab, ".walls", far_wall) != before
-  point_at(tab, ring)
+  move_to(tab, on_stage(ring))
   tab.pointer_up()
   expect color_at(tab, ".walls", far_wall) == before and tab.is_disabled("Step back")
 }
@@ -142,9 +136,9 @@ test "the keys tilt the view as far as a drag does, both ways" {
   (drag, key) = each((150.0, "w"), (-150.0, "s"))
   tab = open_game()
   before = wall_colors(tab)
-  point_at(tab, ink.at(1000.0, 400.0))
+  move_to(tab, on_stage(ink.at(1000.0, 400.0)))
   tab.pointer_down()
-  point_at(tab, ink.at(1000.0, 400.0 + drag))
+  move_to(tab, on_stage(ink.at(1000.0, 400.0 + drag)))
   tab.pointer_up()
   dragged = wall_colors(tab)
   expect dragged != before
@@ -159,8 +153,7 @@ test "an interrupted touch settles nothing, and the next tap works" {
   tab.finger_down(css(".stage"), ring.x, ring.y)
   tab.cancel_touch()
   expect tab.is_disabled("Step back")
-  tab.finger_down(css(".stage"), ring.x, ring.y)
-  tab.finger_up()
+  click_at(tab, on_stage(ring), by_touch: true)
   expect not tab.is_disabled("Step back")
 }
 

@@ -1,6 +1,8 @@
 // A tip may lie over a button, but never takes its click.
 import test_tabs { BoundingBox, css, role, wait }
+import ./picture/camera { Point }
 import ./player { fork_to_a_pocket, message, open_game, press_all, tally, to_the_fork }
+import ./pointing { click_at, in_window }
 
 with test_tabs
 
@@ -12,9 +14,7 @@ test "a click on Back to fork reaches it through Settle's tip" {
   wait(1s)
   expect tab.texts(role(:tooltip)) == ["Lay this run in the cleft (↑)"]
   (settle, fork) = (tab.bounding_box("Settle"), tab.bounding_box("Back to fork"))
-  tab.point_at(css("html"), settle.x + settle.width / 2.0, fork.y + 18.0)
-  tab.pointer_down()
-  tab.pointer_up()
+  click_at(tab, in_window(tab, Point { x: settle.x + settle.width / 2.0, y: fork.y + 18.0 }))
   expect tally(tab) == "6 of 10 cells"
   expect message(tab) == "Back 1 cube, to a twist that's still open."
 }
