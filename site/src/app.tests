@@ -1,8 +1,10 @@
 import test_tabs { css }
 import ./player {
-  choose, fork_to_a_pocket, fork_to_the_win, message, open_game, press_all, resume_game, resume_in,
-  tally, to_the_fork,
+  at_a_dead_end, at_a_pocket, choose, fork_to_a_pocket, fork_to_the_win, message, open_game,
+  press_all, resume_game, resume_in, tally, to_the_fork,
 }
+import ./rules/grid { Direction }
+import ./rules/progress { Attempt }
 
 with test_tabs
 
@@ -83,8 +85,8 @@ test "a hint says when the snake has gone astray, and otherwise leads to a win" 
 // This cleft's two solutions part at the second move, and going east at the fourth leaves either.
 test "with two solutions, a rewind and hints keep to the one that the player was on" {
   set_time_limit(120s)
-  moves = each(`["east","south","up","east"]`, `["east","up","south","east"]`)
-  tab = resume_game(`{"wild":["snug",8]}`, moves)
+  (second, third) = each((Direction.south, Direction.up), (Direction.up, Direction.south))
+  tab = resume_game(Attempt { cleft: :wild(:snug, 8), moves: [:east, second, third, :east] })
   tab.click("Hint")
   expect message(tab) == "No solution goes on from here. Step back, or rewind."
   tab.click("Rewind")
@@ -100,7 +102,7 @@ test "with two solutions, a rewind and hints keep to the one that the player was
 }
 
 test "a dead end brings a warning, and no twist lets the run settle" {
-  tab = resume_game(`{"level":"dip"}`, `["west","north","east"]`)
+  tab = resume_game(at_a_dead_end)
   for _ in 0..4 {
     expect message(tab) == "Dead end: the next run fits nowhere. Go back to the fork."
     expect tab.is_disabled("Settle") and tab.count(css(".message.stuck")) == 1
@@ -114,13 +116,10 @@ test "a dead end brings a warning, and no twist lets the run settle" {
 
 test "whatever key is pressed, a warning stays just until the snake is loosened" {
   set_time_limit(240s)
-  (cleft, moves) = each(
-    (`{"level":"nook"}`, `["south","east","up","north","east"]`),
-    (`{"level":"dip"}`, `["west","north","east"]`),
-  )
+  attempt = each(at_a_pocket, at_a_dead_end)
   tab = open_game()
   for command in controls.commands {
-    resume_in(tab, cleft, moves)
+    resume_in(tab, attempt)
     (warning, settled) = (message(tab), tally(tab))
     expect tab.count(css(".message.stuck")) == 1
     tab.press(command.keys)

@@ -1,15 +1,14 @@
 // The page asks before it drops a game that's under way, and at no other time.
-import json
 import test_tabs { BrowserTab, css }
 import ./controls
 import ./picture/camera { Point }
 import ./player {
-  choose, fork_to_a_pocket, fork_to_the_win, message, open_game, press_all, question, resume_game,
-  save_elsewhere, saved_progress, tally, title, to_the_fork,
+  choose, fork_to_a_pocket, fork_to_the_win, in_a_wild_cleft, message, open_game, press_all,
+  question, resume_game, resume_in, save_elsewhere, saved_progress, tally, title, to_the_fork,
 }
 import ./pointing { Place, click_at }
 import ./rules/clefts { Cleft }
-import ./rules/progress { Attempt, Progress }
+import ./rules/progress { Attempt }
 
 with test_tabs
 
@@ -105,8 +104,7 @@ test "the question names just the games under way that would be lost, and a no c
   tab = open_game()
   for elsewhere in Standing.all {
     for choice in Choice.all.filter(it => it != :next_cleft or standing == :won) {
-      save_elsewhere(tab, attempt_at(cleft, standing))
-      tab.reload()
+      resume_in(tab, attempt_at(cleft, standing))
       save_elsewhere(tab, attempt_at(:wild(:tall, 1), elsewhere))
       (saved, name, filled) = (tab.stored(:local, "progress"), title(tab), tally(tab))
       is_wild = cleft is :wild(_, _)
@@ -172,7 +170,7 @@ test "no key reaches the game while the question shows, and Enter keeps it" {
 
 test "a yes doesn't cover a game that another tab has begun since the question" {
   set_time_limit(120s)
-  tab = resume_game(`{"wild":["snug",8]}`, `["east","south","up"]`)
+  tab = resume_game(in_a_wild_cleft)
   choose(tab, "The Nook")
   make_choice(tab, :carve)
   expect question(tab).contains("A snug wild cleft has 5 of 14 cells filled.")
@@ -186,9 +184,7 @@ test "a yes doesn't cover a game that another tab has begun since the question" 
 
 test "a tab that slept through another's moves still asks" {
   tab = open_game()
-  var progress = Progress()
-  progress.record(attempt_at(:level(:nook), :under_way), is_won: false)
-  tab.store(:local, "progress", json.encode(progress), is_heard: false)
+  save_elsewhere(tab, attempt_at(:level(:nook), :under_way), is_heard: false)
   tab.click("Start over")
   expect question(tab).contains("The Nook has 3 of 10 cells filled.")
 }

@@ -1,5 +1,9 @@
 import test_tabs { BrowserTab, css }
-import ./player { fork_to_a_pocket, message, open_game, press_all, resume_game, to_the_fork }
+import ./player {
+  at_a_dead_end, at_a_pocket, fork_to_a_pocket, message, open_game, press_all, resume_game,
+  to_the_fork,
+}
+import ./rules/progress { Attempt }
 
 with test_tabs
 
@@ -34,12 +38,9 @@ test "the current run is red when it hits the rock or the body" {
 // The first has runs that are partly blocked, the second a pocket, and the third a dead end.
 test "at every twist, the strip and the floors are green just when the run can be settled" {
   set_time_limit(240s)
-  (cleft, moves, elbows) = each(
-    (`{"level":"cellar"}`, `[]`, 9),
-    (`{"level":"nook"}`, `["south","east","up","north","east"]`, 1),
-    (`{"level":"dip"}`, `["west","north","east"]`, 1),
-  )
-  tab = resume_game(cleft, moves)
+  (attempt, elbows) =
+    each((Attempt { cleft: :level(:cellar) }, 9), (at_a_pocket, 1), (at_a_dead_end, 1))
+  tab = resume_game(attempt)
   for _ in 0..elbows {
     for _ in 0..4 {
       fits = tab.is_enabled("Settle")

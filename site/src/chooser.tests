@@ -1,6 +1,6 @@
 import test_tabs { css, wait }
 import ./player {
-  choose, fork_to_the_win, message, open_game, press_all, resume_game, save_elsewhere,
+  choose, fork_to_the_win, in_a_wild_cleft, message, open_game, press_all, resume_game,
   saved_progress, tally, title, to_the_fork,
 }
 import ./rules/clefts { Cleft, Roominess }
@@ -56,9 +56,7 @@ test "after a wild cleft, Next cleft carves a new one of the same size, and asks
   roominess = each(Roominess.all)
   won = Cleft.wild(roominess, 1)
   moves = won.new_game().solutions[0].moves()
-  tab = open_game()
-  save_elsewhere(tab, Attempt { cleft: won, moves: moves[..moves.size - 1] })
-  tab.reload()
+  tab = resume_game(Attempt { cleft: won, moves: moves[..moves.size - 1] })
   press_all(tab, "h up")
   tab.click("Next cleft")
   expect tab.count(css("dialog")) == 0
@@ -72,7 +70,7 @@ test "the list leads back to a wild cleft, even after a move in another tab and 
   other.click("Clefts")
   expect not other.is_visible("Back to your wild cleft")
   other.click("Close")
-  tab = resume_game(`{"wild":["snug",8]}`, `["east","south","up"]`)
+  tab = resume_game(in_a_wild_cleft)
   other.press("up")
   tab.reload()
   expect title(tab) == "The Nook"
@@ -83,7 +81,7 @@ test "the list leads back to a wild cleft, even after a move in another tab and 
 
 test "the last level leads on to the wild cleft that's kept, and doesn't carve over it" {
   set_time_limit(240s)
-  tab = resume_game(`{"wild":["snug",8]}`, `["east","south","up"]`)
+  tab = resume_game(in_a_wild_cleft)
   choose(tab, "The Great Chimney")
   for _ in 1..tab.count(css(".run")) { press_all(tab, "h up") }
   tab.click("Next cleft")

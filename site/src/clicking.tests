@@ -66,7 +66,7 @@ fn middles(tab: BrowserTab, selector: Str) -> List<Point> {
 
 // Opens a wild game that's under way, and clicks these buttons.
 fn open_dialog(tab: BrowserTab, labels: Str) {
-  resume_in(tab, `{"wild":["snug",8]}`, `["east"]`)
+  resume_in(tab, Attempt { cleft: :wild(:snug, 8), moves: [:east] })
   for label in labels.split(',') { tab.click(label) }
   wait(1s)
 }

@@ -1,7 +1,7 @@
 // Back to fork takes the only way on.
 import test_tabs { BrowserTab, css }
 import ./player {
-  choose, fork_to_a_pocket, marks, message, open_game, press_all, rings, save_elsewhere,
+  choose, fork_to_a_pocket, marks, message, open_game, press_all, resume_game, rings,
   saved_progress, tally, to_the_fork,
 }
 import ./rules/clefts { Cleft }
@@ -145,9 +145,7 @@ test "with every failure chalked, it climbs The Great Chimney in one move, and t
 
   wrong = explored.board.openings().first_where(way => explored.hint() != way) else never
   moves = explored.board.moves() + [wrong]
-  tab = open_game()
-  save_elsewhere(tab, Attempt { cleft, moves, chalk: explored.chalk.trails() })
-  tab.reload()
+  tab = resume_game(Attempt { cleft, moves, chalk: explored.chalk.trails() })
   tab.press("f")
   expect message(tab) == "Back 2 cubes and on 35, to a twist that's still open."
   expect tally(tab) == "40 of 43 cells" and rings(tab) == (0, 1)

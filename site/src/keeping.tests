@@ -1,9 +1,8 @@
 // Chalk lasts as long as its game does.
-import json
 import test_tabs { BrowserTab, css }
 import ./player {
-  choose, fork_to_a_pocket, marks, message, open_game, press_all, question, resume_game, ring_spots,
-  rings, save_elsewhere, saved_progress, tally, to_the_fork,
+  choose, fork_to_a_pocket, marks, message, open_game, open_game_on, press_all, question,
+  resume_game, ring_spots, rings, save_elsewhere, saved_progress, tally, to_the_fork,
 }
 import ./pointing { click_at, on_stage }
 import ./rules/progress { Attempt }
@@ -38,7 +37,9 @@ test "chalk lasts through a reload and a visit to another cleft, and a second ta
 
 test "a game that was saved before there was chalk opens with it, and keeps it" {
   set_time_limit(120s)
-  tab = resume_game(`{"level":"dip"}`, `["west","north","east"]`)
+  tab = open_game_on(
+    `{"attempts":[{"cleft":{"level":"dip"},"moves":["west","north","east"],"was_helped":false}],"medals":[]}`
+  )
   expect message(tab) == dead_end and marks(tab) == ([3, 4], [2])
   tab.press("f")
   tab.reload()
@@ -49,7 +50,9 @@ test "a game that was saved before there was chalk opens with it, and keeps it" 
 
 test "a move in another cleft doesn't undo a twist in a game from before there was chalk" {
   set_time_limit(120s)
-  tab = resume_game(`{"level":"nook"}`, `["south","east","up","north","east"]`)
+  tab = open_game_on(
+    `{"attempts":[{"cleft":{"level":"nook"},"moves":["south","east","up","north","east"],"was_helped":false}],"medals":[]}`
+  )
   expect tab.is_disabled("Settle")
   while tab.is_disabled("Settle") { tab.press("right") }
   save_elsewhere(tab, Attempt { cleft: :level(:dip), moves: [:west] })
@@ -60,9 +63,8 @@ test "a tab that slept through another's chalk takes it up, and doesn't wipe it"
   set_time_limit(120s)
   tab = open_game()
   press_all(tab, "{to_the_fork} {fork_to_a_pocket}")
-  var progress = saved_progress(tab)
-  progress.record(Attempt { ..progress.latest(), chalk: ["seune", "seunu"] }, is_won: false)
-  tab.store(:local, "progress", json.encode(progress), is_heard: false)
+  with_more_chalk = Attempt { ..saved_progress(tab).latest(), chalk: ["seune", "seunu"] }
+  save_elsewhere(tab, with_more_chalk, is_heard: false)
   tab.press("down")
   expect message(tab) == "Every way on from here is chalked. Go back to the fork."
   tab.reload()
@@ -71,10 +73,8 @@ test "a tab that slept through another's chalk takes it up, and doesn't wipe it"
 
 test "chalk that was forged along the solution doesn't show" {
   set_time_limit(120s)
-  tab = open_game()
   forged = List.filled_by(8, count => Text("seuenwu".first_bytes(count)))
-  save_elsewhere(tab, Attempt { cleft: :level(:nook), moves: [:south, :east, :up], chalk: forged })
-  tab.reload()
+  tab = resume_game(Attempt { cleft: :level(:nook), moves: [:south, :east, :up], chalk: forged })
   expect tally(tab) == "5 of 10 cells" and rings(tab) == (0, 2) and tab.is_disabled("Back to fork")
 }
 

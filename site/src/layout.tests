@@ -1,7 +1,8 @@
 // What's in sight without scrolling, in a window of at least 640 by 360 or 360 by 640.
 import test_tabs { BoundingBox, BrowserTab, css, wait }
 import ./picture/camera { Camera }
-import ./picture/space { center_of, face_of }
+import ./picture/rings { ring_cell }
+import ./picture/space { face_of }
 import ./player {
   choose, fork_to_a_pocket, message, open_game, open_game_by_touch, opening_camera, press_all,
   saved_progress, tally, to_the_fork,
@@ -68,8 +69,7 @@ test "in a short window, the cavity and the moves are in sight, and a ring can b
     expect_in_sight(tab, [board.cavity], width, height)
 
     way = board.openings().last() else never
-    ring =
-      opening_camera(tab, board.cavity).project(center_of(board.run_toward(way).last() else never))
+    ring = opening_camera(tab, board.cavity).project(ring_cell(board, way))
     wait(1s)
     expect tab.color_at(css(".snake"), ring.x, ring.y).b == 130
     click_at(tab, on_stage(ring))

@@ -2,7 +2,7 @@
 import json
 import test_tabs { BrowserTab, TestColor, css, open_blank_tab, open_tab, wait }
 import ./picture/camera { Angle, Camera, Point, Room, first_angle }
-import ./picture/space { center_of }
+import ./picture/rings { ring_cells }
 import ./rules/cavity { Cavity }
 import ./rules/progress { Attempt, Progress }
 
@@ -12,6 +12,11 @@ import ./rules/progress { Attempt, Progress }
 pub const to_the_fork = "up left up right right up"
 pub const fork_to_the_win = "up right right up right right up up"
 pub const fork_to_a_pocket = "right up up"
+
+// Games to resume. The first two are at a warning.
+pub const at_a_pocket = Attempt { cleft: :level(:nook), moves: [:south, :east, :up, :north, :east] }
+pub const at_a_dead_end = Attempt { cleft: :level(:dip), moves: [:west, :north, :east] }
+pub const in_a_wild_cleft = Attempt { cleft: :wild(:snug, 8), moves: [:east, :south, :up] }
 
 // Drawing is what takes the time in these tests, so this tab has few frames.
 pub fn open_game() -> BrowserTab {
@@ -26,19 +31,6 @@ pub fn open_game_by_touch() -> BrowserTab {
   tab.visit("/")
   tab.set_frame_rate(4)
   tab
-}
-
-// Opens the game on a saved attempt, whose cleft and moves are given as JSON.
-pub fn resume_game(cleft: Str, moves: Str) -> BrowserTab {
-  tab = open_game()
-  resume_in(tab, cleft, moves)
-  tab
-}
-
-pub fn resume_in(tab: BrowserTab, cleft: Str, moves: Str) {
-  attempt = `{"cleft":` + cleft + `,"moves":` + moves + `,"was_helped":false}`
-  tab.store(:local, "progress", `{"attempts":[` + attempt + `],"medals":[]}`)
-  tab.reload()
 }
 
 pub fn message(tab: BrowserTab) -> Text { tab.texts(css(".message")).join("") }
@@ -101,7 +93,7 @@ pub const gold = TestColor { r: 255, g: 226, b: 130, a: 255 }
 pub fn ring_spots(tab: BrowserTab) -> List<Point> {
   board = saved_progress(tab).latest().resume().board
   view = opening_camera(tab, board.cavity)
-  board.openings().map(way => view.project(center_of(board.run_toward(way).last() else never)))
+  ring_cells(board).map(cell => view.project(cell))
 }
 
 // How many rings are drawn chalked, and how many golden.
@@ -116,9 +108,28 @@ pub fn saved_progress(tab: BrowserTab) -> Progress {
   json.try_decode<Progress>(text) else panic("the progress can't be read")
 }
 
-// Saves an attempt, as a move in another tab would.
-pub fn save_elsewhere(tab: BrowserTab, attempt: Attempt) {
+// Saves an attempt, as a move in another tab would. A tab that's frozen doesn't hear of it.
+pub fn save_elsewhere(tab: BrowserTab, attempt: Attempt, is_heard: Bool = true) {
   var progress = json.try_decode<Progress>(tab.stored(:local, "progress") else "") else Progress()
   progress.record(attempt, is_won: false)
-  tab.store(:local, "progress", json.encode(progress))
+  tab.store(:local, "progress", json.encode(progress), is_heard: is_heard)
+}
+
+pub fn resume_in(tab: BrowserTab, attempt: Attempt) {
+  save_elsewhere(tab, attempt)
+  tab.reload()
+}
+
+pub fn resume_game(attempt: Attempt) -> BrowserTab {
+  tab = open_game()
+  resume_in(tab, attempt)
+  tab
+}
+
+// Opens the game on exactly this text, for a test of the saved form itself.
+pub fn open_game_on(saved: Str) -> BrowserTab {
+  tab = open_game()
+  tab.store(:local, "progress", saved)
+  tab.reload()
+  tab
 }

@@ -1,15 +1,14 @@
 // A save that fails is made good by the next one that has room.
-import json
 import random
 import test_tabs { BrowserTab }
 import ./player {
-  choose, fork_to_a_pocket, fork_to_the_win, message, open_game, press_all, question, resume_game,
-  save_elsewhere, saved_progress, tally, title, to_the_fork,
+  choose, fork_to_a_pocket, fork_to_the_win, in_a_wild_cleft, message, open_game, press_all,
+  question, resume_game, save_elsewhere, saved_progress, tally, title, to_the_fork,
 }
 import ./rules/clefts { Cleft, Level }
 import ./rules/game { Game }
 import ./rules/grid { Direction }
-import ./rules/progress { Attempt, Progress }
+import ./rules/progress { Attempt }
 
 with test_tabs
 
@@ -87,9 +86,7 @@ test "saving again keeps what another tab saved while this one slept" {
   set_time_limit(120s)
   tab = open_game()
   with_no_room(tab, () => tab.press("up"))
-  var progress = Progress()
-  progress.record(Attempt { cleft: :level(:dip), moves: [:west] }, is_won: false)
-  tab.store(:local, "progress", json.encode(progress), is_heard: false)
+  save_elsewhere(tab, Attempt { cleft: :level(:dip), moves: [:west] }, is_heard: false)
   press_all(tab, "left up")
   expect saved_progress(tab).attempt_at(:level(:dip)).moves == [:west]
   expect saved_progress(tab).latest().moves == [:south, :east]
@@ -97,7 +94,7 @@ test "saving again keeps what another tab saved while this one slept" {
 
 test "a wild game that couldn't be saved replaces another tab's, but a carving asks about both" {
   set_time_limit(120s)
-  tab = resume_game(`{"wild":["snug",8]}`, `["east","south","up"]`)
+  tab = resume_game(in_a_wild_cleft)
   with_no_room(tab, () => tab.press("down"))
   other = Cleft.wild(:tall, 1)
   save_elsewhere(tab, Attempt { cleft: other, moves: other.new_game().solutions[0].moves()[..1] })

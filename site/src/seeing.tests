@@ -1,7 +1,8 @@
 // The last settled cube stands out, and nothing solid is painted over it or over a ring's cell.
 import test_tabs { BrowserTab, TestColor, css, wait }
 import ./picture/camera { Angle, Camera, first_angle }
-import ./picture/sight { at_rest, meets, points_in, ring_cells }
+import ./picture/rings { ring_cells }
+import ./picture/sight { at_rest, meets, points_in }
 import ./picture/space { Vector, center_of }
 import ./player {
   camera_at, choose, fork_to_the_win, open_game, opening_camera, press_all, saved_progress,

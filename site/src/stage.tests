@@ -1,11 +1,13 @@
 import test_tabs { BrowserTab, TestColor, css, wait }
-import ./picture/space { Vector, center_of }
+import ./picture/rings { ring_cell }
+import ./picture/space { Vector }
 import ./player {
   chalk_white, fork_to_a_pocket, message, open_game, opening_camera, press_all, resume_game, tally,
   to_the_fork,
 }
 import ./pointing { click_at, move_off_the_rings, move_to, on_stage }
 import ./rules/clefts { Cleft }
+import ./rules/progress { Attempt }
 
 with test_tabs
 
@@ -83,11 +85,13 @@ test "a chalked run is white and its ring has a cross, and a click on the ring s
 }
 
 test "on a phone, a double tap on a ring settles just that run" {
-  tab = resume_game(`{"level":"flue"}`, `["east","north","west"]`)
+  attempt = Attempt { cleft: :level(:flue), moves: [:east, :north, :west] }
+  tab = resume_game(attempt)
   tab.resize(360, 740)
   expect tally(tab) == "6 of 32 cells"
-  game = Cleft.level(:flue).new_game()
-  ring = opening_camera(tab, game.board.cavity).project(center_of(game.solutions[0].settled[6]))
+  game = attempt.resume()
+  way = game.hint() else panic("the game has gone astray")
+  ring = opening_camera(tab, game.board.cavity).project(ring_cell(game.board, way))
   for _ in 0..2 {
     click_at(tab, on_stage(ring), by_touch: true)
     expect tally(tab) == "7 of 32 cells"

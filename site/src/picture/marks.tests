@@ -1,6 +1,7 @@
 import ../rules/clefts { Cleft, Level }
 import ../rules/samples { wandered }
 import ./camera { Angle, Room }
+import ./rings { ring_cell }
 
 test "from any side, a tap on a ring picks it, and a tap on the last settled cube picks none" (
   level: Level,
@@ -14,7 +15,7 @@ test "from any side, a tap on a ring picks it, and a tap on the last settled cub
   view = Camera.fit(board.cavity, angle, Room { left: 15.0, ground: 200.0, width, depth })
   expect ring_near(view.project(center_of(board.tip())), board, view) is none
   for way in board.openings() {
-    ring = view.project(center_of(board.run_toward(way).last() else never))
+    ring = view.project(ring_cell(board, way))
 
     // The ring is drawn wider than this.
     for offset in [at(0.0, 0.0), at(0.07, 0.0), at(-0.07, 0.0), at(0.0, 0.07), at(0.0, -0.07)] {

@@ -4,6 +4,7 @@ import ../rules/clefts { Level }
 import ../rules/samples { board_for, wandered }
 import ./camera { Angle, Room }
 import ./pose { Pose }
+import ./rings { ring_cells }
 
 // The cubes, once a swing is over.
 pub fn at_rest(board: Board) -> List<Block> {
@@ -35,10 +36,6 @@ pub fn points_in(center: Vector, reach: F64) -> List<Vector> {
   List.filled_by(27, i => {
     center + Vector { x: F64(i % 3 - 1), y: F64(i / 3 % 3 - 1), z: F64(i / 9 - 1) } * reach
   })
-}
-
-pub fn ring_cells(board: Board) -> List<Vector> {
-  board.openings().map(way => center_of(board.run_toward(way).last() else never))
 }
 
 fn has_inside(outline: Outline, point: Point) -> Bool {
