@@ -140,14 +140,6 @@ test "the help lists every key, and explains chalk" {
     == "Loosen the chalked runs, and go on while only one way is open (F)"
 }
 
-test "the sound stays off after a reload" {
-  tab = open_game()
-  expect tab.attribute("Sound", "aria-pressed") == "true"
-  tab.click("Sound")
-  tab.reload()
-  expect tab.attribute("Sound", "aria-pressed") == "false"
-}
-
 test "on a phone, the moves are in sight and nothing sticks out" {
   tab = open_game()
   tab.resize(360, 740)

@@ -66,6 +66,14 @@ pub fn choose(tab: BrowserTab, level: Str) {
   tab.click(css(".level strong", text: level))
 }
 
+// What the list of clefts says under the first two.
+pub fn captions(tab: BrowserTab) -> List<Text> {
+  tab.click("Clefts")
+  texts = tab.texts(css(".level small"))
+  tab.click("Close")
+  texts[..2]
+}
+
 // What the page is asking. It's empty if nothing is asked.
 pub fn question(tab: BrowserTab) -> Text { tab.texts(css("dialog.confirm")).join("") }
 

@@ -1,209 +1,95 @@
-// A save that fails is made good by the next one that has room.
-import random
+// A game, its help and its chalk last until Start over. tabs.tests has what two tabs share, and
+// full_storage.tests has saves that fail.
 import test_tabs { BrowserTab }
 import ./player {
-  choose, fork_to_a_pocket, fork_to_the_win, in_a_wild_cleft, message, open_game, press_all,
-  question, resume_game, save_elsewhere, saved_progress, tally, title, to_the_fork,
+  captions, choose, fork_to_the_win, marks, message, open_game, open_game_on, press_all,
+  resume_game, rings, tally, title, to_the_fork,
 }
-import ./rules/clefts { Cleft, Level }
-import ./rules/game { Game }
-import ./rules/grid { Direction }
 import ./rules/progress { Attempt }
 
 with test_tabs
 
-const notice = "Your changes couldn't be saved on this device."
-
-fn with_no_room(tab: BrowserTab, steps: fn()) {
-  tab.set_storage_full(true)
-  steps()
-  expect tab.is_visible(notice)
-  tab.set_storage_full(false)
-}
-
-test "a tab saves again after a failure, though another has saved in between" {
-  set_time_limit(120s)
-  (first, second) = (open_game(), open_game())
-  with_no_room(first, () => first.press("up"))
-  expect tally(first) == "3 of 10 cells"
-  choose(second, "The Dogleg")
-  press_all(second, "left up")
-  press_all(first, "left up right right up")
-  expect not first.is_visible(notice)
-  first.reload()
-  expect title(first) == "The Nook" and tally(first) == "5 of 10 cells"
-  choose(first, "The Dogleg")
-  expect tally(first) == "3 of 18 cells"
-}
-
-test "a star that's won after the notice was dismissed is saved" {
-  set_time_limit(120s)
-  (first, second) = (open_game(), open_game())
-  with_no_room(first, () => first.press("up"))
-  choose(second, "The Dogleg")
-  press_all(second, "left up")
-  first.click("Dismiss")
-  press_all(first, "left up right right up {fork_to_the_win}")
-  first.reload()
-  expect first.is_visible("★ No hints, no rewinds")
-  expect saved_progress(first).medal(:nook) == :unaided
-}
-
-test "saving again keeps the star that another tab has won" {
-  set_time_limit(120s)
-  (first, second) = (open_game(), open_game())
-  choose(first, "The Dogleg")
-  with_no_room(first, () => press_all(first, "left up"))
-  press_all(second, "{to_the_fork} {fork_to_the_win}")
-  press_all(first, "right up")
-  first.reload()
-  expect title(first) == "The Dogleg" and tally(first) == "5 of 18 cells"
-  expect message(first) == "The body has sealed off 2 empty cells. Go back to the fork."
-  expect saved_progress(first).medal(:nook) == :unaided
-}
-
-test "where both played one cleft, the game of the tab that saves last is kept, with the chalk of both" {
-  set_time_limit(120s)
-  (first, second) = (open_game(), open_game())
-  with_no_room(first, () => press_all(first, "up left up"))
-  press_all(second, "{to_the_fork} {fork_to_a_pocket}")
-  expect tally(first) == "4 of 10 cells"
-  if each(true, false) { press_all(first, "down up") } else { choose(first, "The Dogleg") }
-  expect tally(second) == "4 of 10 cells"
-  expect saved_progress(first).attempt_at(:level(:nook)).chalk == ["seune"]
-}
-
-test "a tab that couldn't save takes up another's game in a cleft that it has only opened" {
-  set_time_limit(120s)
-  (first, second) = (open_game(), open_game())
-  with_no_room(first, () => choose(first, "The Dogleg"))
-  choose(second, "The Dogleg")
-  press_all(second, "left up")
-  expect tally(first) == "3 of 18 cells"
-}
-
-test "saving again keeps what another tab saved while this one slept" {
-  set_time_limit(120s)
+test "each cleft is as it was left, even after a reload" {
   tab = open_game()
-  with_no_room(tab, () => tab.press("up"))
-  save_elsewhere(tab, Attempt { cleft: :level(:dip), moves: [:west] }, is_heard: false)
-  press_all(tab, "left up")
-  expect saved_progress(tab).attempt_at(:level(:dip)).moves == [:west]
-  expect saved_progress(tab).latest().moves == [:south, :east]
-}
-
-test "a wild game that couldn't be saved replaces another tab's, but a carving asks about both" {
-  set_time_limit(120s)
-  tab = resume_game(in_a_wild_cleft)
-  with_no_room(tab, () => tab.press("down"))
-  other = Cleft.wild(:tall, 1)
-  save_elsewhere(tab, Attempt { cleft: other, moves: other.new_game().solutions[0].moves()[..1] })
-  tab.click("Clefts")
-  tab.click("Roomy")
-  expect question(tab).contains("A snug wild cleft") and question(tab).contains("A tall wild cleft")
-  press_all(tab, "escape escape down")
-  expect saved_progress(tab).kept(other) is none
-  expect saved_progress(tab).attempt_at(:wild(:snug, 8)).moves == [:east]
-}
-
-test "a move and the sound's button each save what the other couldn't" {
-  set_time_limit(120s)
-  tab = open_game()
-  if each(true, false) {
-    with_no_room(tab, () => tab.click("Sound"))
-    tab.press("up")
-  } else {
-    with_no_room(tab, () => tab.press("up"))
-    tab.click("Sound")
-  }
-
-  expect not tab.is_visible(notice)
-  tab.reload()
-  expect tally(tab) == "3 of 10 cells" and tab.attribute("Sound", "aria-pressed") == "false"
-}
-
-type Step = go_astray | hint | win | start_over | look_round_and_move_on
-data Turn { tab: Int, step: Step, has_room: Bool }
-
-// One tab's game in one level, as its player knows it.
-data Played { level: Level, game: Game, was_helped: Bool = false, has_star: Bool = false }
-
-fn Played.new(level: Level) -> Played {
-  Played { level, game: Attempt { cleft: :level(level) }.resume() }
-}
-
-fn Played.attempt(self) -> Attempt { Attempt.of(:level(@level), @game, @was_helped) }
-
-fn Played.settle(edit self, tab: BrowserTab, way: Direction) {
-  while @game.board.heading() != way {
-    tab.press("right")
-    @game.play(:twist)
-  }
-
+  press_all(tab, to_the_fork)
+  choose(tab, "Vole's Larder")
   tab.press("up")
-  @game.play(:settle)
+  tab.reload()
+  expect title(tab) == "Vole's Larder" and tally(tab) == "4 of 13 cells"
+  choose(tab, "The Nook")
+  expect tally(tab) == "5 of 10 cells"
 }
 
-fn Played.start_over(edit self, tab: BrowserTab) {
-  tab.click("Start over")
-  if @game.is_under_way() { tab.click("Yes, start over") }
-  self = Played { ..Played(@level), has_star: @has_star }
+test "a reload forgets neither a step back nor a hint" {
+  set_time_limit(120s)
+  tab = open_game()
+  press_all(tab, "up down")
+  tab.reload()
+  expect tally(tab) == "2 of 10 cells"
+  tab.press("h")
+  tab.reload()
+  press_all(tab, "{to_the_fork} {fork_to_the_win}")
+  expect captions(tab) == ["Filled", "13 cubes"]
 }
 
-fn Played.take_step(edit self, tab: BrowserTab, step: Step) {
-  if step == :start_over or @game.hint() is none { @start_over(tab) }
-  match step {
-    :go_astray => while @game.board.openings().min_by(way => way == @game.hint()) is some(way) {
-      @settle(tab, way)
-    }
-    :hint => {
-      tab.press("h")
-      @game.play(:hint)
-      @was_helped = true
-    }
-    :win => while @game.hint() is some(way) { @settle(tab, way) }
-    :start_over | :look_round_and_move_on => {}
-  }
-
-  if @game.board.is_won() and not @was_helped { @has_star = true }
+test "the sound stays off after a reload" {
+  tab = open_game()
+  expect tab.attribute("Sound", "aria-pressed") == "true"
+  tab.click("Sound")
+  tab.reload()
+  expect tab.attribute("Sound", "aria-pressed") == "false"
 }
 
-// Each tab plays two levels of its own, and only looks at the other's.
-test "whenever a tab has room, all that it has played is saved, and nothing else changes" {
+test "progress that can't be read gives a new game" {
+  tab = open_game()
+  tab.press("up")
+  tab.store(:local, "progress", "nonsense")
+  tab.reload()
+  expect tally(tab) == "2 of 10 cells"
+}
+
+const dead_end = "Dead end: the next run fits nowhere. Go back to the fork."
+
+fn expect_dippers_fork(tab: BrowserTab) {
+  expect tally(tab) == "3 of 14 cells" and marks(tab) == ([], [2]) and rings(tab) == (1, 1)
+}
+
+test "chalk lasts through a reload and a visit to another cleft, and a second tab shares it" {
   set_time_limit(240s)
-  var rng = random.new(each(1, 2, 3))
-  var turns = [0, 1].flat_map(tab => Step.all.flat_map(step => [true, false].map(has_room => Turn {
-    tab,
-    step,
-    has_room,
-  })))
+  tab = open_game()
+  choose(tab, "Dipper's Drop")
+  early = open_game()
+  press_all(tab, "right up left up up")
+  expect tally(tab) == "5 of 14 cells" and message(tab) == dead_end
+  expect marks(tab) == ([3, 4], [2]) and marks(early) == ([3, 4], [2])
+  press_all(tab, "f down")
+  expect_dippers_fork(tab)
+  expect_dippers_fork(early)
+  tab.reload()
+  expect_dippers_fork(tab)
+  choose(tab, "The Nook")
+  expect rings(tab) == (0, 1)
+  choose(tab, "Dipper's Drop")
+  expect_dippers_fork(tab)
+  expect_dippers_fork(open_game())
+}
 
-  rng.shuffle(edit turns)
+test "a game that was saved before there was chalk opens with it, and keeps it" {
+  set_time_limit(120s)
+  tab = open_game_on(
+    `{"attempts":[{"cleft":{"level":"dip"},"moves":["west","north","east"],"was_helped":false}],"medals":[]}`
+  )
+  expect message(tab) == dead_end and marks(tab) == ([3, 4], [2])
+  tab.press("f")
+  tab.reload()
+  expect tally(tab) == "10 of 14 cells"
+  for _ in 0..6 { tab.press("down") }
+  expect_dippers_fork(tab)
+}
 
-  tabs = [open_game(), open_game()]
-  var played = [Level.nook, Level.dip, Level.larder, Level.dogleg].map(level => Played(level))
-  var saved = copy played, showing = [0, 1]
-  choose(tabs[1], "Dipper's Drop")
-  for turn in turns {
-    (tab, at) = (tabs[turn.tab], showing[turn.tab])
-    tab.set_storage_full(not turn.has_room)
-    if turn.step == :look_round_and_move_on {
-      showing[turn.tab] = (at + 2) % 4
-      for next in [at + 1, at + 3, at + 2] { choose(tab, played[next % 4].level.title) }
-      played[at].game = played[at].attempt().resume()
-    } else {
-      played[at].take_step(tab, turn.step)
-    }
-
-    if turn.has_room {
-      for own in [turn.tab, turn.tab + 2] { saved[own] = played[own] }
-      expect not tab.is_visible(notice)
-    }
-
-    progress = saved_progress(tab)
-    for it in saved {
-      expect progress.attempt_at(:level(it.level)) == it.attempt()
-      expect (progress.medal(it.level) == :unaided) == it.has_star
-    }
-  }
+test "chalk that was forged along the solution doesn't show" {
+  set_time_limit(120s)
+  forged = List.filled_by(8, count => Text("seuenwu".first_bytes(count)))
+  tab = resume_game(Attempt { cleft: :level(:nook), moves: [:south, :east, :up], chalk: forged })
+  expect tally(tab) == "5 of 10 cells" and rings(tab) == (0, 2) and tab.is_disabled("Back to fork")
 }
