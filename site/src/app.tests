@@ -1,7 +1,7 @@
 import test_tabs { css }
 import ./player {
-  at_a_dead_end, at_a_pocket, choose, fork_to_a_pocket, fork_to_the_win, message, open_game,
-  press_all, resume_game, resume_in, tally, to_the_fork,
+  at_a_dead_end, at_a_pocket, fork_to_a_pocket, fork_to_the_win, message, open_game, press_all,
+  resume_game, resume_in, tally, to_the_fork,
 }
 import ./rules/grid { Direction }
 import ./rules/progress { Attempt }
@@ -138,15 +138,6 @@ test "the help lists every key, and explains chalk" {
   expect tab.count(css("dialog")) == 0
   expect tab.attribute("Back to fork", "data-tip")
     == "Loosen the chalked runs, and go on while only one way is open (F)"
-}
-
-test "on a phone, the moves are in sight and nothing sticks out" {
-  tab = open_game()
-  tab.resize(360, 740)
-  choose(tab, "The Great Chimney")
-  expect not tab.overflows_horizontally(css("html"))
-  box = tab.bounding_box("Hint")
-  expect box.y + box.height <= 740.0
 }
 
 test "random clicks and reloads break nothing" {

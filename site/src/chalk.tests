@@ -1,4 +1,4 @@
-// What the page says and shows about chalk, and going back to the fork.
+// What the page says and shows about chalk. fork.tests has Back to fork.
 import test_tabs { BrowserTab, css }
 import ./player {
   choose, fork_to_a_pocket, marks, message, open_game, press_all, rings, tally, to_the_fork,
@@ -35,22 +35,6 @@ test "a run is chalked only once it has brought a warning, and can still be sett
   expect tally(tab) == "7 of 10 cells" and message(tab) == two_sealed
 }
 
-test "Back to fork goes further once both ways have failed, and doesn't cost the star" {
-  set_time_limit(120s)
-  tab = open_game()
-  press_all(tab, "{to_the_fork} {fork_to_a_pocket}")
-  tab.click("Back to fork")
-  expect tally(tab) == "6 of 10 cells"
-  expect message(tab) == "Back 1 cube, to a twist that's still open."
-  tab.press("up")
-  expect message(tab) == two_sealed and marks(tab) == ([5, 6], [])
-  tab.press("f")
-  expect tally(tab) == "8 of 10 cells"
-  expect message(tab) == "Back 2 cubes and on 3, to a twist that's still open."
-  tab.press("up")
-  expect tab.is_visible("★ No hints, no rewinds")
-}
-
 test "when every way on is chalked, the message says so at any twist, unless a hint answers" {
   set_time_limit(120s)
   tab = open_game()
@@ -67,19 +51,6 @@ test "when every way on is chalked, the message says so at any twist, unless a h
 
   tab.press("h")
   expect message(tab) == "No solution goes on from here. Step back, or rewind."
-}
-
-test "a warning outranks chalk, and Back to fork undoes all that was settled past it" {
-  set_time_limit(120s)
-  tab = open_game()
-  choose(tab, "The Dogleg")
-  press_all(tab, "left up right up right up down")
-  expect tab.is_enabled("Settle") and message(tab) == two_sealed
-  tab.press("up")
-  expect tally(tab) == "6 of 18 cells" and marks(tab) == ([2, 3, 4], [])
-  tab.press("f")
-  expect tally(tab) == "9 of 18 cells" and rings(tab) == (0, 2) and marks(tab) == ([], [])
-  expect message(tab) == "Back 4 cubes and on 7, to a twist that's still open."
 }
 
 test "a rewind adds no chalk, and removes none" {
@@ -110,24 +81,4 @@ test "the offered run is white in the strip and the floors just when it fits and
   }
 
   expect seen.sorted() == [(0, 0, 0), (0, 0, 0), (0, 0, 1), (1, 1, 0)]
-}
-
-test "following the chalk wins The Great Chimney with a star" {
-  set_time_limit(600s)
-  tab = open_game()
-  choose(tab, "The Great Chimney")
-  var settles = 0, returns = 0
-  while tab.count(css(".victory")) == 0 {
-    if tab.is_enabled("Back to fork") {
-      tab.press("f")
-      returns += 1
-    } else if tab.is_enabled("Settle") and message(tab) != run_is_chalked {
-      tab.press("up")
-      settles += 1
-    } else {
-      tab.press("right")
-    }
-  }
-
-  expect (settles, returns) == (81, 39) and tab.is_visible("★ No hints, no rewinds")
 }

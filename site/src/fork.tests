@@ -1,4 +1,4 @@
-// Back to fork takes the only way on.
+// Back to fork loosens the chalked runs, and then takes the only way on.
 import test_tabs { BrowserTab, css }
 import ./player {
   choose, fork_to_a_pocket, marks, message, open_game, press_all, resume_game, rings,
@@ -11,6 +11,8 @@ import ./rules/progress { Attempt }
 
 with test_tabs
 
+const two_sealed = "The body has sealed off 2 empty cells. Go back to the fork."
+
 fn game_after(level: Str, keys: Str) -> BrowserTab {
   tab = open_game()
   choose(tab, level)
@@ -18,11 +20,11 @@ fn game_after(level: Str, keys: Str) -> BrowserTab {
   tab
 }
 
-test "it goes on to the next choice in one move, and doesn't cost the star" {
+test "Back to fork goes on to the next choice in one move, and doesn't cost the star" {
   set_time_limit(120s)
   tab = game_after("The Dogleg", "left up right up")
   expect tally(tab) == "5 of 18 cells"
-  expect message(tab) == "The body has sealed off 2 empty cells. Go back to the fork."
+  expect message(tab) == two_sealed
   tab.press("f")
   expect tally(tab) == "9 of 18 cells" and rings(tab) == (0, 2) and marks(tab) == ([], [])
   expect message(tab) == "Back 3 cubes and on 7, to a twist that's still open."
@@ -30,7 +32,36 @@ test "it goes on to the next choice in one move, and doesn't cost the star" {
   expect tab.is_visible("★ No hints, no rewinds")
 }
 
-test "Step back loosens the runs that it settled one at a time" {
+test "Back to fork goes further once both ways have failed, and doesn't cost the star" {
+  set_time_limit(120s)
+  tab = open_game()
+  press_all(tab, "{to_the_fork} {fork_to_a_pocket}")
+  tab.click("Back to fork")
+  expect tally(tab) == "6 of 10 cells"
+  expect message(tab) == "Back 1 cube, to a twist that's still open."
+  tab.press("up")
+  expect message(tab) == two_sealed and marks(tab) == ([5, 6], [])
+  tab.press("f")
+  expect tally(tab) == "8 of 10 cells"
+  expect message(tab) == "Back 2 cubes and on 3, to a twist that's still open."
+  tab.press("up")
+  expect tab.is_visible("★ No hints, no rewinds")
+}
+
+test "a warning outranks chalk, and Back to fork undoes all that was settled past it" {
+  set_time_limit(120s)
+  tab = open_game()
+  choose(tab, "The Dogleg")
+  press_all(tab, "left up right up right up down")
+  expect tab.is_enabled("Settle") and message(tab) == two_sealed
+  tab.press("up")
+  expect tally(tab) == "6 of 18 cells" and marks(tab) == ([2, 3, 4], [])
+  tab.press("f")
+  expect tally(tab) == "9 of 18 cells" and rings(tab) == (0, 2) and marks(tab) == ([], [])
+  expect message(tab) == "Back 4 cubes and on 7, to a twist that's still open."
+}
+
+test "Step back loosens the runs that Back to fork settled one at a time" {
   set_time_limit(120s)
   tab = game_after("The Dogleg", "left up right up down")
   expect tally(tab) == "3 of 18 cells"
@@ -45,7 +76,7 @@ test "Step back loosens the runs that it settled one at a time" {
   expect rings(tab) == (1, 1) and tab.is_disabled("Back to fork")
 }
 
-test "it can settle fewer cubes than it loosens" {
+test "Back to fork can settle fewer cubes than it loosens" {
   set_time_limit(120s)
   tab = game_after("Dipper's Drop", "right up left up up")
   expect tally(tab) == "5 of 14 cells"
@@ -55,7 +86,7 @@ test "it can settle fewer cubes than it loosens" {
   expect message(tab) == "Back 2 cubes and on 1, to a twist that's still open."
 }
 
-test "it settles nothing at a fork that has two open ways" {
+test "Back to fork settles nothing at a fork that has two open ways" {
   set_time_limit(120s)
   tab = game_after("Cold Kettle", "up up right right up left up")
   expect tally(tab) == "6 of 19 cells" and message(tab).starts_with("Dead end")
@@ -69,7 +100,7 @@ fn expect_the_hourglass_fork(tab: BrowserTab) {
   expect tab.count(css(".run.cross")) == 0 and rings(tab) == (0, 2)
 }
 
-test "its runs are saved and shared, even when it settles as many cubes as it loosens" {
+test "Back to fork's runs are saved and shared, even when it settles as many cubes as it loosens" {
   set_time_limit(240s)
   tab = open_game()
   choose(tab, "The Hourglass")
@@ -100,17 +131,17 @@ test "Rewind, Hint and Settle don't take the only way on" {
   }
 }
 
-test "it leaves the player an only way that would bring a warning, and doesn't chalk it" {
+test "Back to fork leaves the player an only way that would bring a warning, and doesn't chalk it" {
   set_time_limit(120s)
   tab = game_after("The Nook", "{to_the_fork} {fork_to_a_pocket} f")
   expect tally(tab) == "6 of 10 cells" and rings(tab) == (1, 1)
   expect message(tab) == "Back 1 cube, to a twist that's still open."
   expect tab.is_disabled("Back to fork") and saved_progress(tab).latest().chalk == ["seune"]
   tab.press("up")
-  expect message(tab) == "The body has sealed off 2 empty cells. Go back to the fork."
+  expect message(tab) == two_sealed
 }
 
-test "it leaves the player the winning run, and neither costs the star nor gives it back" {
+test "Back to fork leaves the player the winning run, and neither costs the star nor gives it back" {
   set_time_limit(120s)
   (first_key, verdict) =
     each(("f", "★ No hints, no rewinds"), ("h", "Win without a hint or a rewind to earn a star."))
@@ -119,6 +150,26 @@ test "it leaves the player the winning run, and neither costs the star nor gives
   tab.press("up")
   tab.reload()
   expect tab.is_visible(verdict)
+}
+
+test "following the chalk wins The Great Chimney with a star" {
+  set_time_limit(600s)
+  tab = open_game()
+  choose(tab, "The Great Chimney")
+  var settles = 0, returns = 0
+  while tab.count(css(".victory")) == 0 {
+    if tab.is_enabled("Back to fork") {
+      tab.press("f")
+      returns += 1
+    } else if tab.is_enabled("Settle") and not message(tab).starts_with("This run is chalked") {
+      tab.press("up")
+      settles += 1
+    } else {
+      tab.press("right")
+    }
+  }
+
+  expect (settles, returns) == (81, 39) and tab.is_visible("★ No hints, no rewinds")
 }
 
 // Tries every way on, as far as its first warning, and comes back.

@@ -106,6 +106,15 @@ test "on an upright touch screen, the cavity, a warning and all the moves are in
   }
 }
 
+test "on a phone, the moves are in sight and nothing sticks out" {
+  tab = open_game()
+  tab.resize(360, 740)
+  choose(tab, "The Great Chimney")
+  expect not tab.overflows_horizontally(css("html"))
+  box = tab.bounding_box("Hint")
+  expect box.y + box.height <= 740.0
+}
+
 // These go from the smallest window up, and are close together where the layout changes.
 const widths = [360, 390, 480, 481, 560, 639, 640, 800, 959, 960, 1000, 1280, 2560]
 const heights = [360, 480, 599, 600, 640, 750, 853, 854, 1067, 1278, 1279]

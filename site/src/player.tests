@@ -3,7 +3,9 @@ import json
 import test_tabs { BrowserTab, TestColor, css, open_blank_tab, open_tab, wait }
 import ./picture/camera { Angle, Camera, Point, Room, first_angle }
 import ./picture/rings { ring_cells }
+import ./picture/space { Vector }
 import ./rules/cavity { Cavity }
+import ./rules/clefts { Cleft }
 import ./rules/progress { Attempt, Progress }
 
 // The Nook has two floors of four cells, a throat and a mouth. After its tail, the runs go south,
@@ -92,6 +94,18 @@ pub fn camera_at(tab: BrowserTab, hollow: Cavity, angle: Angle) -> Camera {
   }
 
   Camera.fit(hollow, angle, room)
+}
+
+// Where a point of The Nook is drawn at first, at 1280 by 800. Its tail is at (0, 0, 0).
+pub fn nook_spot(x: F64, y: F64, z: F64) -> Point {
+  hollow = Cleft.level(:nook).new_game().board.cavity
+  room = Room { left: 345.0, ground: 200.0, width: 670.0, depth: 570.0 }
+  Camera.fit(hollow, first_angle(hollow), room).project(Vector { x, y, z })
+}
+
+pub fn color_at(tab: BrowserTab, layer: Str, point: Point) -> TestColor {
+  wait(1s)
+  tab.color_at(css(layer), point.x, point.y)
 }
 
 pub const chalk_white = TestColor { r: 244, g: 247, b: 251, a: 255 }
