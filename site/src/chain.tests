@@ -1,7 +1,7 @@
 import test_tabs { BrowserTab, css }
 import ./player {
-  at_a_dead_end, at_a_pocket, fork_to_a_pocket, message, open_game, press_all, resume_game,
-  to_the_fork,
+  at_a_dead_end, at_a_pocket, fork_to_a_pocket, fork_to_the_win, message, open_game, press_all,
+  resume_game, tally, to_the_fork,
 }
 import ./rules/progress { Attempt }
 
@@ -17,6 +17,20 @@ test "the chain shows how far the snake is in, and a settled run can be gone bac
   tab.click("Run 3, of 1 cube")
   expect tab.texts(css(".tally")) == ["3 of 10 cells"]
   expect tab.attribute("Run 3, of 1 cube", "aria-current") == "step"
+}
+
+test "going back by the strip keeps the chalk, and doesn't cost the star" {
+  set_time_limit(120s)
+  tab = open_game()
+  press_all(tab, "{to_the_fork} {fork_to_a_pocket}")
+  expect tally(tab) == "7 of 10 cells"
+  tab.click(css(".run:nth-child(6)"))
+  expect tally(tab) == "6 of 10 cells"
+  expect message(tab) == "This run is chalked: you've tried it. Twist to try another way."
+  tab.click(css(".run:nth-child(5)"))
+  expect tally(tab) == "5 of 10 cells"
+  press_all(tab, "left {fork_to_the_win}")
+  expect tab.is_visible("★ No hints, no rewinds")
 }
 
 fn is_red(tab: BrowserTab) -> Bool {

@@ -2,7 +2,8 @@
 import test_tabs { BrowserTab, css, wait }
 import ./picture/camera { Point }
 import ./player {
-  choose, open_game, open_game_by_touch, press_all, question, resume_in, ring_spots, tally, title,
+  choose, open_game, open_game_by_touch, press_all, question, resume_game, resume_in, ring_spots,
+  save_elsewhere, tally, title,
 }
 import ./pointing { click_at, click_here, in_window, move_to }
 import ./rules/progress { Attempt }
@@ -122,6 +123,20 @@ test "a click elsewhere ends a double click, so the same question can be answere
     tab.click("Yes, start over")
     expect question(tab) == "" and tally(tab) == "2 of 10 cells"
   }
+}
+
+test "a double click on a yes doesn't also answer the question that's asked next" {
+  set_time_limit(120s)
+  tab = resume_game(Attempt { cleft: :level(:nook), moves: [:south] })
+  tab.click("Start over")
+  wait(1s)
+  save_elsewhere(tab, Attempt { cleft: :level(:nook), moves: [:south, :east] })
+  tab.hover("Yes, start over")
+  click_twice(tab, 150ms)
+  expect question(tab).contains("The Nook has 4 of 10 cells filled.")
+  wait(1s)
+  click_here(tab)
+  expect question(tab) == "" and tally(tab) == "2 of 10 cells"
 }
 
 test "a click works at once if it was a key that closed the dialog" {

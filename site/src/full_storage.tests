@@ -2,8 +2,8 @@
 import random
 import test_tabs { BrowserTab }
 import ./player {
-  choose, fork_to_a_pocket, fork_to_the_win, in_a_wild_cleft, message, open_game, press_all,
-  question, resume_game, save_elsewhere, saved_progress, tally, title, to_the_fork,
+  captions, choose, fork_to_a_pocket, fork_to_the_win, in_a_wild_cleft, message, open_game,
+  press_all, question, resume_game, save_elsewhere, saved_progress, tally, title, to_the_fork,
 }
 import ./rules/clefts { Cleft, Level }
 import ./rules/game { Game }
@@ -99,6 +99,29 @@ test "saving again keeps the star that another tab has won" {
   expect title(first) == "The Dogleg" and tally(first) == "5 of 18 cells"
   expect message(first) == "The body has sealed off 2 empty cells. Go back to the fork."
   expect saved_progress(first).medal(:nook) == :unaided
+}
+
+test "a star that couldn't be saved outranks another tab's win with help" {
+  set_time_limit(120s)
+  (first, second) = (open_game(), open_game())
+  with_no_room(first, () => press_all(first, "{to_the_fork} {fork_to_the_win}"))
+  press_all(second, "{to_the_fork} h {fork_to_the_win}")
+  expect captions(first)[0] == "★ Filled unaided" and captions(second)[0] == "Filled"
+  first.click("Next cleft")
+  expect captions(second)[0] == "★ Filled unaided"
+  second.reload()
+  expect captions(second)[0] == "★ Filled unaided"
+}
+
+test "a wild cleft that was only carved, and couldn't be saved, replaces another tab's" {
+  set_time_limit(120s)
+  (first, second) = (open_game(), open_game())
+  with_no_room(first, () => for label in ["Clefts", "Snug"] { first.click(label) })
+  for label in ["Clefts", "Tall"] { second.click(label) }
+  choose(first, "The Dogleg")
+  first.reload()
+  for label in ["Clefts", "Back to your wild cleft"] { first.click(label) }
+  expect title(first) == "A snug wild cleft"
 }
 
 test "where both played one cleft, the game of the tab that saves last is kept, with the chalk of both" {

@@ -30,6 +30,16 @@ test "clicking the rings wins, even if each is clicked twice" {
   expect message(tab).starts_with("Snug until spring!")
 }
 
+test "a right click on a ring settles nothing, and a left one does" {
+  tab = open_game()
+  press_all(tab, to_the_fork)
+  move_to(tab, on_stage(wrong_ring))
+  tab.right_click(css(".stage"))
+  expect tally(tab) == "5 of 10 cells"
+  click_at(tab, on_stage(wrong_ring))
+  expect tally(tab) == "6 of 10 cells"
+}
+
 test "a click on a chalked ring still settles its run" {
   set_time_limit(120s)
   tab = open_game()

@@ -68,12 +68,12 @@ pub fn choose(tab: BrowserTab, level: Str) {
   tab.click(css(".level strong", text: level))
 }
 
-// What the list of clefts says under the first two.
-pub fn captions(tab: BrowserTab) -> List<Text> {
+// What the list of clefts says under the first few.
+pub fn captions(tab: BrowserTab, count: Int = 2) -> List<Text> {
   tab.click("Clefts")
   texts = tab.texts(css(".level small"))
   tab.click("Close")
-  texts[..2]
+  texts[..count]
 }
 
 // What the page is asking. It's empty if nothing is asked.

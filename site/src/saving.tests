@@ -48,6 +48,22 @@ test "progress that can't be read gives a new game" {
   expect tally(tab) == "2 of 10 cells"
 }
 
+test "what's saved opens as it was left, and a move changes just its own part of the text" {
+  set_time_limit(120s)
+  saved =
+    `{"attempts":[{"cleft":{"wild":["snug",8]},"moves":["east"],"was_helped":true,"chalk":[]},`
+      + `{"cleft":{"level":"dip"},"moves":["north","east"],"was_helped":false,"chalk":["nw","nws"]}],`
+      + `"medals":[["nook","unaided"],["larder","finished"]]}`
+  tab = open_game_on(saved)
+  expect title(tab) == "Dipper's Drop" and tally(tab) == "4 of 14 cells" and marks(tab) == ([], [2])
+  expect captions(tab, count: 3) == ["★ Filled unaided", "Filled", "14 cubes"]
+  tab.press("down")
+  expect tab.stored(:local, "progress") == saved.replace(`["north","east"]`, `["north"]`)
+  tab.click("Clefts")
+  tab.click("Back to your wild cleft")
+  expect title(tab) == "A snug wild cleft" and tally(tab) == "3 of 14 cells"
+}
+
 const dead_end = "Dead end: the next run fits nowhere. Go back to the fork."
 
 fn expect_dippers_fork(tab: BrowserTab) {
