@@ -271,13 +271,6 @@ pub fn Board.previous_elbow(self) -> Int? {
   none
 }
 
-// Whether the player has settled a run beyond the tail's, and hasn't won yet.
-pub fn Board.is_under_way(self) -> Bool {
-  claim result == (@pivot() > @snake.run_end(0) and not @is_won())
-
-  @previous_elbow() is not none and not @is_won()
-}
-
 // Loosens every cube beyond this elbow. Does nothing unless it's a settled elbow.
 pub fn Board.loosen_to(edit self, elbow: Int) {
   claim @snake == old @snake and identical(@cavity, old @cavity)

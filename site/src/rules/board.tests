@@ -60,9 +60,9 @@ test "the last run wins, and loosening it takes the win back" {
 
 test "a run settles just where there's an opening" (choices: List<u8>, direction: Direction) {
   var board = wandered(board_for(two_floors), choices)
-  is_open = board.openings().has(direction)
+  is_an_opening = board.openings().has(direction)
   expected = board.settled + board.run_toward(direction)
   board.point(direction)
-  expect (board.heading() == direction and board.settle()) == is_open
-  if is_open { expect board.settled == expected }
+  expect (board.heading() == direction and board.settle()) == is_an_opening
+  if is_an_opening { expect board.settled == expected }
 }

@@ -271,7 +271,7 @@ pub fn Game.is_under_way(self) -> Bool {
   spec has_a_run = @board.pivot() > @board.snake.run_end(0)
   claim result == ((has_a_run or not @chalk.is_empty()) and not @board.is_won())
 
-  @board.is_under_way() or (not @chalk.is_empty() and not @board.is_won())
+  (@board.previous_elbow() is not none or not @chalk.is_empty()) and not @board.is_won()
 }
 
 // Takes up chalk that was saved.

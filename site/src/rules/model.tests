@@ -102,7 +102,8 @@ test "with several solutions, hints and rewinds are right on every board that ca
 }
 
 // The model's chalk is just a list of the warnings that were met, each as the cubes that were laid.
-// All else is worked out from the ticket's words, whenever it's asked for.
+// Whenever it's asked, it works out the rest from the rule: a run is chalked if it has brought a
+// warning, or if runs fit right after it and all are chalked.
 
 // Every way to lay the cubes from the end of `laid` to the next bend, or to the head.
 fn runs_after(route: [Cell], laid: [Cell]) -> List<List<Cell>> {

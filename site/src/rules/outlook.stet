@@ -10,13 +10,14 @@ pub type Outlook = won | sealed(cells: Int) | dead_end | blocked(Obstacle) | fit
 
 pub fn Outlook.of(board: Board) -> Outlook {
   spec sealed_count = board.cavity.cells.keys().count(cell => is_sealed(board, cell))
-  spec is_open = not board.is_won() and sealed_count == 0
+  spec is_unwon_and_unsealed = not board.is_won() and sealed_count == 0
   spec has_a_move = any way: Direction { fits(board, way) }
   claim (result is :won) == board.is_won()
   claim (result is :sealed(_)) == (not board.is_won() and sealed_count > 0)
   claim if result is :sealed(count) { count == sealed_count }
-  claim (result is :dead_end) == (is_open and not has_a_move)
-  claim (result is :fits) == (is_open and board.heading() is some(way) and fits(board, way))
+  claim (result is :dead_end) == (is_unwon_and_unsealed and not has_a_move)
+  claim (result is :fits)
+    == (is_unwon_and_unsealed and board.heading() is some(way) and fits(board, way))
   claim if result is :blocked(obstacle) {
     board.heading() is some(way) and board.obstacle_toward(way) == obstacle
   }

@@ -10,24 +10,24 @@ pub fn is_empty(board: Board, cell: Cell) -> Bool {
 }
 
 // A list in code has a largest size, but a path in a proof can always be made a cell longer.
-spec data Trail { cells: [Cell] }
+spec data CellPath { cells: [Cell] }
 
 // A path that starts at the last settled cube, and goes from face to face through empty cells.
-spec fn is_open_path(board: Board, path: Trail) -> Bool {
+spec fn is_free_path(board: Board, path: CellPath) -> Bool {
   path.cells.size > 0 and path.cells[0] == board.tip() and every i in 1..path.cells.size {
     is_empty(board, path.cells[i]) and share_a_face(path.cells[i - 1], path.cells[i])
   }
 }
 
-spec fn leads_to(board: Board, path: Trail, cell: Cell) -> Bool {
-  is_open_path(board, path) and path.cells[path.cells.size - 1] == cell
+spec fn reaches(board: Board, path: CellPath, cell: Cell) -> Bool {
+  is_free_path(board, path) and path.cells[path.cells.size - 1] == cell
 }
 
 spec fn is_joined(board: Board, cell: Cell) -> Bool {
-  any path: Trail { leads_to(board, path, cell) }
+  any path: CellPath { reaches(board, path, cell) }
 }
 
-// A cell is sealed if it's empty and no path leads to it.
+// A cell is sealed if it's empty and no path reaches it.
 pub spec fn is_sealed(board: Board, cell: Cell) -> Bool {
   is_empty(board, cell) and not is_joined(board, cell)
 }
@@ -48,8 +48,8 @@ pub fn sealed_cells(board: Board) -> List<Cell> {
   reached = flood(board)
 
   // A path starts in the flooded region and can't step out of it, since the region is closed.
-  prove every path: Trail {
-    if is_open_path(board, path) { reached.has(path.cells[path.cells.size - 1]) }
+  prove every path: CellPath {
+    if is_free_path(board, path) { reached.has(path.cells[path.cells.size - 1]) }
   }
 
   board.cavity.cells.keys().filter(cell => is_empty(board, cell) and not reached.has(cell))
@@ -61,7 +61,7 @@ fn flood(board: Board) -> List<Cell> {
   claim every cell in result { is_joined(board, cell) }
 
   var reached: List<Cell> = [board.tip()], done = 0
-  prove leads_to(board, Trail { cells: reached }, board.tip())
+  prove reaches(board, CellPath { cells: reached }, board.tip())
   while done < reached.size {
     invariant every cell in reached { is_joined(board, cell) }
     invariant every i in 0..done {
@@ -90,7 +90,7 @@ pub proof fn a_solution_seals_nothing(win: Board, board: Board) {
 
   a_win_fills_the_cavity(win)
   prove every cube in board.pivot()..win.settled.size { is_joined(board, win.settled[cube]) } by {
-    path_joins(board, Trail { cells: win.settled[board.pivot()..cube + 1] }, win.settled[cube])
+    path_joins(board, CellPath { cells: win.settled[board.pivot()..cube + 1] }, win.settled[cube])
   }
 }
 
@@ -98,21 +98,21 @@ pub proof fn twisting_keeps_the_pockets(a: Board, b: Board, cell: Cell) {
   require identical(a.cavity, b.cavity) and a.settled == b.settled and is_sealed(a, cell)
   claim is_sealed(b, cell)
 
-  prove every path: Trail { not leads_to(b, path, cell) } by { prove not leads_to(a, path, cell) }
+  prove every path: CellPath { not reaches(b, path, cell) } by { prove not reaches(a, path, cell) }
 }
 
 proof fn joins_neighbor(board: Board, from: Cell, to: Cell) {
   require is_joined(board, from) and is_empty(board, to) and share_a_face(from, to)
   claim is_joined(board, to)
 
-  prove every path: Trail {
-    if leads_to(board, path, from) { is_joined(board, to) }
+  prove every path: CellPath {
+    if reaches(board, path, from) { is_joined(board, to) }
   } by {
-    path_joins(board, Trail { cells: path.cells + [to] }, to)
+    path_joins(board, CellPath { cells: path.cells + [to] }, to)
   }
 }
 
-proof fn path_joins(board: Board, path: Trail, cell: Cell) {
-  require leads_to(board, path, cell)
+proof fn path_joins(board: Board, path: CellPath, cell: Cell) {
+  require reaches(board, path, cell)
   claim is_joined(board, cell)
 }
