@@ -2,7 +2,6 @@ import icons { Icon }
 import widgets/dialog
 import widgets/shortcuts
 import widgets/tooltips
-import ./chain { Chain }
 import ./chooser { Chooser }
 import ./controls { Controls }
 import ./floors { Floors }
@@ -11,6 +10,7 @@ import ./play
 import ./pointer
 import ./sound
 import ./stage { Stage }
+import ./strip { Strip }
 
 var keys = shortcuts.Listener()
 var is_choosing = false
@@ -64,7 +64,7 @@ view Page() {
       if not play.has_settled_a_run {
         <p class="nudge">"Click a golden ring to settle there. Drag to look round."</p>
       }
-      <Chain/>
+      <Strip/>
     </div>
     <div class="panel right"><Floors/></div>
     if @is_choosing { <Chooser on.close={@is_choosing = false}/> }

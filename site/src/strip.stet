@@ -1,4 +1,4 @@
-// The snake laid out run by run, so that the player can see what's coming.
+// The strip lays the snake out run by run, so that the player can see what's coming.
 import ./play
 
 // What's drawn on a settled run, and what a screen reader is told of it.
@@ -13,7 +13,7 @@ fn mark_at(elbow: Int) -> Mark {
   if play.game.chalk.leaves_another_way(play.board, elbow) { :dot } else { :bare }
 }
 
-pub view Chain() {
+pub view Strip() {
   <section aria-label="The snake's runs">
     <h3 class="caption">
       <span>"Runs, tail to head"</span>

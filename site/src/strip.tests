@@ -7,7 +7,7 @@ import ./rules/progress { Attempt }
 
 with test_tabs
 
-test "the chain shows how far the snake is in, and a settled run can be gone back to" {
+test "the strip shows how far the snake is in, and a settled run can be gone back to" {
   tab = open_game()
   expect tab.count(css(".run")) == 8 and tab.count(css(".run:last-child i")) == 2
   expect tab.texts(css(".tally")) == ["2 of 10 cells"]
