@@ -46,10 +46,7 @@ view Page() {
           aria-label="Sound"
           aria-pressed={sound.is_on}
           data-tip="Sound"
-          on.click={
-            sound.toggle()
-            play.save_again()
-          }
+          on.click={play.toggle_sound()}
         >
           <Icon name={if sound.is_on { icons.volume_2 } else { icons.volume_x }}/>
         </button>

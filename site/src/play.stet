@@ -1,30 +1,19 @@
-// The game that's on the screen, and the progress that's saved.
-import json
-import storage
+// The game that's on the screen.
 import widgets/dialog
 import ./rules/clefts { Cleft, Level, Roominess }
 import ./rules/game { Game, Move }
+import ./rules/grid { Direction }
 import ./rules/outlook { Outlook }
 import ./rules/pockets
-import ./rules/progress { Attempt, Backlog, Medal, Progress }
+import ./rules/progress { Attempt, Medal, Progress }
+import ./saves
 import ./sound { Effect }
-import ./rules/grid { Direction }
 
-const saved_key = "progress"
+live saved = saves.saved_progress(on.outside_change: catch_up())
 
-live saved = storage.slot(saved_key, Progress(), on.outside_change: catch_up())
-
-// After a failed save the slot no longer hears other tabs, and once one of them has saved, its
-// `change` always fails. So until a save works, this file listens and merges for itself.
-var backlog: Backlog? = none
-live other_tabs = storage.watch(saved_key, on.outside_change: if @saved.has_failed { read_again() })
-
-// All that's saved, along with all that this tab couldn't save.
-live known = @backlog?.merged() else @saved.value
-
-pub var cleft = @saved.value.latest().cleft
-pub var game = @saved.value.latest().resume()
-pub var was_helped = @saved.value.latest().was_helped
+pub var cleft = @saved.progress.latest().cleft
+pub var game = @saved.progress.latest().resume()
+pub var was_helped = @saved.progress.latest().was_helped
 
 pub live board = @game.board
 pub live outlook = Outlook.of(@board)
@@ -37,19 +26,19 @@ pub live is_every_way_chalked = @game.chalk.bars_every_way(@board)
 pub live chalked_ways = @board.openings().filter(way => @game.chalk.has(@board.settled, way))
 pub live is_run_chalked = @board.heading() is some(way) and @chalked_ways.has(way)
 
-pub live kept_wild_cleft = @known.wild_cleft()
+pub live kept_wild_cleft = @saved.progress.wild_cleft()
 
 // An answer to the last move, such as what a rewind did. The next move clears it.
 pub var remark: Text? = none
 
 // Whether any game that's been on the screen, since the page opened, has had a run settled.
-pub var has_settled_a_run = not @saved.value.latest().moves.is_empty()
+pub var has_settled_a_run = not @saved.progress.latest().moves.is_empty()
 
-pub fn medal(level: Level) -> Medal? { @known.medal(level) }
+pub fn medal(level: Level) -> Medal? { @saved.progress.medal(level) }
 
 pub fn open(chosen: Cleft) {
   if chosen == @cleft { return }
-  attempt = @known.attempt_at(chosen)
+  attempt = @saved.progress.attempt_at(chosen)
   show(attempt, attempt.resume())
   save()
 }
@@ -81,16 +70,14 @@ fn begin(fresh: Cleft, question: Str, accept: Str) -> Bool {
 
   untouched = Attempt { cleft: fresh }
   show(untouched, untouched.resume())
-  change_saved(it => it.record(untouched, is_won: false))
+  save_change(it => it.record(untouched, is_won: false))
   true
 }
 
 fn games_at_stake(fresh: Cleft) -> List<Attempt> {
   // A tab that was frozen may have missed another's save.
-  read_again()
-  shown = shown_attempt()
-  lost = @backlog?.lost_by(fresh, shown) else @saved.value.lost_by(fresh, shown)
-  lost.filter(it => it.resume().is_under_way())
+  @saved.read_again()
+  @saved.lost_by(fresh, shown_attempt()).filter(it => it.resume().is_under_way())
 }
 
 fn describe_loss(attempt: Attempt) -> Text {
@@ -102,7 +89,7 @@ fn describe_loss(attempt: Attempt) -> Text {
 
 // Takes up what another tab has done in this cleft, which the next save would otherwise undo.
 fn catch_up() {
-  attempt = @known.kept(@cleft) else return
+  attempt = @saved.progress.kept(@cleft) else return
   if attempt == shown_attempt() { return }
 
   // A save from before there was chalk has none, though it may be the very game that's shown.
@@ -123,42 +110,22 @@ fn shown_attempt() -> Attempt { Attempt.of(@cleft, @game, @was_helped) }
 fn save() {
   attempt = shown_attempt()
   is_won = @board.is_won()
-  change_saved(it => it.carry_on(attempt, is_won))
+  save_change(it => it.carry_on(attempt, is_won))
 
   // If this tab was frozen and missed another's chalk, what's saved now has both.
   catch_up()
 }
 
-pub fn save_again() {
-  if @backlog is not none { save() }
-}
-
-fn change_saved(change: pure fn(edit Progress)) {
+// The game and the choice of sound are saved apart, but one notice stays until both are saved. So a
+// save of either also saves what the other couldn't, here and in `toggle_sound`.
+fn save_change(change: pure fn(edit Progress)) {
   sound.save_again()
-  if @backlog is some(backlog) {
-    var merged = Backlog { ..backlog, stored: stored_progress() }.merged()
-    change(edit merged)
-    @saved.set(merged)
-  } else {
-    @saved.change(change)
-  }
-
-  @backlog = none
-  if @saved.has_failed {
-    stored = stored_progress()
-    @backlog = Backlog { base: stored, unsaved: @saved.value, stored }
-  }
+  @saved.change(change)
 }
 
-fn read_again() {
-  @saved.read_again()
-  if edit @backlog is some(backlog) { backlog.stored = stored_progress() }
-  catch_up()
-}
-
-fn stored_progress() -> Progress {
-  text = Storage.get(:local, saved_key) else return Progress()
-  json.try_decode<Progress>(text) else Progress()
+pub fn toggle_sound() {
+  sound.toggle()
+  if @saved.has_unsaved { save() }
 }
 
 // After the last level, the clefts are wild. The one that's kept comes first, or it would be lost.

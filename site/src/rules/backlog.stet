@@ -2,8 +2,9 @@
 part of progress
 
 // What a tab knows while it can't save. At its last failure the browser had `base`, and the tab
-// wanted `unsaved`. Other tabs may have saved since, and the browser now has `stored`.
-pub data Backlog { base: Progress, unsaved: Progress, stored: Progress }
+// wanted `unsaved`. Other tabs may have saved since, and the browser now has `stored`. With just
+// `stored`, the backlog is empty.
+pub data Backlog { base: Progress = Progress(), unsaved: Progress = Progress(), stored: Progress }
 
 // What should be saved once there's room.
 pub fn Backlog.merged(self) -> Progress {
@@ -22,8 +23,13 @@ pub fn Backlog.merged(self) -> Progress {
     }
   }
 
+  // An empty backlog changes nothing, not even which game was played last.
+  spec is_empty = @base == Progress {} and @unsaved == Progress {}
+  claim if is_empty { identical(result, @stored) }
+
   var merged = copy @stored
   for at, level in Level.all {
+    invariant if is_empty { identical(merged, @stored) }
     invariant every other: Level {
       if Int(other) < at {
         has_best_medal(self, merged, other) and has_right_game(self, merged, :level(other))
@@ -51,6 +57,7 @@ pub fn Backlog.merged(self) -> Progress {
 fn Backlog.add_game_to(self, edit merged: Progress, cleft: Cleft) {
   proved require merged.kept(cleft) == @stored.kept(cleft)
   claim has_right_game(self, merged, cleft)
+  claim @unsaved.has_played_since(@base, cleft) or identical(merged, old merged)
   claim every level: Level { merged.medal(level) == (old merged).medal(level) }
   claim every other: Cleft {
     merged.kept(other) == (old merged).kept(other)
