@@ -2,6 +2,7 @@ import icons { Icon }
 import widgets/dialog
 import widgets/shortcuts
 import widgets/tooltips
+import ./asking
 import ./chooser { Chooser }
 import ./controls { Controls }
 import ./floors { Floors }
@@ -55,7 +56,7 @@ view Page() {
     <div class="panel left">
       <header class="row">
         <h2>{play.cleft.title()}</h2>
-        <button class="ghost small end" on.click={await play.start_over()}>"Start over"</button>
+        <button class="ghost small end" on.click={await asking.start_over()}>"Start over"</button>
       </header>
       <Controls/>
       if not play.has_settled_a_run {

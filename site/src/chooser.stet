@@ -2,6 +2,7 @@
 import browser
 import icons { Icon }
 import widgets/dialog
+import ./asking
 import ./picture/ink
 import ./picture/thumbnail
 import ./play
@@ -35,7 +36,7 @@ pub view Chooser(on.close) {
     <div class="row wild">
       <span>"Or carve a new wild cleft:"</span>
       for roominess in Roominess.all {
-        <button on.click={if await play.carve(roominess) { await on.close() }}>
+        <button on.click={if await asking.carve(roominess) { await on.close() }}>
           <Icon name={icons.pickaxe}/>{roominess.title}
         </button>
       }

@@ -1,6 +1,7 @@
 // The buttons and keys that play the game, and the message that says how it's going.
 import icons { Icon }
 import widgets/shortcuts { Command }
+import ./asking
 import ./play
 import ./rules/outlook { Outlook }
 import ./stage
@@ -98,7 +99,7 @@ view Victory() {
     } else {
       <p class="star">"★ No hints, no rewinds"</p>
     }
-    <button class="primary" autofocus on.click={await play.open_next()}>
+    <button class="primary" autofocus on.click={await asking.open_next()}>
       "Next cleft"<Icon name={icons.arrow_right}/>
     </button>
   </div>

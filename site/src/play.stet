@@ -1,6 +1,5 @@
 // The game that's on the screen.
-import widgets/dialog
-import ./rules/clefts { Cleft, Level, Roominess }
+import ./rules/clefts { Cleft, Level }
 import ./rules/game { Game, Move }
 import ./rules/grid { Direction }
 import ./rules/outlook { Outlook }
@@ -43,48 +42,17 @@ pub fn open(chosen: Cleft) {
   save()
 }
 
-pub fn start_over() {
-  _ = await begin(@cleft, "Start over?", accept: "Yes, start over")
-}
-
-// Returns false if the player would rather keep a game.
-pub fn carve(roominess: Roominess) -> Bool {
-  fresh = Cleft.wild(roominess, u32(Random.below(1 << 32)))
-  await begin(fresh, "Carve a new wild cleft?", accept: "Yes, carve")
-}
-
-// Opens a cleft with just its tail in, unless the player says no to losing a game that's under way.
-fn begin(fresh: Cleft, question: Str, accept: Str) -> Bool {
-  var agreed = List<Attempt>()
-
-  // Another tab can play while the question shows, and a yes covers only the games that it named.
-  loop {
-    at_stake = games_at_stake(fresh)
-    if at_stake.all(attempt => agreed.has(attempt)) { break }
-    detail = at_stake.map(describe_loss).join(" ")
-    is_yes =
-      await dialog.confirm(question, detail, accept, decline: "Keep it", is_destructive: true)
-    if not is_yes { return false }
-    agreed = at_stake
-  }
-
+// Opens a cleft with just its tail in. That drops the `games_at_stake`, so asking.stet asks first.
+pub fn begin(fresh: Cleft) {
   untouched = Attempt { cleft: fresh }
   show(untouched, untouched.resume())
   save_change(it => it.record(untouched, is_won: false))
-  true
 }
 
-fn games_at_stake(fresh: Cleft) -> List<Attempt> {
+pub fn games_at_stake(fresh: Cleft) -> List<Attempt> {
   // A tab that was frozen may have missed another's save.
   @saved.read_again()
   @saved.lost_by(fresh, shown_attempt()).filter(it => it.resume().is_under_way())
-}
-
-fn describe_loss(attempt: Attempt) -> Text {
-  lost = attempt.resume()
-  filled = "{lost.board.settled.size} of {lost.board.cavity.cells.size} cells"
-  chalk = if lost.chalk.is_empty() { "" } else { " Its chalk would go too." }
-  "{attempt.cleft.title()} has {filled} filled. That game would be lost.{chalk}"
 }
 
 // Takes up what another tab has done in this cleft, which the next save would otherwise undo.
@@ -126,16 +94,6 @@ fn save_change(change: pure fn(edit Progress)) {
 pub fn toggle_sound() {
   sound.toggle()
   if @saved.has_unsaved { save() }
-}
-
-// After the last level, the clefts are wild. The one that's kept comes first, or it would be lost.
-pub fn open_next() {
-  match @cleft {
-    :level(level) if Level.all.get(Int(level) + 1) is some(next) => open(:level(next))
-    :level(_) if @kept_wild_cleft is some(kept) => open(kept)
-    :level(_) => _ = await carve(:roomy)
-    :wild(roominess, _) => _ = await carve(roominess)
-  }
 }
 
 pub fn make(move: Move) {
