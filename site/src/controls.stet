@@ -1,9 +1,9 @@
-// The buttons and keys that play the game, and the message that says how it's going.
+// The buttons and keys that play the game, under the message that says how it's going.
 import icons { Icon }
 import widgets/shortcuts { Command }
 import ./asking
+import ./message
 import ./play
-import ./rules/outlook { Outlook }
 import ./stage
 
 pub type Action =
@@ -62,22 +62,6 @@ pub fn perform(choice: Action) {
   }
 }
 
-fn describe(outlook: Outlook) -> Text {
-  match outlook {
-    :won => "Snug until spring! There's a cube in every cell."
-    :sealed(cells) =>
-      "The body has sealed off {cells.with_noun("empty cell", "empty cells")}. Go back to the fork."
-    :dead_end => "Dead end: the next run fits nowhere. Go back to the fork."
-    :blocked(_) | :fits if play.is_every_way_chalked =>
-      "Every way on from here is chalked. Go back to the fork."
-    :blocked(:rock) => "This run hits the rock. Twist the elbow, or pick a golden ring."
-    :blocked(:body) => "This run hits the snake's own body. Twist the elbow, or pick a golden ring."
-    :fits if play.is_run_chalked =>
-      "This run is chalked: you've tried it. Twist to try another way."
-    :fits => "This run fits. Settle it, or twist to try another way."
-  }
-}
-
 pub view Controls() {
   <section class="controls" aria-label="Moves" tabindex="-1">
     <p
@@ -86,7 +70,7 @@ pub view Controls() {
       class.stuck={play.outlook.is_stuck()}
       class.won={play.outlook == :won}
     >
-      {play.remark else describe(play.outlook)}
+      {message.text}
     </p>
     if play.outlook == :won { <Victory/> } else { <Moves/> }
   </section>

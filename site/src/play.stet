@@ -27,8 +27,11 @@ pub live is_run_chalked = @board.heading() is some(way) and @chalked_ways.has(wa
 
 pub live kept_wild_cleft = @saved.progress.wild_cleft()
 
-// An answer to the last move, such as what a rewind did. The next move clears it.
-pub var remark: Text? = none
+// A move, and how many cubes it loosened and settled.
+pub data Outcome { move: Move, loosened: Int, settled: Int }
+
+// What the last move did. It's none once anything else has changed the game.
+pub var last_outcome: Outcome? = none
 
 // Whether any game that's been on the screen, since the page opened, has had a run settled.
 pub var has_settled_a_run = not @saved.progress.latest().moves.is_empty()
@@ -70,7 +73,7 @@ fn show(attempt: Attempt, take resumed: Game) {
   @game = resumed
   @was_helped = attempt.was_helped
   if not attempt.moves.is_empty() { @has_settled_a_run = true }
-  @remark = none
+  @last_outcome = none
 }
 
 fn shown_attempt() -> Attempt { Attempt.of(@cleft, @game, @was_helped) }
@@ -103,7 +106,7 @@ pub fn make(move: Move) {
   // Back to fork can both loosen cubes and settle them, and may end with as many as it began with.
   kept = before.common_prefix(@board.settled).size
   (loosened, settled) = (before.size - kept, @board.settled.size - kept)
-  @remark = remark_on(move, loosened, settled)
+  @last_outcome = Outcome { move, loosened, settled }
   if settled > 0 { @has_settled_a_run = true }
   is_help = move is :hint | :rewind
   if is_help { @was_helped = true }
@@ -115,26 +118,11 @@ pub fn make(move: Move) {
 pub fn aim(direction: Direction) {
   if @board.heading() == direction { return }
   @game.play(:point(direction))
-  @remark = none
+  @last_outcome = none
 }
 
 pub fn step_back() {
   if @board.previous_elbow() is some(elbow) { make(:loosen_to(elbow)) }
-}
-
-fn remark_on(move: Move, loosened: Int, settled: Int) -> Text? {
-  match move {
-    :rewind if loosened == 0 => "Nothing to rewind: every settled cube is on a solution."
-    :rewind =>
-      "Rewound {loosened.with_noun("cube", "cubes")}, to the last twist on a solution. Settle it."
-    :hint if @game.hint() is none => "No solution goes on from here. Step back, or rewind."
-    :hint => "This twist is on a solution. Settle it."
-    :back_to_fork => {
-      onward = if settled > 0 { " and on {settled}" } else { "" }
-      "Back {loosened.with_noun("cube", "cubes")}{onward}, to a twist that's still open."
-    }
-    else => none
-  }
 }
 
 fn effect_of(loosened: Int, settled: Int) -> Effect {
