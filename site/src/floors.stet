@@ -23,12 +23,12 @@ live heights = Set.of(play.board.cavity.cells.map(cell => cell.z)).keys().sorted
 fn content_of(cell: Cell) -> Content {
   if play.board.settled.has(cell) { return :filled }
   if play.sealed.has(cell) { return :sealed }
-  if play.can_settle
-      and play.board.heading() is some(heading)
-      and play.board.run_toward(heading).has(cell) {
-    if play.is_run_chalked { :chalked } else { :trying }
-  } else {
-    :empty
+  run = play.choices.offered else return :empty
+  if not run.cubes.any(cube => cube.cell == cell) { return :empty }
+  match run.fit {
+    :open => :trying
+    :chalked => :chalked
+    :blocked => :empty
   }
 }
 

@@ -35,7 +35,7 @@ fn describe(outlook: Outlook) -> Text {
       "Every way on from here is chalked. Go back to the fork."
     :blocked(:rock) => "This run hits the rock. Twist the elbow, or pick a golden ring."
     :blocked(:body) => "This run hits the snake's own body. Twist the elbow, or pick a golden ring."
-    :fits if play.is_run_chalked =>
+    :fits if play.choices.offered?.fit == :chalked =>
       "This run is chalked: you've tried it. Twist to try another way."
     :fits => "This run fits. Settle it, or twist to try another way."
   }

@@ -1,4 +1,5 @@
 // The game that's on the screen.
+import ./rules/choices { Choices }
 import ./rules/clefts { Cleft, Level }
 import ./rules/game { Game, Move }
 import ./rules/grid { Direction }
@@ -16,14 +17,11 @@ pub var was_helped = @saved.progress.latest().was_helped
 
 pub live board = @game.board
 pub live outlook = Outlook.of(@board)
+pub live choices = Choices.of(@board, @game.chalk)
 pub live can_settle = @board.can_settle()
 pub live sealed = pockets.sealed_cells(@board)
 pub live can_go_to_fork = @game.chalk.fork(@board) is not none
 pub live is_every_way_chalked = @game.chalk.bars_every_way(@board)
-
-// The ways in which the next run fits but is chalked, and whether it points in one of them.
-pub live chalked_ways = @board.openings().filter(way => @game.chalk.has(@board.settled, way))
-pub live is_run_chalked = @board.heading() is some(way) and @chalked_ways.has(way)
 
 pub live kept_wild_cleft = @saved.progress.wild_cleft()
 

@@ -83,12 +83,21 @@ fn paint_snake(canvas: HTMLCanvasElement) {
     time = if is_still { 0.0 } else { now / 1000.0 }
     pen = ink.fresh_pen(canvas) else return
     scene.draw_snowfall(pen, size_of(canvas).0, free_room().ground, time)
-    scene.draw(pen, current_camera(), play.board, play.sealed, play.chalked_ways, pose, time)
+    scene.draw(
+      pen,
+      current_camera(),
+      play.board,
+      play.outlook,
+      play.sealed,
+      play.choices,
+      pose,
+      time,
+    )
   }
 }
 
 fn ring_under(event: PointerEvent) -> Direction? {
-  marks.ring_near(ink.at(event.x, event.y), play.board, current_camera())
+  marks.ring_near(ink.at(event.x, event.y), play.board, play.choices, current_camera())
 }
 
 // Both ends of the move are judged by the rings as they are now, so one that has appeared under the
@@ -97,7 +106,11 @@ fn ring_entered(event: PointerEvent) -> Direction? {
   stage_corner = ink.at(event.client_x - event.x, event.client_y - event.y)
   before = (try pointer.mouse_before) - stage_corner
   ring = try ring_under(event)
-  if marks.ring_near(before, play.board, current_camera()) == ring { none } else { ring }
+  if marks.ring_near(before, play.board, play.choices, current_camera()) == ring {
+    none
+  } else {
+    ring
+  }
 }
 
 // Give this a key, so that it starts afresh for each cleft.

@@ -28,8 +28,8 @@ pub view Strip() {
         <button
           class="plain run"
           class.settled={is_settled}
-          class.blocked={is_current and not play.can_settle}
-          class.chalked={is_current and play.is_run_chalked}
+          class.blocked={is_current and play.choices.offered?.fit == :blocked}
+          class.chalked={is_current and play.choices.offered?.fit == :chalked}
           class.cross={mark == :cross}
           class.dot={mark == :dot}
           aria-current={if is_current { "step" } else { "false" }}

@@ -2,6 +2,7 @@
 import browser
 import math { tau }
 import ../rules/board { Board }
+import ../rules/choices { Choices, Fit, NextRun }
 import ../rules/grid { Cell, Direction }
 import ./camera { Camera, Point }
 import ./ink { Pen, at }
@@ -10,37 +11,36 @@ import ./space { center_of, face_of, unit }
 const chalk_white = "244 247 251"
 
 // A ring marks where the next run would end, for one of the ways in which it fits.
-data Ring { direction: Direction, center: Point }
-
-fn rings(board: Board, camera: Camera) -> List<Ring> {
-  board.openings().map(direction => {
-    end = board.run_toward(direction).last() else never
-    Ring { direction, center: camera.project(center_of(end)) }
-  })
-}
+fn ring_center(camera: Camera, run: NextRun) -> Point { camera.project(center_of(run.end)) }
 
 // The direction of the nearest ring, if one is close enough to pick. A finger needs some 24 pixels.
-pub fn ring_near(point: Point, board: Board, camera: Camera) -> Direction? {
+pub fn ring_near(point: Point, board: Board, choices: Choices, camera: Camera) -> Direction? {
   // The last settled cube is where a ring has just been, so it takes the rest of a double tap.
   to_the_tip = camera.project(center_of(board.tip())).distance_to(point)
   reach = min(max(camera.scale * 0.34, 24.0), to_the_tip)
-  close = rings(board, camera).filter(ring => ring.center.distance_to(point) <= reach)
-  close.min_by(ring => ring.center.distance_to(point))?.direction
+  close = choices.fitting.filter(run => ring_center(camera, run).distance_to(point) <= reach)
+  close.min_by(run => ring_center(camera, run).distance_to(point))?.way
 }
 
-pub fn draw_rings(pen: Pen, camera: Camera, board: Board, chalked: [Direction], time: F64) {
-  for ring in rings(board, camera) {
-    is_chalked = chalked.has(ring.direction)
-    if ring.direction != board.heading() {
-      for cell in board.run_toward(ring.direction) {
-        draw_ghost(pen, camera, cell, 0.5, if is_chalked { chalk_white } else { "255 226 130" })
+pub fn draw_rings(pen: Pen, camera: Camera, choices: Choices, time: F64) {
+  for run in choices.fitting {
+    is_chalked = run.fit == :chalked
+    if run.way != choices.offered?.way {
+      for cube in run.cubes {
+        draw_ghost(
+          pen,
+          camera,
+          cube.cell,
+          0.5,
+          if is_chalked { chalk_white } else { "255 226 130" },
+        )
       }
     }
 
     if is_chalked {
-      draw_chalked_ring(pen, camera, ring.center)
+      draw_chalked_ring(pen, camera, ring_center(camera, run))
     } else {
-      draw_golden_ring(pen, camera, ring.center, time)
+      draw_golden_ring(pen, camera, ring_center(camera, run), time)
     }
   }
 }
@@ -73,18 +73,16 @@ fn draw_cross(pen: Pen, center: Point, arm: F64, color: Str, width: F64) {
 }
 
 // Outlines the run that's being twisted, so that it shows even from behind the body or inside it.
-pub fn draw_run(pen: Pen, camera: Camera, board: Board, chalked: [Direction]) {
-  heading = board.heading() else return
-  fitting = if chalked.has(heading) { chalk_white } else { "170 240 120" }
-  for cell in board.run_toward(heading) {
-    draw_ghost(
-      pen,
-      camera,
-      cell,
-      0.54,
-      if board.obstacle_at(cell) is none { fitting } else { "255 80 70" },
-    )
+pub fn draw_run(pen: Pen, camera: Camera, run: NextRun) {
+  for cube in run.cubes {
+    draw_ghost(pen, camera, cube.cell, 0.54, outline_color(cube.fit))
   }
+}
+
+table outline_color(fit: Fit) -> Str {
+  :open    => "170 240 120"
+  :chalked => chalk_white
+  :blocked => "255 80 70"
 }
 
 // Puts a speck of light in each empty cell.

@@ -1,7 +1,9 @@
 // Puts one frame together, from the back to the front.
 import browser
 import ../rules/board { Board }
-import ../rules/grid { Cell, Direction }
+import ../rules/choices { Choices }
+import ../rules/grid { Cell }
+import ../rules/outlook { Outlook }
 import ./camera { Camera, middle_of }
 import ./head { Mood }
 import ./ink { Pen, at, noise }
@@ -10,25 +12,18 @@ import ./pose { Pose }
 import ./space { Vector }
 import ./wood
 
-// `chalked` has the ways in which the next run fits but is chalked. `time` is in seconds, and only
-// moves the decorations.
+// `time` is in seconds, and only moves the decorations.
 pub fn draw(
   pen: Pen,
   camera: Camera,
   board: Board,
+  outlook: Outlook,
   sealed: [Cell],
-  chalked: [Direction],
+  choices: Choices,
   pose: Pose,
   time: F64,
 ) {
-  mood: Mood = if board.is_won() {
-    :asleep
-  } else if board.openings().is_empty() or not sealed.is_empty() {
-    :worried
-  } else {
-    :awake
-  }
-
+  mood = mood_at(outlook)
   if mood == :asleep {
     draw_warmth(pen, camera, board, time)
   } else {
@@ -36,10 +31,14 @@ pub fn draw(
   }
 
   marks.draw_specks(pen, camera, board)
-  wood.draw(pen, camera, board, chalked, pose.blocks(board), mood, time)
-  marks.draw_run(pen, camera, board, chalked)
+  wood.draw(pen, camera, board, choices, pose.blocks(board), mood, time)
+  if choices.offered is some(run) { marks.draw_run(pen, camera, run) }
   marks.draw_sealed(pen, camera, sealed)
-  marks.draw_rings(pen, camera, board, chalked, time)
+  marks.draw_rings(pen, camera, choices, time)
+}
+
+fn mood_at(outlook: Outlook) -> Mood {
+  if outlook == :won { :asleep } else if outlook.is_stuck() { :worried } else { :awake }
 }
 
 // The rock glows in time with the sleeping snake's breath.

@@ -1,6 +1,7 @@
 // Works out which cubes are in the way of the work: the last settled cube, the offered run and the
 // rings' cells.
 import ../rules/board { Board }
+import ../rules/choices { Choices }
 import ./camera { Camera, Point }
 import ./pose { Block, settled_size }
 import ./space { Vector, center_of }
@@ -17,11 +18,16 @@ pub fn is_at_work(board: Board, cube: Int) -> Bool {
 }
 
 // For each cube, the outlines of what it would hide if it were solid.
-pub fn hidden_by_each(camera: Camera, board: Board, blocks: [Block]) -> List<List<Outline>> {
+pub fn hidden_by_each(
+  camera: Camera,
+  board: Board,
+  choices: Choices,
+  blocks: [Block],
+) -> List<List<Outline>> {
   outlines = blocks.map(block => outline_of(camera, block))
   var hidden = List.filled(blocks.size, List<Outline>())
   if board.is_won() { return hidden }
-  for subject in subjects_of(board, blocks) {
+  for subject in subjects_of(board, choices, blocks) {
     outline = outline_of(camera, subject.block)
     for cube, block in blocks {
       if cube == subject.cube or is_behind(camera, block, subject.block) { continue }
@@ -32,21 +38,21 @@ pub fn hidden_by_each(camera: Camera, board: Board, blocks: [Block]) -> List<Lis
   hidden
 }
 
-fn subjects_of(board: Board, blocks: [Block]) -> List<Subject> {
+fn subjects_of(board: Board, choices: Choices, blocks: [Block]) -> List<Subject> {
   var subjects = List<Subject>()
   for cube, block in blocks {
     if is_at_work(board, cube) { subjects.push(Subject { block, cube }) }
   }
 
   // A ring's cell is kept clear as far as a settled cube would fill it.
-  for way in board.openings() {
+  for run in choices.fitting {
     block = Block {
-      center: center_of(board.run_toward(way).last() else never),
+      center: center_of(run.end),
       axes: [Vector { x: 1.0 }, Vector { y: 1.0 }, Vector { z: 1.0 }],
       size: settled_size,
     }
 
-    cube = if way == board.heading() { some(board.pivot() + board.run_size()) } else { none }
+    cube = if run.way == board.heading() { some(board.pivot() + board.run_size()) } else { none }
     subjects.push(Subject { block, cube })
   }
 

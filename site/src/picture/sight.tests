@@ -1,7 +1,7 @@
 // Checks the outlines against rays that are cast through the cubes in space.
 import math { tau }
 import ../rules/clefts { Level }
-import ../rules/samples { board_for, wandered }
+import ../rules/samples { board_for, choices_on, wandered }
 import ./camera { Angle, Room }
 import ./pose { Pose }
 import ./rings { ring_cells }
@@ -57,7 +57,7 @@ fn work_on(board: Board) -> List<Vector> {
 
 fn expect_the_work_in_sight(board: Board, view: Camera) {
   blocks = at_rest(board)
-  hidden = hidden_by_each(view, board, blocks)
+  hidden = hidden_by_each(view, board, choices_on(board), blocks)
   for center in work_on(board) {
     for cube, block in blocks {
       if is_at_work(board, cube) and (block.center - center).length() < 0.001 { continue }
@@ -71,7 +71,7 @@ fn expect_the_work_in_sight(board: Board, view: Camera) {
 // Cubes are painted by how near their centers are, so one that's nearer covers all in line with it.
 fn expect_the_rest_solid(board: Board, view: Camera) {
   blocks = at_rest(board)
-  for cube, outlines in hidden_by_each(view, board, blocks) {
+  for cube, outlines in hidden_by_each(view, board, choices_on(board), blocks) {
     block = blocks[cube]
     expect outlines.is_empty() or work_on(board).any(center => {
       lead = if view.nearness(block.center - center) >= 0.0 { 10.0 } else { 0.0 }
@@ -108,8 +108,8 @@ test "the body is see-through where a blocked run has swung into it" {
   var board = samples.played(board_for("wseuenwuu"), "se")
   board.point(:north)
   expect board.obstacle_toward(:north) == :body
-  expect not hidden_by_each(camera_for(board, u8(each(0..256)), 0.42), board, at_rest(board))[0]
-    .is_empty()
+  view = camera_for(board, u8(each(0..256)), 0.42)
+  expect not hidden_by_each(view, board, choices_on(board), at_rest(board))[0].is_empty()
 }
 
 test "a won snake is solid" (level: Level, turn: u8) {
@@ -117,5 +117,6 @@ test "a won snake is solid" (level: Level, turn: u8) {
   var won = copy start
   while won.settle() {}
   expect won.is_won()
-  expect hidden_by_each(camera_for(won, turn, 0.42), won, at_rest(won)).all(it => it.is_empty())
+  view = camera_for(won, turn, 0.42)
+  expect hidden_by_each(view, won, choices_on(won), at_rest(won)).all(it => it.is_empty())
 }

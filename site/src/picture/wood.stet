@@ -2,7 +2,7 @@
 import browser
 import math { tau }
 import ../rules/board { Board }
-import ../rules/grid { Direction }
+import ../rules/choices { Choices }
 import ./camera { Camera }
 import ./head { Mood }
 import ./ink { Pen, at }
@@ -28,7 +28,7 @@ pub fn draw(
   pen: Pen,
   camera: Camera,
   board: Board,
-  chalked: [Direction],
+  choices: Choices,
   blocks: [Block],
   mood: Mood,
   time: F64,
@@ -41,7 +41,7 @@ pub fn draw(
     }
   }
 
-  hidden = sight.hidden_by_each(camera, board, blocks)
+  hidden = sight.hidden_by_each(camera, board, choices, blocks)
   for (_, part) in parts.sorted_by(it => it.0) {
     match part {
       :string_after(i) => {
@@ -51,7 +51,7 @@ pub fn draw(
         pen.global_alpha = 1.0
       }
       :cube(i) => {
-        wood = wood_of(board, chalked, i)
+        wood = wood_of(board, choices, i)
         is_head = i == blocks.size - 1
         if not hidden[i].is_empty() {
           draw_see_through(pen, camera, blocks[i], wood)
@@ -75,11 +75,13 @@ pub fn draw(
 }
 
 // Each cube of the run that's being twisted shows whether there's room for it.
-fn wood_of(board: Board, chalked: [Direction], cube: Int) -> Wood {
-  if board.heading() is some(heading)
-      and board.run_toward(heading).get(cube - board.settled.size) is some(cell) {
-    if chalked.has(heading) { return :chalked }
-    return if board.obstacle_at(cell) is none { :fitting } else { :blocked }
+fn wood_of(board: Board, choices: Choices, cube: Int) -> Wood {
+  if choices.offered is some(run) and run.cubes.get(cube - board.settled.size) is some(offered) {
+    return match offered.fit {
+      :open => :fitting
+      :chalked => :chalked
+      :blocked => :blocked
+    }
   }
 
   // Light and dark alternate from the head, and the loose cubes are paler than the settled ones.

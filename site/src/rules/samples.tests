@@ -1,6 +1,8 @@
 // Boards for the other tests.
 import ./board { Board }
 import ./cavity { Cavity }
+import ./chalk { Chalk }
+import ./choices { Choices }
 import ./grid { Cell }
 import ./snake { Snake }
 
@@ -43,3 +45,5 @@ pub fn wandered(take start: Board, choices: [u8]) -> Board {
 
   result
 }
+
+pub fn choices_on(board: Board) -> Choices { Choices.of(board, Chalk.of(board)) }
