@@ -5,10 +5,10 @@ import widgets/tooltips
 import ./asking
 import ./chooser { Chooser }
 import ./controls { Controls }
+import ./double_click { GuardedMain }
 import ./floors { Floors }
 import ./help { Help }
 import ./play
-import ./pointer
 import ./sound
 import ./stage { Stage }
 import ./strip { Strip }
@@ -18,10 +18,8 @@ var is_choosing = false
 var shows_help = false
 
 view Page() {
-  <main
+  <GuardedMain
     class="game dark"
-    on.mount={pointer.listen()}
-    on.pointerdown={pointer.press(event)}
     on.keydown={
       if @keys.press(event, controls.commands) is some(choice) { controls.perform(choice) }
     }
@@ -69,5 +67,5 @@ view Page() {
     if @shows_help { <Help on.close={@shows_help = false}/> }
     <dialog.ConfirmDialog/>
     <tooltips.Tooltips popup_class="tip" delay={700ms}/>
-  </main>
+  </GuardedMain>
 }

@@ -1,12 +1,11 @@
 // The dialog in which to choose a cleft.
 import browser
 import icons { Icon }
-import widgets/dialog
 import ./asking
+import ./double_click { GuardedDialog }
 import ./picture/ink
 import ./picture/thumbnail
 import ./play
-import ./pointer
 import ./rules/clefts { Cleft, Level, Roominess }
 import ./rules/puzzle
 
@@ -16,12 +15,7 @@ pub view Chooser(on.close) {
     on.close()
   }
 
-  <dialog.Dialog
-    class="chooser"
-    aria-label="Choose a cleft"
-    on.pointerdown={pointer.press(event)}
-    on.close={on.close()}
-  >
+  <GuardedDialog class="chooser" aria-label="Choose a cleft" on.close={on.close()}>
     <header class="row">
       <h2>"Choose a cleft"</h2>
       <button class="ghost icon end" aria-label="Close" on.click={on.close()}>
@@ -44,7 +38,7 @@ pub view Chooser(on.close) {
         <button class="end" on.click={choose(kept)}>"Back to your wild cleft"</button>
       }
     </div>
-  </dialog.Dialog>
+  </GuardedDialog>
 }
 
 view LevelCard(level: Level, on.choose) {

@@ -2,6 +2,7 @@
 // the snake is painted at every frame.
 import browser
 import extra/gestures
+import ./double_click
 import ./picture/backdrop
 import ./picture/camera { Angle, Camera, Room, first_angle }
 import ./picture/ink
@@ -134,7 +135,7 @@ pub view Stage() {
   }
 
   fn lift(event: PointerEvent) {
-    if not @pointers.lift(event) or pointer.is_stray { return }
+    if not @pointers.lift(event) or double_click.is_stray { return }
 
     // A ring that has appeared since the press wasn't picked.
     if play.board.settled == @settled_at_press and ring_under(event) is some(direction) {
