@@ -4,7 +4,7 @@ import widgets/shortcuts { Command }
 import ./asking
 import ./message
 import ./play
-import ./stage
+import ./viewpoint
 
 pub type Action =
   | twist_left
@@ -55,10 +55,10 @@ pub fn perform(choice: Action) {
     :back_to_fork => play.make(:back_to_fork)
     :rewind => play.make(:rewind)
     :hint => play.make(:hint)
-    :look_left => stage.turn(-0.13, 0.0)
-    :look_right => stage.turn(0.13, 0.0)
-    :look_higher => stage.turn(0.0, 0.06)
-    :look_lower => stage.turn(0.0, -0.06)
+    :look_left => viewpoint.turn(-0.13, 0.0)
+    :look_right => viewpoint.turn(0.13, 0.0)
+    :look_higher => viewpoint.turn(0.0, 0.06)
+    :look_lower => viewpoint.turn(0.0, -0.06)
   }
 }
 

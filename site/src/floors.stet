@@ -3,7 +3,7 @@ import ./picture/camera { Point, middle_of, reach }
 import ./picture/space { Vector, center_of, face_of }
 import ./play
 import ./rules/grid { Cell }
-import ./stage
+import ./viewpoint
 
 // A floor is seen at a slant, so it's drawn this much less deep than it is.
 const squash = 0.5
@@ -34,7 +34,7 @@ fn content_of(cell: Cell) -> Content {
 
 fn flatten(point: Vector) -> Point {
   offset = point - @middle
-  Point { x: offset.dot(stage.angle.right()), y: -offset.dot(stage.angle.ahead()) * squash }
+  Point { x: offset.dot(viewpoint.angle.right()), y: -offset.dot(viewpoint.angle.ahead()) * squash }
 }
 
 fn svg_points(points: [Vector]) -> Text {

@@ -1,16 +1,16 @@
 // When the mouse or a finger twists a run to its ring, or settles it there.
+import math { tau }
 import test_tabs { BrowserTab, css }
-import ./picture/camera { Point }
+import ./picture/camera { Angle, Room }
 import ./picture/rings { ring_cell }
 import ./player {
   choose, color_at, fork_to_a_pocket, message, nook_spot, open_game, opening_camera, press_all,
   resume_game, ring_spots, save_elsewhere, tally, to_the_fork,
 }
 import ./pointing { click_at, click_here, in_window, move_off_the_rings, move_to, on_stage }
-import ./rules/clefts { Cleft }
+import ./rules/clefts { Cleft, Level }
 import ./rules/progress { Attempt }
-
-with test_tabs
+import ./rules/samples { board_for, choices_on, wandered }
 
 // At The Nook's fork, in a window of 1280 by 800, this is on the ring of the run that goes north,
 // which is on no solution. One run earlier, there's no ring here.
@@ -18,7 +18,32 @@ const wrong_ring = Point { x: 716.0, y: 378.0 }
 const a_nudge = Point { x: 1.0, y: 0.0 }
 const bare_rock = Point { x: 900.0, y: 700.0 }
 
-test "clicking the rings wins, even if each is clicked twice" {
+test "from any side, a tap on a ring picks it, and a tap on the last settled cube picks none" (
+  level: Level,
+  choices: List<u8>,
+  turn: u8,
+  is_phone: Bool,
+) {
+  board = wandered(board_for(level.route), choices)
+  (width, depth) = if is_phone { (290.0, 250.0) } else { (670.0, 570.0) }
+  angle = Angle { yaw: F64(turn) * tau / 256.0, pitch: each(0.25, 0.42, 0.65) }
+  view = Camera.fit(board.cavity, angle, Room { left: 15.0, ground: 200.0, width, depth })
+  next = choices_on(board)
+  expect ring_near(view.project(center_of(board.tip())), board, next, view) is none
+  for way in board.openings() {
+    ring = view.project(ring_cell(board, way))
+
+    // The ring is drawn wider than this.
+    for offset in [
+      ink.at(0.0, 0.0), ink.at(0.07, 0.0), ink.at(-0.07, 0.0), ink.at(0.0, 0.07),
+      ink.at(0.0, -0.07),
+    ] {
+      expect ring_near(ring + offset * view.scale, board, next, view) == way
+    }
+  }
+}
+
+test "clicking the rings wins, even if each is clicked twice" with test_tabs {
   set_time_limit(120s)
   tab = open_game()
   for cell in Cleft.level(:nook).new_game().solutions[0].settled[2..] {
@@ -30,7 +55,7 @@ test "clicking the rings wins, even if each is clicked twice" {
   expect message(tab).starts_with("Snug until spring!")
 }
 
-test "a right click on a ring settles nothing, and a left one does" {
+test "a right click on a ring settles nothing, and a left one does" with test_tabs {
   tab = open_game()
   press_all(tab, to_the_fork)
   move_to(tab, on_stage(wrong_ring))
@@ -40,7 +65,7 @@ test "a right click on a ring settles nothing, and a left one does" {
   expect tally(tab) == "6 of 10 cells"
 }
 
-test "a click on a chalked ring still settles its run" {
+test "a click on a chalked ring still settles its run" with test_tabs {
   set_time_limit(120s)
   tab = open_game()
   press_all(tab, "{to_the_fork} {fork_to_a_pocket} down right")
@@ -48,7 +73,7 @@ test "a click on a chalked ring still settles its run" {
   expect tally(tab) == "7 of 10 cells"
 }
 
-test "on a phone, a double tap on a ring settles just that run" {
+test "on a phone, a double tap on a ring settles just that run" with test_tabs {
   attempt = Attempt { cleft: :level(:flue), moves: [:east, :north, :west] }
   tab = resume_game(attempt)
   tab.resize(360, 740)
@@ -62,7 +87,7 @@ test "on a phone, a double tap on a ring settles just that run" {
   }
 }
 
-test "an interrupted touch settles nothing, and the next tap works" {
+test "an interrupted touch settles nothing, and the next tap works" with test_tabs {
   tab = open_game()
   ring = nook_spot(-1.0, -1.0, 0.0)
   tab.finger_down(css(".stage"), ring.x, ring.y)
@@ -72,7 +97,7 @@ test "an interrupted touch settles nothing, and the next tap works" {
   expect not tab.is_disabled("Step back")
 }
 
-test "dragging turns the view, and settles nothing even if it ends on a ring" {
+test "dragging turns the view, and settles nothing even if it ends on a ring" with test_tabs {
   tab = open_game()
   (ring, far_wall) = (nook_spot(-1.0, -1.0, 0.0), nook_spot(1.3, 0.5, 1.0))
   before = color_at(tab, ".walls", far_wall)
@@ -85,7 +110,7 @@ test "dragging turns the view, and settles nothing even if it ends on a ring" {
   expect color_at(tab, ".walls", far_wall) == before and tab.is_disabled("Step back")
 }
 
-test "a ring that appears while the mouse's button is down hasn't been picked" {
+test "a ring that appears while the mouse's button is down hasn't been picked" with test_tabs {
   tab = open_game()
   press_all(tab, "up left up right right")
   move_to(tab, on_stage(wrong_ring))
@@ -95,7 +120,7 @@ test "a ring that appears while the mouse's button is down hasn't been picked" {
   expect tally(tab) == "5 of 10 cells"
 }
 
-test "hovering over a ring twists to it, but doesn't settle" {
+test "hovering over a ring twists to it, but doesn't settle" with test_tabs {
   tab = open_game()
   move_off_the_rings(tab)
   tab.press("right")
@@ -104,7 +129,7 @@ test "hovering over a ring twists to it, but doesn't settle" {
   expect not tab.is_disabled("Settle") and tab.is_disabled("Step back")
 }
 
-test "a hint's promise goes as soon as a key or a hover twists the run elsewhere" {
+test "a hint's promise goes as soon as a key or a hover twists the run elsewhere" with test_tabs {
   tab = open_game()
   move_off_the_rings(tab)
   press_all(tab, "{to_the_fork} h")
@@ -118,7 +143,7 @@ test "a hint's promise goes as soon as a key or a hover twists the run elsewhere
   expect message(tab).starts_with("This run fits.")
 }
 
-test "a nudge of the mouse doesn't undo a rewind" {
+test "a nudge of the mouse doesn't undo a rewind" with test_tabs {
   set_time_limit(120s)
   tab = open_game()
   press_all(tab, to_the_fork)
@@ -131,7 +156,8 @@ test "a nudge of the mouse doesn't undo a rewind" {
   expect message(tab).starts_with("Snug until spring!")
 }
 
-test "a ring that appears under the mouse waits until the mouse has left it and come back" {
+test "a ring that appears under the mouse waits until the mouse has left it and come back"
+    with test_tabs {
   set_time_limit(120s)
   tab = open_game()
   press_all(tab, "up left up right right")
@@ -206,7 +232,8 @@ fn bring_a_ring_under_the_mouse(tab: BrowserTab, arrival: Arrival) -> Point {
   rest
 }
 
-test "however a ring comes under the mouse, it twists the run only when the mouse moves onto it" {
+test "however a ring comes under the mouse, it twists the run only when the mouse moves onto it"
+    with test_tabs {
   set_time_limit(120s)
   tab = open_game()
   rest = bring_a_ring_under_the_mouse(tab, each(Arrival.all))

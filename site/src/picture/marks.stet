@@ -11,16 +11,7 @@ import ./space { center_of, face_of, unit }
 const chalk_white = "244 247 251"
 
 // A ring marks where the next run would end, for one of the ways in which it fits.
-fn ring_center(camera: Camera, run: NextRun) -> Point { camera.project(center_of(run.end)) }
-
-// The direction of the nearest ring, if one is close enough to pick. A finger needs some 24 pixels.
-pub fn ring_near(point: Point, board: Board, choices: Choices, camera: Camera) -> Direction? {
-  // The last settled cube is where a ring has just been, so it takes the rest of a double tap.
-  to_the_tip = camera.project(center_of(board.tip())).distance_to(point)
-  reach = min(max(camera.scale * 0.34, 24.0), to_the_tip)
-  close = choices.fitting.filter(run => ring_center(camera, run).distance_to(point) <= reach)
-  close.min_by(run => ring_center(camera, run).distance_to(point))?.way
-}
+pub fn ring_center(camera: Camera, run: NextRun) -> Point { camera.project(center_of(run.end)) }
 
 pub fn draw_rings(pen: Pen, camera: Camera, choices: Choices, time: F64) {
   for run in choices.fitting {
