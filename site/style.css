@@ -12,6 +12,11 @@
   --sealed: #ff5fb8;
   --chalk: #f4f7fb;
   --gold: #ffe282;
+
+  /* controls.css draws the message and the moves at these sizes, and an upright window leaves room for them. */
+  --message-height: 4.6em;
+  --move-height: 56px;
+  --move-gap: 6px;
 }
 
 canvas { position: absolute; inset: 0; width: 100%; height: 100% }
@@ -22,7 +27,6 @@ canvas { position: absolute; inset: 0; width: 100%; height: 100% }
   --sky: min(max(100dvh - 600px, 20dvh), 200px);
   --snow: 36px;
   --foot: 30px;
-  --lift: 0px;
   position: relative;
   display: grid;
   grid-template: calc(var(--sky) + var(--snow)) 1fr / 1fr 330px minmax(0, 780px) 250px 1fr;
@@ -108,14 +112,32 @@ dialog.confirm h2 { margin-bottom: 16px }
   .panel.right { grid-area: 3 / 2; margin: 0 0 16px 12px }
 }
 
-/* An upright window has the panels under the cleft, which gets the height that the moves leave. They
-   need more where the text is larger, as it is on a touch screen. The sky gives way first, but it
-   always keeps the mouth below the masthead, which grows with the text too. */
+/* An upright window has the panels under the cleft, which gets the height that the moves leave. Text
+   is 14px with a mouse and 16px on a touch screen, so what grows with it is given in em. */
 @media (width < 640px), (width < 960px) and (aspect-ratio <= 3 / 4) {
   .game {
-    --moves: calc(116px + 9.6em);
-    --cleft: clamp(340px + var(--lift), 100dvh - var(--moves) + var(--lift), 800px);
-    --sky: clamp(145px + var(--lift), var(--cleft) - 280px, 88px + 8em);
+    /* The row with Start over is 26px high with a mouse, and 36px on a touch screen. */
+    --heading-height: calc(5em - 44px);
+
+    /* .panel's border and padding (13px) and its gap (14px), the gap in .controls (10px), and 5px
+       between the last buttons and the foot of the window. */
+    --panel-spacing: 42px;
+    --panel-in-sight: calc(
+      var(--heading-height) + var(--message-height) + 2 * var(--move-height) + var(--move-gap) + var(--panel-spacing)
+    );
+
+    /* The cleft is the whole picture, with its sky. Rather than shrink it further, the page scrolls. */
+    --least-cleft: 340px;
+    --most-cleft: 800px;
+    --cleft: clamp(var(--least-cleft), 100dvh - var(--panel-in-sight), var(--most-cleft));
+
+    /* The sky gives way first, to keep this much rock under the snow. It never gets so low that the
+       mouth would be behind the masthead. At most it's 200px, as in a wide window, or 216px under
+       a touch screen's taller masthead. */
+    --wanted-rock: 280px;
+    --least-sky: 145px;
+    --most-sky: calc(88px + 8em);
+    --sky: clamp(var(--least-sky), var(--cleft) - var(--wanted-rock), var(--most-sky));
     grid-template: var(--cleft) auto 1fr / minmax(0, 1fr);
   }
   .stage, .masthead, #room { grid-area: 1 / 1 }
@@ -125,8 +147,16 @@ dialog.confirm h2 { margin-bottom: 16px }
   .panel.left, .panel.right { grid-area: auto / 1; width: min(100% - 16px, 560px); margin: 0 auto 8px }
 }
 
-/* A phone's snake is small, so it needs less sky. */
+/* A phone's snake is small, so it needs less sky, and the tallest sky and cleft are 30px lower. The
+   landscape keeps its size, and loses its top instead. So the canvases reach up into a padding
+   that's above the window, and all else is laid out from the window's top as usual. */
 @media (max-width: 480px) {
-  .game { --lift: 30px; margin-top: calc(-1 * var(--lift)) }
-  .masthead { margin-top: var(--lift) }
+  .game {
+    --most-cleft: 770px;
+    --most-sky: calc(58px + 8em);
+    --cropped-sky: 30px;
+    margin-top: calc(-1 * var(--cropped-sky));
+    padding-top: var(--cropped-sky);
+  }
+  .stage { margin-top: calc(-1 * var(--cropped-sky)) }
 }

@@ -31,10 +31,7 @@ fn is_within(box: BoundingBox, width: Int, height: Int) -> Bool {
 
 fn expect_in_sight(tab: BrowserTab, hollows: [Cavity], width: Int, height: Int) {
   stage = tab.bounding_box(css(".stage"))
-
-  // A phone's sky starts above the window.
-  top = if width <= 480 { -30.0 } else { 0.0 }
-  expect (stage.x, stage.y) == (0.0, top) and not tab.overflows_horizontally(css("html"))
+  expect stage.x == 0.0 and not tab.overflows_horizontally(css("html"))
   controls = tab.bounding_boxes(css(".message, .moves button"))
   expect controls.size == 8
   for box in controls { expect is_within(box, width, height) }
@@ -49,7 +46,7 @@ fn expect_in_sight(tab: BrowserTab, hollows: [Cavity], width: Int, height: Int) 
     view = opening_camera(tab, hollow)
     for box in hollow.cells.keys()
         .map(cell => box_around(cell, view))
-        .map(box => BoundingBox { ..box, y: box.y + top }) {
+        .map(box => BoundingBox { ..box, y: box.y + stage.y }) {
       expect is_within(box, width, height)
         and is_within(box, width, stage.height.to_int_clamped(0, height))
       expect covers.filter(cover => cover.overlaps(box)) == []
@@ -133,6 +130,18 @@ test "in any window that's large enough, no cavity is cut off or covered, and th
   for height in heights.filter(height => width >= 640 or height >= 640) {
     tab.resize(width, height)
     expect_in_sight(tab, hollows, width, height)
+  }
+}
+
+test "the page starts at the top of any window, and only a phone has its sky cropped" {
+  set_time_limit(240s)
+  tab = if each(true, false) { open_game_by_touch() } else { open_game() }
+  for width in widths {
+    for height in heights.filter(height => width >= 640 or height >= 640) {
+      tab.resize(width, height)
+      expect tab.bounding_box(css(".masthead")).y == 0.0
+      expect tab.bounding_box(css(".stage")).y == if width <= 480 { -30.0 } else { 0.0 }
+    }
   }
 }
 
