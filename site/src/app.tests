@@ -8,6 +8,26 @@ import ./rules/progress { Attempt }
 
 with test_tabs
 
+test "the first game in README.md plays as it's shown" {
+  set_time_limit(120s)
+  sealed = "The body has sealed off 2 empty cells. Go back to the fork."
+  tab = open_game()
+  for (keys, cells, said) in [
+    ("up", 3, "This run hits the rock. Twist the elbow, or pick a golden ring."),
+    ("left up right right up", 5, "This run fits. Settle it, or twist to try another way."),
+    ("right up up", 7, sealed),
+    ("f", 6, "Back 1 cube, to a twist that's still open."),
+    ("up", 7, sealed),
+    ("f", 8, "Back 2 cubes and on 3, to a twist that's still open."),
+    ("up", 10, "Snug until spring! There's a cube in every cell."),
+  ] {
+    press_all(tab, keys)
+    expect tally(tab) == "{cells} of 10 cells" and message(tab) == said
+  }
+
+  expect tab.is_visible("★ No hints, no rewinds")
+}
+
 test "a run settles only where it fits" {
   tab = open_game()
   expect tab.is_disabled("Step back") and tab.is_disabled("Rewind")
